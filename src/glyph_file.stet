@@ -1,0 +1,163 @@
+// Reads and writes the text format that README.md describes.
+import decimal
+import ./outline { Contour, Coordinate, Point, Segment, max_units, unit }
+
+pub data GlyphFile { preamble: Text, glyphs: List<Glyph> }
+
+pub data Glyph {
+  name: Text,
+  contours: List<Contour> = [],
+  segment_lines: List<List<Int>> = [],  // The line number of each segment of each contour.
+  source: Text = "",                    // All of the glyph's lines, as they were read.
+  // The lines that aren't drawing commands: those ahead of each contour, and those after the last.
+  surroundings: List<Text> = [""],
+}
+
+pub table Problem | message: Str {
+  unknown_command | "expected glyph, move, line, quad, cubic or close"
+  bad_name        | "glyph takes one name"
+  no_glyph        | "expected a glyph line before the first contour"
+  no_move         | "a contour has to begin with move"
+  not_closed      | "the contour that begins here has no close"
+  wrong_count     | "move and line take 2 numbers, quad takes 4, cubic 6 and close none"
+  bad_number      | "expected a number from -1000000 to 1000000"
+}
+
+pub data SyntaxError { line: Int, problem: Problem }
+
+table Command | point_count: Int {
+  move        | 1
+  line        | 1
+  quad        | 2
+  cubic       | 3
+  close       | 0
+}
+
+// A contour that hasn't reached its `close` yet.
+data Pen { first_line: Int, at: Point, segments: List<Segment> = [], lines: List<Int> = [] }
+
+fn parse_coordinate(word: Str) -> Coordinate? {
+  millionths = (try word.to_float()) * F64(unit)
+  Coordinate.of(try millionths.round().to_int(-max_units * unit, max_units * unit))
+}
+
+fn parse_points(words: [Str], count: Int, line: Int) -> List<Point> {
+  if words.size != 2 * count { fail SyntaxError { line, problem: :wrong_count } }
+  var points = List<Point>()
+  for i in 0..count {
+    x = parse_coordinate(words[2 * i]) else fail SyntaxError { line, problem: :bad_number }
+    y = parse_coordinate(words[2 * i + 1]) else fail SyntaxError { line, problem: :bad_number }
+    points.push(Point { x, y })
+  }
+
+  points
+}
+
+fn Pen.draw(edit self, points: [Point], line: Int) {
+  require 1 <= points.size <= 3
+
+  @segments.push(Segment { start: @at, handles: copy points[..points.size - 1] })
+  @lines.push(line)
+  @at = points[points.size - 1]
+}
+
+fn Glyph.close_contour(edit self, take pen: Pen, line: Int) {
+  start = pen.segments.first()?.start else pen.at
+  if pen.segments.is_empty() or pen.at != start { pen.draw([start], line) }
+  @contours.push(Contour { segments: pen.segments })
+  @segment_lines.push(pen.lines)
+  @surroundings.push("")
+}
+
+fn expect_closed(pen: Pen?) {
+  if pen is some(open) {
+    fail SyntaxError { line: open.first_line, problem: :not_closed }
+  }
+}
+
+fn Glyph.apply_command(edit self, edit pen: Pen?, command: Command, numbers: [Str], line: Int) {
+  points = parse_points(numbers, command.point_count, line)
+  match command {
+    :move => {
+      expect_closed(pen)
+      pen = Pen { first_line: line, at: points[0] }
+    }
+    :line | :quad | :cubic => {
+      edit open = pen else fail SyntaxError { line, problem: :no_move }
+      open.draw(points, line)
+    }
+    :close => @close_contour(pen.take() else fail SyntaxError { line, problem: :no_move }, line)
+  }
+}
+
+fn Glyph.keep_line(edit self, text: Str) {
+  @source.add("{text}\n")
+  @surroundings[@contours.size].add("{text}\n")
+}
+
+pub fn parse(text: Str) -> GlyphFile {
+  var preamble = "", glyphs = List<Glyph>()
+  var pen: Pen? = none
+  for index, content in text.trim_prefix("\u{feff}").lines() {
+    line = index + 1
+    words = content.words().list()
+    if words.is_empty() or words[0].starts_with("#") {
+      if edit glyphs.last() is some(glyph) {
+        glyph.keep_line(content)
+      } else {
+        preamble.add("{content}\n")
+      }
+    } else if words[0] == "glyph" {
+      expect_closed(pen)
+      [_, name] = words else fail SyntaxError { line, problem: :bad_name }
+      var glyph = Glyph { name }
+      glyph.keep_line(content)
+      glyphs.push(glyph)
+    } else {
+      command = Command.from_name(words[0])
+        else fail SyntaxError { line, problem: :unknown_command }
+      edit glyph = glyphs.last() else fail SyntaxError { line, problem: :no_glyph }
+      glyph.apply_command(edit pen, command, words[1..], line)
+      glyph.source.add("{content}\n")
+    }
+  }
+
+  expect_closed(pen)
+  GlyphFile { preamble, glyphs }
+}
+
+fn coordinate_text(value: Coordinate) -> Text { decimal.text(value, 6).without_trailing_zeros() }
+
+fn command_text(command: Command, points: [Point]) -> Text {
+  numbers = points.map(point => " {coordinate_text(point.x)} {coordinate_text(point.y)}")
+  "  {command.name}{numbers.join("")}\n"
+}
+
+fn contour_text(contour: Contour) -> Text {
+  var text = command_text(:move, [contour.segments[0].start])
+  for index in 0..contour.segments.size {
+    controls = contour.controls(index)
+    is_last = index == contour.segments.size - 1
+
+    // `close` draws the last segment if that's a line.
+    if is_last and controls.size == 2 and (index == 0 or controls[0] != controls[1]) { break }
+    command: Command = match controls.size {
+      2 => :line
+      3 => :quad
+      else => :cubic
+    }
+
+    text.add(command_text(command, controls[1..]))
+  }
+
+  text + command_text(:close, [])
+}
+
+// Returns the glyph's text with these contours in place of its own.
+pub fn Glyph.text_with(self, contours: [Contour]) -> Text {
+  require contours.size == @contours.size
+
+  var text = ""
+  for index, contour in contours { text.add(@surroundings[index] + contour_text(contour)) }
+  text + @surroundings[contours.size]
+}

@@ -1,0 +1,41 @@
+// The outlines of glyphs, in exact coordinates.
+
+// Coordinates count millionths, so this is one font unit.
+pub const unit = 1_000_000
+
+// Font formats stop at 32,767. This limit keeps floating-point error far below a millionth.
+pub const max_units = 1_000_000
+
+pub type Coordinate = Int where -max_units * unit <= it <= max_units * unit
+
+pub data Point { x: Coordinate, y: Coordinate }
+
+// A line has no handles, a quadratic curve has one and a cubic curve has two.
+pub type Handles = List<Point> where it.size <= 2
+
+// A segment has no end of its own. It ends where the next one starts, and the last one ends where
+// the first starts, so an open contour can't be represented.
+pub data Segment { start: Point, handles: Handles = [] }
+
+pub data Contour { segments: List<Segment> } where segments.size > 0
+
+// All the control points of a segment, including both ends.
+pub type Controls = List<Point> where 2 <= it.size <= 4
+
+pub fn Segment.controls(self, end: Point) -> Controls {
+  match @handles {
+    [] => [@start, end]
+    [handle] => [@start, handle, end]
+    else => [@start, @handles[0], @handles[1], end]
+  }
+}
+
+pub fn Contour.controls(self, index: Size) -> Controls {
+  require index < @segments.size
+
+  // Each segment ends where the next begins, all the way round.
+  claim result[0] == @segments[index].start
+  claim result[result.size - 1] == @segments[(index + 1) % @segments.size].start
+
+  @segments[index].controls(@segments[(index + 1) % @segments.size].start)
+}
