@@ -1,0 +1,12 @@
+// Helpers that let tests draw outlines in one line.
+import ./glyph_file
+import ./outline { Contour }
+
+// Takes the commands of one glyph, with semicolons in place of line breaks.
+pub fn draw(commands: Str) -> List<Contour> {
+  file = glyph_file.parse("glyph test\n" + commands.replace(";", "\n")) catch e {
+    panic("bad drawing: {e.problem.message}")
+  }
+
+  file.glyphs[0].contours
+}
