@@ -2,6 +2,7 @@
 import cli
 import io
 import system
+import ./extrema
 import ./glyph_file
 
 // Adds points at the extrema of glyph outlines, and rounds all points to whole units.
@@ -34,7 +35,9 @@ fn run(options: Options) -> u8 {
   file = read_glyphs(options.file.path())
   io.save_or_print(options.out?.path(), add => {
     add(file.preamble)
-    for glyph in file.glyphs { add(glyph.text_with(glyph.contours)) }
+    for glyph in file.glyphs {
+      add(glyph.text_with(glyph.contours.map(contour => extrema.split(contour).contour)))
+    }
   }) catch e {
     fail Failure.write_failed("couldn't write the outlines: {e}")
   }

@@ -10,6 +10,22 @@ pub type Coordinate = Int where -max_units * unit <= it <= max_units * unit
 
 pub data Point { x: Coordinate, y: Coordinate }
 
+pub type Axis = x | y
+
+pub fn Point.on(self, axis: Axis) -> Coordinate {
+  match axis {
+    :x => @x
+    :y => @y
+  }
+}
+
+pub fn Point.set(edit self, axis: Axis, value: Coordinate) {
+  match axis {
+    :x => @x = value
+    :y => @y = value
+  }
+}
+
 // A line has no handles, a quadratic curve has one and a cubic curve has two.
 pub type Handles = List<Point> where it.size <= 2
 
