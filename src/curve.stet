@@ -21,6 +21,15 @@ pub fn Vector.mix(self, other: Vector, t: F64) -> Vector {
   Vector { x: @x + (other.x - @x) * t, y: @y + (other.y - @y) * t }
 }
 
+pub fn Vector.minus(self, other: Vector) -> Vector { Vector { x: @x - other.x, y: @y - other.y } }
+
+pub fn Vector.dot(self, other: Vector) -> F64 { @x * other.x + @y * other.y }
+
+pub fn Vector.distance(self, other: Vector) -> F64 {
+  offset = @minus(other)
+  offset.dot(offset).sqrt()
+}
+
 // The polar form of a Bézier curve, which takes one parameter for each degree. With `from` for some
 // of them and `to` for the rest, it gives a control point of the curve's part from `from` to `to`.
 fn blossom(points: [Vector], parameters: [F64]) -> Vector {
@@ -39,4 +48,95 @@ pub fn controls_between(controls: Controls, from: F64, to: F64) -> List<Point> {
   List.filled_by(points.size, i => {
     blossom(points, List.filled_by(points.size - 1, k => if k < i { to } else { from })).to_point()
   })
+}
+
+// Any segment, as the cubic curve that passes through the same points at the same parameters.
+pub data Curve { a: Vector, b: Vector, c: Vector, d: Vector }
+
+pub fn Curve.of(controls: Controls) -> Curve {
+  a = Vector.of(controls[0])
+  d = Vector.of(controls[controls.size - 1])
+  second = Vector.of(controls[1])
+  next_to_last = Vector.of(controls[controls.size - 2])
+  share = F64(controls.size - 1) / 3.0
+  Curve { a, b: a.mix(second, share), c: d.mix(next_to_last, share), d }
+}
+
+// `blossom` for a cubic, without the loops, since most of the program's time is spent here.
+fn Curve.blossom(self, r: F64, s: F64, t: F64) -> Vector {
+  middle = @b.mix(@c, r)
+  @a.mix(@b, r).mix(middle, s).mix(middle.mix(@c.mix(@d, r), s), t)
+}
+
+pub fn Curve.at(self, t: F64) -> Vector { @blossom(t, t, t) }
+
+// The part runs backward if `to` is less than `from`.
+pub fn Curve.part(self, from: F64, to: F64) -> Curve {
+  Curve { a: @at(from), b: @blossom(from, from, to), c: @blossom(from, to, to), d: @at(to) }
+}
+
+// Returns an upper bound on the distance between the two curves at any one parameter. Their
+// difference is a Bézier curve too, so it stays within the hull of its control points.
+pub fn Curve.gap(self, other: Curve) -> F64 {
+  max(
+    max(@a.distance(other.a), @b.distance(other.b)),
+    max(@c.distance(other.c), @d.distance(other.d)),
+  )
+}
+
+// A point on a curve, and its distance from some other point.
+pub data Foot { t: F64, distance: F64 }
+
+// Searches for the point that's nearest to `target`. On a curve that bends sharply, it may return
+// one that's a little farther, but the distance is always that of a real point.
+pub fn Curve.nearest(self, target: Vector) -> Foot {
+  samples = 6
+  spacing = 1.0 / F64(samples)
+  var best = Foot { t: 0.0, distance: F64.infinity() }
+  for i in 0..samples { best = @nearer(best, (F64(i) + 0.5) * spacing, target) }
+
+  // Newton's method, which falls back on bisection if a step leaves the bracket.
+  var t = best.t, low = max(best.t - spacing, 0.0), high = min(best.t + spacing, 1.0)
+  for _ in 0..24 {
+    (left, middle, right) = (@a.mix(@b, t), @b.mix(@c, t), @c.mix(@d, t))
+    (behind, ahead) = (left.mix(middle, t), middle.mix(right, t))
+    offset = behind.mix(ahead, t).minus(target)
+    tangent = ahead.minus(behind)
+    slope = offset.dot(tangent)
+    if slope > 0.0 { high = t } else { low = t }
+    turn = right.minus(middle).minus(middle.minus(left))
+    step = slope / (3.0 * tangent.dot(tangent) + 2.0 * offset.dot(turn))
+    if step.abs() < 1e-11 or high - low < 1e-6 { break }
+    t = if low < t - step < high { t - step } else { (low + high) / 2.0 }
+  }
+
+  @nearer(@nearer(@nearer(best, t, target), 0.0, target), 1.0, target)
+}
+
+fn Curve.nearer(self, foot: Foot, t: F64, target: Vector) -> Foot {
+  distance = @at(t).distance(target)
+  if distance < foot.distance { Foot { t, distance } } else { foot }
+}
+
+pub data Bounds { low: Vector, high: Vector }
+
+pub fn Curve.bounds(self) -> Bounds {
+  Bounds {
+    low: Vector {
+      x: min(min(@a.x, @b.x), min(@c.x, @d.x)),
+      y: min(min(@a.y, @b.y), min(@c.y, @d.y)),
+    },
+    high: Vector {
+      x: max(max(@a.x, @b.x), max(@c.x, @d.x)),
+      y: max(max(@a.y, @b.y), max(@c.y, @d.y)),
+    },
+  }
+}
+
+// If this is false, everything in one box is more than `distance` from everything in the other.
+pub fn Bounds.is_near(self, other: Bounds, distance: F64) -> Bool {
+  @low.x - other.high.x <= distance
+    and other.low.x - @high.x <= distance
+    and @low.y - other.high.y <= distance
+    and other.low.y - @high.y <= distance
 }
