@@ -1,0 +1,77 @@
+// Normalizes one glyph: splits it at its extrema, rounds it, and checks the result.
+import ./curve { Vector }
+import ./direction
+import ./extrema
+import ./figure { Figure }
+import ./grid
+import ./outline { Contour }
+import ./rules { Distance, Reason, Rules }
+
+pub data Limits { tolerance: Distance }
+
+// A segment of the glyph as it was read.
+pub data Origin { contour: Size, segment: Size }
+
+// A rule that the best attempt still broke.
+pub data Obstacle { reason: Reason, origin: Origin, at: Vector }
+
+pub type Outcome =
+  | normalized(contours: List<Contour>, deviation: Distance)
+  | refused(List<Obstacle>)
+
+fn is_normal(contour: Contour) -> Bool {
+  for index, segment in contour.segments {
+    if not grid.has(segment.start) or not segment.handles.all(handle => grid.has(handle)) {
+      return false
+    }
+
+    if extrema.turns_back(contour.controls(index)) { return false }
+  }
+
+  true
+}
+
+// The rules that can be tested exactly, on the contours as they're read and written.
+pub fn keeps_exact_rules(before: [Contour], after: [Contour]) -> Bool {
+  if after.size != before.size { return false }
+  for index, contour in after {
+    if not direction.is_kept(direction.of(before[index]), direction.of(contour)) { return false }
+  }
+
+  after.all(contour => is_normal(contour))
+}
+
+pub fn normalize(contours: [Contour], limits: Limits) -> Outcome {
+  claim if result is :normalized(after, deviation) {
+    keeps_exact_rules(contours, after) and deviation <= limits.tolerance
+  }
+
+  claim if result is :refused(obstacles) { obstacles.size > 0 }
+
+  splits = contours.map(contour => extrema.split(contour))
+  original = Figure.of(splits.map(split => split.contour))
+  rules = Rules(original, contours.map(contour => direction.of(contour)), limits.tolerance)
+  rounded = grid.nearest_figure(rules.original)
+
+  faults = rules.faults(rounded)
+  if not faults.is_empty() {
+    origins = origins_of(splits)
+    return :refused(faults.map(fault => {
+      Obstacle { reason: fault.reason, origin: origins[fault.piece], at: fault.at }
+    }))
+  }
+
+  after = rounded.contours()
+  if not keeps_exact_rules(contours, after) { panic("a glyph with no faults broke a rule") }
+  :normalized(after, rules.deviation(rounded))
+}
+
+// Returns the origin of each piece.
+fn origins_of(splits: [extrema.Split]) -> List<Origin> {
+  var origins = List<Origin>()
+  for contour, split in splits {
+    for segment in split.origins { origins.push(Origin { contour, segment }) }
+  }
+
+  origins
+}

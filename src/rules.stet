@@ -1,0 +1,101 @@
+// Compares a rounded glyph with its original, and lists each place where it breaks a rule.
+import arrays
+import ./curve { Curve, Vector }
+import ./deviation { Bound, Goal }
+import ./direction { Direction }
+import ./extrema
+import ./figure { Figure }
+
+// Tolerances and reported deviations are in font units, to the thousandth.
+pub type Distance = Decimal(3)
+
+pub type Reason = loses_direction | turns_back | too_far(Distance)
+
+pub data Fault {
+  reason: Reason,
+  piece: Size,  // Where it is, for the report.
+  at: Vector,
+}
+
+pub type Rules { pub readonly original: Figure, directions: List<Direction>, tolerance: Distance }
+
+// `directions` come from the contours as they were read, and `original` has their extrema added.
+pub fn Rules.new(
+  take original: Figure,
+  take directions: List<Direction>,
+  tolerance: Distance,
+) -> Rules {
+  require directions.size == original.spans.size
+
+  Rules { original, directions, tolerance }
+}
+
+// A bound that's above a thousandth by less than this is floating-point noise. Without it, a point
+// that moves by exactly the tolerance could be refused.
+const noise = 1e-6
+
+fn round_up(distance: F64) -> Distance {
+  Distance.units(((distance - noise) * 1000.0).ceil().to_int() else panic("a bound is finite"))
+}
+
+// A piece's ends may slide along the outline, so it's also compared with the pieces on each side.
+fn curves_around(figure: Figure, piece: Size) -> [Curve; 3] {
+  arrays.map([0, -1, 1], offset => figure.pieces[figure.along(piece, offset)].curve)
+}
+
+// Bounds the distance in both directions, from the rounded piece to the original outline and from
+// the original piece to the rounded outline.
+fn Rules.piece_deviation(self, rounded: Figure, piece: Size, goal: Goal) -> Bound {
+  (before, after) = (@original.pieces[piece].curve, rounded.pieces[piece].curve)
+  gap = before.gap(after)
+  if gap <= goal.enough { return Bound { distance: gap, at: before.a } }
+  outward = deviation.farthest(after, curves_around(@original, piece), goal)
+  inward = deviation.farthest(before, curves_around(rounded, piece), goal)
+  worse = if outward.distance > inward.distance { outward } else { inward }
+  Bound { ..worse, distance: min(worse.distance, gap) }
+}
+
+fn Rules.tolerance_fault(self, rounded: Figure, piece: Size) -> Fault? {
+  goal = Goal { enough: F64(@tolerance.units) / 1000.0 + noise / 2.0, slack: 0.005 }
+  bound = @piece_deviation(rounded, piece, goal)
+  distance = round_up(bound.distance)
+  if distance <= @tolerance { return none }
+  Fault { reason: :too_far(distance), piece, at: bound.at }
+}
+
+fn extremum_fault(rounded: Figure, piece: Size) -> Fault? {
+  if not extrema.turns_back(rounded.pieces[piece].segment.controls(rounded.end(piece))) {
+    return none
+  }
+
+  Fault { reason: :turns_back, piece, at: rounded.pieces[piece].curve.at(0.5) }
+}
+
+fn Rules.direction_fault(self, rounded: Figure, contour: Size) -> Fault? {
+  if direction.is_kept(@directions[contour], rounded.direction(contour)) { return none }
+  piece = rounded.spans[contour].first
+  Fault { reason: :loses_direction, piece, at: @original.pieces[piece].curve.a }
+}
+
+// Lists the faults that involve these pieces, which are in rising order.
+pub fn Rules.faults_in(self, rounded: Figure, pieces: [Size]) -> List<Fault> {
+  var contours = pieces.map(piece => rounded.pieces[piece].contour)
+  contours.dedup()
+  var faults = contours.filter_map(contour => @direction_fault(rounded, contour))
+  faults.append(pieces.filter_map(piece => extremum_fault(rounded, piece)))
+  faults.append(pieces.filter_map(piece => @tolerance_fault(rounded, piece)))
+  faults
+}
+
+pub fn Rules.faults(self, rounded: Figure) -> List<Fault> { @faults_in(rounded, rounded.indexes()) }
+
+// Bounds how far a glyph strays, given that it has no faults.
+pub fn Rules.deviation(self, rounded: Figure) -> Distance {
+  var worst = 0.0
+  for piece in 0..rounded.pieces.size {
+    worst = max(worst, @piece_deviation(rounded, piece, Goal { enough: worst }).distance)
+  }
+
+  // With no faults, the tolerance is a bound too, and may be the tighter one by a hair.
+  min(round_up(worst), @tolerance)
+}
