@@ -1,17 +1,23 @@
-// The command line: reads a file of glyphs, and writes their outlines.
+// The command line: reads a file of glyphs, writes their new outlines, and reports on each.
 import cli
+import cores
 import io
 import system
-import ./extrema
-import ./glyph_file
+import ./glyph_file { Glyph }
+import ./normalizer { Limits, Outcome }
+import ./report
+import ./rules { Distance }
 
 // Adds points at the extrema of glyph outlines, and rounds all points to whole units.
 data Options {
-  file: cli.FileOrDash,  // the glyphs to read, or - for standard input
-  out: cli.File?,        // write the outlines here, and not to standard output
-}
+  file: cli.FileOrDash,     // the glyphs to read, or - for standard input
+  out: cli.File?,           // write the outlines here, and not to standard output
+  tolerance: Distance = 1,  // how far an outline may stray, in font units
+} where tolerance >= 0, "--tolerance can't be negative"
 
-Options is cli.Cli { file as "FILE", out as "-o --out FILE" }
+Options is cli.Cli {
+  file as "FILE", out as "-o --out FILE", tolerance as "-t --tolerance UNITS"
+}
 
 // The ways that a run can fail. Each one holds the message for the user.
 type Failure = bad_input(Text) | write_failed(Text)
@@ -28,21 +34,35 @@ fn overwrites_input(options: Options) -> Bool {
   io.is_same_file(input, output) catch e { fail Failure.bad_input("{e}") }
 }
 
+fn output_text(glyph: Glyph, outcome: Outcome) -> Text {
+  claim if outcome is :refused(_) { result == glyph.source }
+
+  match outcome {
+    :normalized(contours, _) => glyph.text_with(contours)
+    :refused(_) => glyph.source
+  }
+}
+
 fn run(options: Options) -> u8 {
   claim before io.save_or_print(_, _) { overwrites_input returned false }
 
   if overwrites_input(options) { fail Failure.bad_input("--out would overwrite the input") }
   file = read_glyphs(options.file.path())
+  limits = Limits { tolerance: options.tolerance }
+  outcomes = cores.map(file.glyphs, glyph => normalizer.normalize(glyph.contours, limits))
   io.save_or_print(options.out?.path(), add => {
     add(file.preamble)
-    for glyph in file.glyphs {
-      add(glyph.text_with(glyph.contours.map(contour => extrema.split(contour).contour)))
-    }
+    for index, glyph in file.glyphs { add(output_text(glyph, outcomes[index])) }
   }) catch e {
     fail Failure.write_failed("couldn't write the outlines: {e}")
   }
 
-  0
+  for index, glyph in file.glyphs {
+    io.print_error(report.glyph_lines(glyph, outcomes[index]).join("\n"))
+  }
+
+  io.print_error(report.summary(outcomes))
+  if outcomes.any(outcome => outcome is :refused(_)) { 1 } else { 0 }
 }
 
 fn report_error(exit_code: u8, message: Str) -> u8 {

@@ -20,6 +20,60 @@ test "reads a file or standard input, and writes a file or standard output" with
   })
 }
 
+const rough = """
+  # Two glyphs
+  glyph arch
+  move 0 0
+  quad 50 100.4 100 0
+  close
+  glyph  corner
+  \tmove 0.40 0.3e0
+  # This one is odd.
+  line 100 0
+  line 0 100
+  close
+
+  """
+
+test "normalizes what it can, keeps the rest as written, and says where and why" with scenarios {
+  with_tool(() => {
+    expect run_command("- -t 0.25", input: rough) == CommandResult {
+      exit_code: 1,
+      stdout: """
+        # Two glyphs
+        glyph arch
+          move 0 0
+          quad 25 50 50 50
+          quad 75 50 100 0
+          close
+        glyph  corner
+        \tmove 0.40 0.3e0
+        # This one is odd.
+        line 100 0
+        line 0 100
+        close
+
+        """,
+      stderr: """
+        arch: strays at most 0.200, 3 segments (was 2)
+        corner: left unchanged
+          line 9, near (0, 0): contour 1 would exceed the tolerance, straying up to 0.500
+          line 11, near (0, 0): contour 1 would exceed the tolerance, straying up to 0.500
+        1 glyph normalized, 1 left unchanged
+
+        """,
+    }
+
+    expect run_command("-", input: rough).exit_code == 0
+  })
+}
+
+test "a bad tolerance is refused" with scenarios {
+  with_tool(() => {
+    expect run_command("in -t {each("-1", "nan", "0.0001")}").exit_code == 2
+  })
+}
+
 test "bad input is refused, and nothing is written" with scenarios {
   with_tool(() => {
     expect run_command("x") == refusal(2, "\"x\": no such file or folder")

@@ -1,0 +1,48 @@
+// Tells the designer what happened to each glyph.
+import ./curve { Vector }
+import ./glyph_file { Glyph }
+import ./normalizer { Obstacle, Origin, Outcome }
+import ./outline { Contour }
+
+fn segment_count(contours: [Contour]) -> Int { contours.sum(contour => contour.segments.size) }
+
+fn line_of(glyph: Glyph, origin: Origin) -> Int {
+  glyph.segment_lines[origin.contour][origin.segment]
+}
+
+fn position_text(at: Vector) -> Text {
+  // Adding zero turns -0 into 0.
+  "({at.x.round_to(1) + 0.0}, {at.y.round_to(1) + 0.0})"
+}
+
+fn obstacle_line(glyph: Glyph, obstacle: Obstacle) -> Text {
+  problem: Text = match obstacle.reason {
+    :loses_direction => "would flip or flatten"
+    :turns_back => "would have an extremum with no point on it"
+    :too_far(distance) => "would exceed the tolerance, straying up to {distance}"
+  }
+
+  place = "line {line_of(glyph, obstacle.origin)}, near {position_text(obstacle.at)}"
+  "  {place}: contour {obstacle.origin.contour + 1} {problem}"
+}
+
+pub fn glyph_lines(glyph: Glyph, outcome: Outcome) -> List<Text> {
+  match outcome {
+    :normalized(contours, deviation) => {
+      segments = segment_count(contours).with_noun("segment", "segments")
+      ["{glyph.name}: strays at most {deviation}, {segments} (was {segment_count(glyph.contours)})"]
+    }
+    :refused(obstacles) => {
+      var lines: List<Text> = ["{glyph.name}: left unchanged"]
+
+      // Two pieces of one segment have the same thing to say about the extremum between them.
+      for obstacle in obstacles { lines.push_unique(obstacle_line(glyph, obstacle)) }
+      lines
+    }
+  }
+}
+
+pub fn summary(outcomes: [Outcome]) -> Text {
+  refused = outcomes.count(outcome => outcome is :refused(_))
+  "{(outcomes.size - refused).with_noun("glyph", "glyphs")} normalized, {refused} left unchanged"
+}
