@@ -84,6 +84,12 @@ pub fn Curve.gap(self, other: Curve) -> F64 {
   )
 }
 
+// Returns an upper bound on the distance from the curve to the line between its ends, which is an
+// eighth of the largest second derivative.
+pub fn Curve.sag(self) -> F64 {
+  0.75 * max(@b.minus(@a).distance(@c.minus(@b)), @c.minus(@b).distance(@d.minus(@c)))
+}
+
 // A point on a curve, and its distance from some other point.
 pub data Foot { t: F64, distance: F64 }
 

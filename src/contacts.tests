@@ -1,0 +1,59 @@
+import ./drawing { draw }
+import ./extrema
+
+const square = "move 0 0; line 10 0; line 10 10; line 0 10; close"
+const arch = "move 0 0; quad 50 100 100 0; close"
+
+// Returns the numbers of crossings and of touches.
+fn census(commands: Str) -> (Int, Int) {
+  figure = Figure.of(draw(commands).map(contour => extrema.split(contour).contour))
+  found = find(figure, figure.indexes())
+  (found.count(contact => contact.crossing != 0), found.count(contact => contact.crossing == 0))
+}
+
+test "a simple contour has no contacts, even with a cusp or a repeated point" {
+  expect census(
+    each(
+      square,
+      arch,
+      "move 0 0; quad 50 0 100 50; line 100 -50; quad 50 0 0 0; close",
+      "move 0 0; line 9 0; line 9 0; cubic 9 0 0 9 0 9; close",
+      "move 3 3; close",
+    )
+  ) == (0, 0)
+}
+
+test "a contour can cross or touch itself" {
+  expect census("move 0 0; line 9 9; line 9 0; line 0 9; close") == (1, 0)
+  expect census("move 0 0; cubic 200 100 -100 100 100 0; close") == (1, 0)
+  expect census("move 0 0; line 9 0; line 9 9; line 5 0; line 0 9; close") == (0, 1)
+  expect census("move 0 0; line 20 0; line 9 0; line 0 9; close") == (0, 1)
+}
+
+fn with_square(commands: Str) -> (Int, Int) { census("{square}; {commands}") }
+
+test with_square {
+  "move 2 2; line 2 8; line 8 8; close"       => (0, 0)
+  "move 5 5; line 15 5; line 15 15; line 5 15; close" => (2, 0)
+  "move 10 10; line 20 10; line 20 20; close" => (0, 1)            // Corner to corner.
+  "move 10 5; line 20 0; line 20 10; close"   => (0, 1)            // Corner to edge.
+  "move 10 0; line 20 0; line 20 10; line 10 10; close" => (0, 1)  // A shared edge.
+  "move 5 0; line 20 0; line 20 5; line 5 5; close" => (2, 0)      // It crosses along an edge.
+  "move -5 -5; line 15 15; line -9 30; close" => (2, 0)            // It crosses at the corners.
+  square                                      => (0, 1)
+}
+
+fn arch_under_line(height: Str) -> (Int, Int) {
+  census("{arch}; move 0 {height}; line 90 {height}; line 50 90; close")
+}
+
+test arch_under_line {
+  "50.001" => (0, 0)
+  "50"     => (0, 1)
+  "49.999" => (2, 0)
+}
+
+test "curves that coincide or are tangent only touch" {
+  expect census("{arch}; {arch}") == (0, 1)
+  expect census("{arch}; move 10 1; quad 50 99 90 1; close") == (0, 1)
+}
