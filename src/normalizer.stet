@@ -13,7 +13,7 @@ pub data Limits { tolerance: Distance }
 pub data Origin { contour: Size, segment: Size }
 
 // A rule that the best attempt still broke.
-pub data Obstacle { reason: Reason, origin: Origin, at: Vector }
+pub data Obstacle { reason: Reason, origin: Origin, at: Vector, other: Origin? }
 
 pub type Outcome =
   | normalized(contours: List<Contour>, deviation: Distance)
@@ -57,7 +57,8 @@ pub fn normalize(contours: [Contour], limits: Limits) -> Outcome {
   if not faults.is_empty() {
     origins = origins_of(splits)
     return :refused(faults.map(fault => {
-      Obstacle { reason: fault.reason, origin: origins[fault.piece], at: fault.at }
+      other = fault.other.map(piece => origins[piece])
+      Obstacle { reason: fault.reason, origin: origins[fault.piece], at: fault.at, other }
     }))
   }
 

@@ -59,6 +59,29 @@ test "a curve that would gain an extremum is refused" {
     == [:turns_back]
 }
 
+// The tip of the triangle is just clear of the slope, but their nearest grid points overlap.
+const tip_by_slope =
+  "move 0 0; line 100 0; line 100 26; close; move 40 10.45; line 45 40; line 35 40; close"
+
+// The walls of the counter are less than a unit thick on the left.
+const thin_ring = "move 0.6 0; line 50 0; line 50 50; line 0.6 50; close; move 1.2 9; line 1.2 40; line 40 40; line 40 9; close"
+
+test "a new crossing or touch is refused" {
+  expect reasons(nearest_only(tip_by_slope)) == [:crosses, :crosses]
+  expect reasons(nearest_only(thin_ring)) == [:touches]
+}
+
+test "overlaps and touches that the designer drew are kept" {
+  square = "move 0.2 0.2; line 10.3 0.2; line 10.3 10.4; line 0.2 10.4; close"
+  other = each(
+    "move 5.3 5.3; line 20 5.3; quad 20 20 5.3 20; close",
+    "move 10.3 0.2; line 20 0.2; line 10.3 10.4; close",
+    "move 20.1 0; line 29 9.2; line 29 0; line 20.1 20; close",
+    square,
+  )
+  expect reasons(nearest_only("{square}; {other}")) == []
+}
+
 test "the exact check refuses a lost contour, a flip, a fraction and a missing extremum" {
   before = draw("move 0 0; line 9 0; line 0 9; close")
   expect keeps_exact_rules(before, before)

@@ -15,11 +15,24 @@ fn position_text(at: Vector) -> Text {
   "({at.x.round_to(1) + 0.0}, {at.y.round_to(1) + 0.0})"
 }
 
+fn other_text(glyph: Glyph, obstacle: Obstacle) -> Text {
+  other = obstacle.other else panic("this kind of obstacle involves two segments")
+  name: Text = if other.contour == obstacle.origin.contour {
+    "itself"
+  } else {
+    "contour {other.contour + 1}"
+  }
+
+  "{name} (line {line_of(glyph, other)})"
+}
+
 fn obstacle_line(glyph: Glyph, obstacle: Obstacle) -> Text {
   problem: Text = match obstacle.reason {
     :loses_direction => "would flip or flatten"
     :turns_back => "would have an extremum with no point on it"
     :too_far(distance) => "would exceed the tolerance, straying up to {distance}"
+    :crosses => "would cross {other_text(glyph, obstacle)}"
+    :touches => "would touch {other_text(glyph, obstacle)}"
   }
 
   place = "line {line_of(glyph, obstacle.origin)}, near {position_text(obstacle.at)}"

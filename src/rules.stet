@@ -1,23 +1,31 @@
 // Compares a rounded glyph with its original, and lists each place where it breaks a rule.
 import arrays
+import ./contacts { Contact }
 import ./curve { Curve, Vector }
 import ./deviation { Bound, Goal }
 import ./direction { Direction }
 import ./extrema
 import ./figure { Figure }
+import ./overlaps { Overlaps }
 
 // Tolerances and reported deviations are in font units, to the thousandth.
 pub type Distance = Decimal(3)
 
-pub type Reason = loses_direction | turns_back | too_far(Distance)
+pub type Reason = loses_direction | turns_back | too_far(Distance) | crosses | touches
 
 pub data Fault {
   reason: Reason,
   piece: Size,  // Where it is, for the report.
   at: Vector,
+  other: Size? = none,  // The piece that it runs into.
 }
 
-pub type Rules { pub readonly original: Figure, directions: List<Direction>, tolerance: Distance }
+pub type Rules {
+  pub readonly original: Figure,
+  directions: List<Direction>,
+  overlaps: Overlaps,
+  tolerance: Distance,
+}
 
 // `directions` come from the contours as they were read, and `original` has their extrema added.
 pub fn Rules.new(
@@ -27,7 +35,8 @@ pub fn Rules.new(
 ) -> Rules {
   require directions.size == original.spans.size
 
-  Rules { original, directions, tolerance }
+  overlaps = Overlaps.of(original)
+  Rules { original, directions, overlaps, tolerance }
 }
 
 // A bound that's above a thousandth by less than this is floating-point noise. Without it, a point
@@ -77,6 +86,12 @@ fn Rules.direction_fault(self, rounded: Figure, contour: Size) -> Fault? {
   Fault { reason: :loses_direction, piece, at: @original.pieces[piece].curve.a }
 }
 
+fn contact_fault(contact: Contact) -> Fault {
+  meeting = contact.meetings[0]
+  reason: Reason = if contact.crossing == 0 { :touches } else { :crosses }
+  Fault { reason, piece: meeting.first, at: meeting.at, other: meeting.second }
+}
+
 // Lists the faults that involve these pieces, which are in rising order.
 pub fn Rules.faults_in(self, rounded: Figure, pieces: [Size]) -> List<Fault> {
   var contours = pieces.map(piece => rounded.pieces[piece].contour)
@@ -84,6 +99,10 @@ pub fn Rules.faults_in(self, rounded: Figure, pieces: [Size]) -> List<Fault> {
   var faults = contours.filter_map(contour => @direction_fault(rounded, contour))
   faults.append(pieces.filter_map(piece => extremum_fault(rounded, piece)))
   faults.append(pieces.filter_map(piece => @tolerance_fault(rounded, piece)))
+  for contact in @overlaps.new_among(@original, contacts.find(rounded, pieces)) {
+    faults.push(contact_fault(contact))
+  }
+
   faults
 }
 

@@ -1,0 +1,100 @@
+// Remembers where a glyph's contours met before rounding, to tell old contacts from new ones.
+import ./contacts { Contact, Meeting }
+import ./curve { Vector }
+import ./figure { Figure }
+
+// Strands that cross at a shallow angle move their crossing a long way when they're rounded. It's
+// still the same crossing if the original strands were within this many units all along that way.
+const corridor = 2.0
+
+// A contact may also slide this many pieces along each strand.
+const max_slide = 2
+
+// An original contact, at one of its meetings.
+data Overlap { id: Size, crossing: Int, at: Vector }
+
+// Each meeting is listed under its two pieces, in both orders.
+pub type Overlaps { by_pieces: Map<(Size, Size), List<Overlap>> }
+
+pub fn Overlaps.of(original: Figure) -> Overlaps {
+  var by_pieces = Map<(Size, Size), List<Overlap>>()
+  for id, found in contacts.find(original, original.indexes()) {
+    for contact in [found, found.mirrored()] {
+      for meeting in contact.meetings {
+        overlap = Overlap { id, crossing: contact.crossing, at: meeting.at }
+        by_pieces.get_or_insert((meeting.first, meeting.second), []).push(overlap)
+      }
+    }
+  }
+
+  Overlaps { by_pieces }
+}
+
+// An overlap that a meeting may have come from, and how many pieces away it is on each strand.
+data Candidate { overlap: Overlap, meeting: Meeting, first_offset: Int, second_offset: Int }
+
+fn Overlaps.candidates(self, original: Figure, contact: Contact) -> List<Candidate> {
+  var found = List<Candidate>()
+  for meeting in contact.meetings {
+    for first_offset in -max_slide..=max_slide {
+      for second_offset in -max_slide..=max_slide {
+        first = original.along(meeting.first, first_offset)
+        second = original.along(meeting.second, second_offset)
+        overlaps = @by_pieces.get((first, second)) else continue
+        for overlap in overlaps {
+          found.push(Candidate { overlap, meeting, first_offset, second_offset })
+        }
+      }
+    }
+  }
+
+  found.sorted_by(candidate => candidate.overlap.at.distance(candidate.meeting.at))
+}
+
+fn strand(figure: Figure, piece: Size, offset: Int) -> List<Size> {
+  List.filled_by(offset.abs() + 1, i => figure.along(piece, i * offset.sign()))
+}
+
+// Walks the first strand of the original from the new place to the old, watching the second.
+fn Candidate.is_same_place(self, original: Figure) -> Bool {
+  first = strand(original, @meeting.first, @first_offset)
+  second = strand(original, @meeting.second, @second_offset)
+  if first.any(piece => second.has(piece)) { return false }
+
+  // A position counts whole pieces from the meeting's, plus a parameter.
+  from = original.pieces[@meeting.first].curve.nearest(@meeting.at).t
+  to = F64(@first_offset) + original.pieces[first[first.size - 1]].curve.nearest(@overlap.at).t
+  samples = if @meeting.at.distance(@overlap.at) <= corridor { 1 } else { 32 }
+  for i in 0..samples {
+    position = from + (to - from) * F64(i) / F64(samples)
+    offset = position.floor().to_int() else panic("a position is finite")
+    point = original.pieces[original.along(@meeting.first, offset)].curve.at(position - F64(offset))
+    if second.all(piece => original.pieces[piece].curve.nearest(point).distance > corridor) {
+      return false
+    }
+  }
+
+  true
+}
+
+// Returns the contacts of a rounded glyph that the original didn't have. Any old contact may become
+// a touch, but a crossing needs an old crossing of its own that runs the same way.
+pub fn Overlaps.new_among(self, original: Figure, found: [Contact]) -> List<Contact> {
+  var taken = Set<Size>(), fresh = List<Contact>()
+  for contact in found {
+    is_touch = contact.crossing == 0
+    candidates = @candidates(original, contact)
+    source = candidates.first_where(candidate => {
+      is_free =
+        candidate.overlap.crossing == contact.crossing and not taken.has(candidate.overlap.id)
+      (is_touch or is_free) and candidate.is_same_place(original)
+    })
+
+    match source {
+      some(candidate) => if not is_touch { taken.add(candidate.overlap.id) }
+      none => fresh.push(contact)
+    }
+  }
+
+  fresh
+}

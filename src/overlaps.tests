@@ -1,0 +1,43 @@
+import ./drawing { draw }
+
+// Puts a shape with this lower edge, from left to right, over a slab whose top is at y = 0.
+fn over_slab(heights: [F64]) -> Figure {
+  var commands = "move -9 0; line -9 -50; line 900 -50; line 900 0; close; move 0 50"
+  for i, height in heights { commands.add("; line {100 * i} {height}") }
+  Figure.of(draw("{commands}; line {100 * heights.size} 50; close"))
+}
+
+fn new_contacts(before: [F64], after: [F64]) -> Int {
+  (original, rounded) = (over_slab(before), over_slab(after))
+  Overlaps.of(original).new_among(original, contacts.find(rounded, rounded.indexes())).size
+}
+
+test new_contacts {
+  [5.0, 0.4, 5.0], [5.0, 1.0, 5.0]   => 0
+  [5.0, 0.4, 5.0], [5.0, 0.0, 5.0]   => 1  // A gap becomes a touch.
+  [5.0, 0.4, 5.0], [5.0, -1.0, 5.0]  => 2  // A gap becomes two crossings.
+  [5.0, 0.0, 5.0], [5.0, 0.0, 5.0]   => 0
+  [5.0, 0.0, 5.0], [5.0, -1.0, 5.0]  => 2  // A touch becomes two crossings.
+  [5.0, -0.4, 5.0], [5.0, 0.0, 5.0]  => 0
+  [5.0, -0.4, 5.0], [5.0, 1.0, 5.0]  => 0
+  [5.0, -0.6, 5.0], [5.0, -1.0, 5.0] => 0
+}
+
+test "a shallow crossing may slide, even onto the next segment" {
+  expect new_contacts([1.4, 0.3, -0.2, -5.0], [1.0, -1.0, -1.0, -5.0]) == 0
+}
+
+test "one crossing can't account for three" {
+  expect new_contacts([1.0, 0.2, -0.2, -1.0], [1.0, -1.0, 1.0, -1.0]) == 2
+}
+
+test "crossings that vanish in one place don't excuse new ones in another" {
+  expect new_contacts([9.0, -0.4, 9.0, 0.4, 9.0], [9.0, 1.0, 9.0, -1.0, 9.0]) == 2
+}
+
+test "a loop may not turn inside out" {
+  original = Figure.of(draw("move 0 0; line 2 1; line 2 0; line 0 1; close"))
+  rounded = Figure.of(draw("move 0 1; line 2 0; line 2 1; line 0 0; close"))
+  expect Overlaps.of(original).new_among(original, contacts.find(rounded, rounded.indexes())).size
+    == 1
+}
