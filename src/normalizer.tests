@@ -71,6 +71,11 @@ test "a new crossing or touch is refused" {
   expect reasons(nearest_only(thin_ring)) == [:touches]
 }
 
+test "a small contour may not hop over another" {
+  drawing = "move 0 0.49; line 0 -50; line 100 -50; line 100 1.49; close; move 40 0.6; line 40 0.8; line 42 0.7; close"
+  expect reasons(nearest_only(drawing)).has(:jumps)
+}
+
 test "overlaps and touches that the designer drew are kept" {
   square = "move 0.2 0.2; line 10.3 0.2; line 10.3 10.4; line 0.2 10.4; close"
   other = each(

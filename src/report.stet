@@ -32,6 +32,7 @@ fn obstacle_line(glyph: Glyph, obstacle: Obstacle) -> Text {
     :turns_back => "would have an extremum with no point on it"
     :too_far(distance) => "would exceed the tolerance, straying up to {distance}"
     :crosses => "would cross {other_text(glyph, obstacle)}"
+    :jumps => "would jump to the other side of {other_text(glyph, obstacle)}"
     :touches => "would touch {other_text(glyph, obstacle)}"
   }
 

@@ -6,12 +6,13 @@ import ./deviation { Bound, Goal }
 import ./direction { Direction }
 import ./extrema
 import ./figure { Figure }
+import ./nesting { Neighbors }
 import ./overlaps { Overlaps }
 
 // Tolerances and reported deviations are in font units, to the thousandth.
 pub type Distance = Decimal(3)
 
-pub type Reason = loses_direction | turns_back | too_far(Distance) | crosses | touches
+pub type Reason = loses_direction | turns_back | too_far(Distance) | crosses | touches | jumps
 
 pub data Fault {
   reason: Reason,
@@ -24,6 +25,7 @@ pub type Rules {
   pub readonly original: Figure,
   directions: List<Direction>,
   overlaps: Overlaps,
+  neighbors: List<Neighbors>,
   tolerance: Distance,
 }
 
@@ -36,12 +38,15 @@ pub fn Rules.new(
   require directions.size == original.spans.size
 
   overlaps = Overlaps.of(original)
-  Rules { original, directions, overlaps, tolerance }
+  neighbors = nesting.neighbors(original, 2.0 * in_units(tolerance))
+  Rules { original, directions, overlaps, neighbors, tolerance }
 }
 
 // A bound that's above a thousandth by less than this is floating-point noise. Without it, a point
 // that moves by exactly the tolerance could be refused.
 const noise = 1e-6
+
+fn in_units(distance: Distance) -> F64 { F64(distance.units) / 1000.0 }
 
 fn round_up(distance: F64) -> Distance {
   Distance.units(((distance - noise) * 1000.0).ceil().to_int() else panic("a bound is finite"))
@@ -65,7 +70,7 @@ fn Rules.piece_deviation(self, rounded: Figure, piece: Size, goal: Goal) -> Boun
 }
 
 fn Rules.tolerance_fault(self, rounded: Figure, piece: Size) -> Fault? {
-  goal = Goal { enough: F64(@tolerance.units) / 1000.0 + noise / 2.0, slack: 0.005 }
+  goal = Goal { enough: in_units(@tolerance) + noise / 2.0, slack: 0.005 }
   bound = @piece_deviation(rounded, piece, goal)
   distance = round_up(bound.distance)
   if distance <= @tolerance { return none }
@@ -92,6 +97,12 @@ fn contact_fault(contact: Contact) -> Fault {
   Fault { reason, piece: meeting.first, at: meeting.at, other: meeting.second }
 }
 
+fn Rules.jump_fault(self, rounded: Figure, pair: Neighbors) -> Fault? {
+  if not pair.has_jumped(@original, rounded) { return none }
+  piece = rounded.spans[pair.contour].first
+  Fault { reason: :jumps, piece, at: @original.pieces[piece].curve.a, other: pair.wall_piece }
+}
+
 // Lists the faults that involve these pieces, which are in rising order.
 pub fn Rules.faults_in(self, rounded: Figure, pieces: [Size]) -> List<Fault> {
   var contours = pieces.map(piece => rounded.pieces[piece].contour)
@@ -101,6 +112,11 @@ pub fn Rules.faults_in(self, rounded: Figure, pieces: [Size]) -> List<Fault> {
   faults.append(pieces.filter_map(piece => @tolerance_fault(rounded, piece)))
   for contact in @overlaps.new_among(@original, contacts.find(rounded, pieces)) {
     faults.push(contact_fault(contact))
+  }
+
+  for pair in @neighbors {
+    if not contours.has(pair.contour) and not contours.has(pair.wall) { continue }
+    if @jump_fault(rounded, pair) is some(fault) { faults.push(fault) }
   }
 
   faults

@@ -1,0 +1,64 @@
+// Catches a tiny contour that hops right over another. No crossing is left to show for that, but a
+// hole may have become ink.
+import ./curve { Bounds }
+import ./figure { Figure }
+import ./outline { Point }
+import ./polyline { Stretch, contact_distance }
+
+// A contour, and another that's near enough for it to hop over.
+pub data Neighbors { contour: Size, wall: Size, wall_piece: Size }
+
+// All of a contour has to be within `distance` of a wall to get over it, so one point is tested.
+pub fn neighbors(original: Figure, distance: F64) -> List<Neighbors> {
+  var found = List<Neighbors>()
+  for contour, span in original.spans {
+    if original.direction(contour) == :neither { continue }
+    start = original.pieces[span.first].curve.a
+    for wall_piece, piece in original.pieces {
+      if piece.contour == contour { continue }
+      if piece.bounds.is_near(Bounds { low: start, high: start }, distance) {
+        found.push(Neighbors { contour, wall: piece.contour, wall_piece })
+      }
+    }
+  }
+
+  found.dedup_by(pair => (pair.contour, pair.wall))
+  found
+}
+
+fn stretch_winding(stretch: Stretch, point: Point) -> Int? {
+  if stretch.chord.distance_to(point) > contact_distance + stretch.sag() {
+    return stretch.chord.winding(point)
+  }
+
+  if stretch.is_one_edge() { return none }
+  halves = stretch.halves()
+  (try stretch_winding(halves[0], point)) + (try stretch_winding(halves[1], point))
+}
+
+// Counts the turns that a contour makes round a point. Returns none if the point is on it.
+fn winding(figure: Figure, contour: Size, point: Point) -> Int? {
+  var turns = 0
+  for piece in figure.spans[contour].indexes() {
+    turns += try stretch_winding(Stretch.whole(figure.pieces[piece].curve), point)
+  }
+
+  turns
+}
+
+fn Neighbors.side(self, figure: Figure, piece: Size) -> Int? {
+  winding(figure, @wall, figure.pieces[piece].curve.at(0.5).to_point())
+}
+
+// True if each piece whose middle is clear of the wall has changed sides.
+pub fn Neighbors.has_jumped(self, original: Figure, rounded: Figure) -> Bool {
+  var has_changed = false
+  for piece in original.spans[@contour].indexes() {
+    before = @side(original, piece) else continue
+    after = @side(rounded, piece) else continue
+    if before == after { return false }
+    has_changed = true
+  }
+
+  has_changed
+}
