@@ -13,7 +13,8 @@ data Options {
   file: cli.FileOrDash,     // the glyphs to read, or - for standard input
   out: cli.File?,           // write the outlines here, and not to standard output
   tolerance: Distance = 1,  // how far an outline may stray, in font units
-} where tolerance >= 0, "--tolerance can't be negative"
+  reach: Int = 2,           // how far from the nearest grid point to look for a better one
+} where tolerance >= 0, "--tolerance can't be negative", reach >= 0, "--reach can't be negative"
 
 Options is cli.Cli {
   file as "FILE", out as "-o --out FILE", tolerance as "-t --tolerance UNITS"
@@ -48,7 +49,7 @@ fn run(options: Options) -> u8 {
 
   if overwrites_input(options) { fail Failure.bad_input("--out would overwrite the input") }
   file = read_glyphs(options.file.path())
-  limits = Limits { tolerance: options.tolerance }
+  limits = Limits { tolerance: options.tolerance, reach: options.reach }
   outcomes = cores.map(file.glyphs, glyph => normalizer.normalize(glyph.contours, limits))
   io.save_or_print(options.out?.path(), add => {
     add(file.preamble)

@@ -68,6 +68,16 @@ test "normalizes what it can, keeps the rest as written, and says where and why"
   })
 }
 
+test "--reach 0 turns the search off, and the report names both sides of a touch" with scenarios {
+  ring = "glyph o;move 0.6 0;line 50 0;line 0.6 50;close;move 1.2 9;line 1.2 30;line 20 9;close"
+  with_tool(() => {
+    expect run_command("-", input: ring.replace(";", "\n")).exit_code == 0
+    expect run_command("- --reach 0", input: ring.replace(";", "\n")).stderr.lines()[1]
+      == "  line 5, near (1, 9): contour 1 would touch contour 2 (line 7)"
+    expect run_command("in --reach=-1").exit_code == 2
+  })
+}
+
 test "a bad tolerance is refused" with scenarios {
   with_tool(() => {
     expect run_command("in -t {each("-1", "nan", "0.0001")}").exit_code == 2

@@ -1,4 +1,4 @@
-// Normalizes one glyph: splits it at its extrema, rounds it, and checks the result.
+// Normalizes one glyph: splits it at its extrema, rounds it, mends it, and checks the result.
 import ./curve { Vector }
 import ./direction
 import ./extrema
@@ -6,8 +6,10 @@ import ./figure { Figure }
 import ./grid
 import ./outline { Contour }
 import ./rules { Distance, Reason, Rules }
+import ./search
 
-pub data Limits { tolerance: Distance }
+// `reach` is how many units the search may move a point each way from its nearest grid point.
+pub data Limits { tolerance: Distance, reach: Int }
 
 // A segment of the glyph as it was read.
 pub data Origin { contour: Size, segment: Size }
@@ -51,7 +53,8 @@ pub fn normalize(contours: [Contour], limits: Limits) -> Outcome {
   splits = contours.map(contour => extrema.split(contour))
   original = Figure.of(splits.map(split => split.contour))
   rules = Rules(original, contours.map(contour => direction.of(contour)), limits.tolerance)
-  rounded = grid.nearest_figure(rules.original)
+  var rounded = grid.nearest_figure(rules.original)
+  search.repair(edit rounded, rules, limits.reach)
 
   faults = rules.faults(rounded)
   if not faults.is_empty() {

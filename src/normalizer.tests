@@ -1,7 +1,11 @@
 import ./drawing { draw }
 
 fn nearest_only(commands: Str, tolerance: Distance = 1) -> Outcome {
-  normalize(draw(commands), Limits { tolerance })
+  normalize(draw(commands), Limits { tolerance, reach: 0 })
+}
+
+fn searched(commands: Str, tolerance: Distance = 1) -> Outcome {
+  normalize(draw(commands), Limits { tolerance, reach: 2 })
 }
 
 fn reasons(outcome: Outcome) -> List<Reason> {
@@ -102,4 +106,40 @@ test "the exact check refuses a lost contour, a flip, a fraction and a missing e
       )
     ),
   )
+}
+
+test "the search mends each kind of fault" {
+  drawing = each(
+    tip_by_slope,
+    thin_ring,
+    "move 0 0.4; line 10 1.4; line 4 0.6; close",
+    "move 0.1 0.1; line 0.4 0.1; line 0.4 0.4; line 0.1 0.4; close",
+    "move 0 0; cubic 10.6 30 0.4 60 10.4 90; line -9 90; close",
+    "move 0 0.49; line 0 -50; line 100 -50; line 100 1.49; close; move 40 0.6; line 40 0.8; line 42 0.7; close",
+  )
+  expect reasons(nearest_only(drawing)) != []
+  expect reasons(searched(drawing)) == []
+}
+
+test "a handle slides along the curve to meet a tight tolerance" {
+  drawing = "move 0 0; quad 70.4 34.6 100 100; line 0 100; close"
+  expect reasons(nearest_only(drawing, 0.15)) != []
+  expect contours_of(searched(drawing, 0.15))
+    == draw("move 0 0; quad 70 34 100 100; line 0 100; close")
+}
+
+test "a stem that has to move stays upright" {
+  expect contours_of(searched(thin_ring)) == draw(
+    "move 0 0; line 50 0; line 50 50; line 0 50; close; move 1 9; line 1 40; line 40 40; line 40 9; close"
+  )
+}
+
+test "when no nearby points work, the fault that's left is the cause" {
+  expect reasons(searched(thin_ring, 0.45)) == [:touches]
+}
+
+test "the search stays within the range of coordinates" {
+  drawing = "move 1e6 0; line 1e6 9; line 999999.9 9; line 999999.9 0; close"
+  expect contours_of(searched(drawing))
+    == draw("move 1e6 0; line 1e6 9; line 999999 9; line 999999 0; close")
 }

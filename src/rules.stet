@@ -19,6 +19,7 @@ pub data Fault {
   piece: Size,  // Where it is, for the report.
   at: Vector,
   other: Size? = none,  // The piece that it runs into.
+  pieces: List<Size>,   // All the pieces that take part.
 }
 
 pub type Rules {
@@ -26,7 +27,7 @@ pub type Rules {
   directions: List<Direction>,
   overlaps: Overlaps,
   neighbors: List<Neighbors>,
-  tolerance: Distance,
+  pub readonly tolerance: Distance,
 }
 
 // `directions` come from the contours as they were read, and `original` has their extrema added.
@@ -74,7 +75,7 @@ fn Rules.tolerance_fault(self, rounded: Figure, piece: Size) -> Fault? {
   bound = @piece_deviation(rounded, piece, goal)
   distance = round_up(bound.distance)
   if distance <= @tolerance { return none }
-  Fault { reason: :too_far(distance), piece, at: bound.at }
+  Fault { reason: :too_far(distance), piece, at: bound.at, pieces: [piece] }
 }
 
 fn extremum_fault(rounded: Figure, piece: Size) -> Fault? {
@@ -82,25 +83,37 @@ fn extremum_fault(rounded: Figure, piece: Size) -> Fault? {
     return none
   }
 
-  Fault { reason: :turns_back, piece, at: rounded.pieces[piece].curve.at(0.5) }
+  Fault { reason: :turns_back, piece, at: rounded.pieces[piece].curve.at(0.5), pieces: [piece] }
 }
 
 fn Rules.direction_fault(self, rounded: Figure, contour: Size) -> Fault? {
   if direction.is_kept(@directions[contour], rounded.direction(contour)) { return none }
-  piece = rounded.spans[contour].first
-  Fault { reason: :loses_direction, piece, at: @original.pieces[piece].curve.a }
+  pieces = rounded.spans[contour].indexes()
+  piece = pieces[0]
+  Fault { reason: :loses_direction, piece, at: @original.pieces[piece].curve.a, pieces }
 }
 
 fn contact_fault(contact: Contact) -> Fault {
   meeting = contact.meetings[0]
   reason: Reason = if contact.crossing == 0 { :touches } else { :crosses }
-  Fault { reason, piece: meeting.first, at: meeting.at, other: meeting.second }
+  pieces = Set.of(
+    contact.meetings.map(each => each.first) + contact.meetings.map(each => each.second)
+  ).keys()
+  Fault { reason, piece: meeting.first, at: meeting.at, other: meeting.second, pieces }
 }
 
 fn Rules.jump_fault(self, rounded: Figure, pair: Neighbors) -> Fault? {
   if not pair.has_jumped(@original, rounded) { return none }
-  piece = rounded.spans[pair.contour].first
-  Fault { reason: :jumps, piece, at: @original.pieces[piece].curve.a, other: pair.wall_piece }
+  var pieces = rounded.spans[pair.contour].indexes()
+  piece = pieces[0]
+  pieces.push(pair.wall_piece)
+  Fault {
+    reason: :jumps,
+    piece,
+    at: @original.pieces[piece].curve.a,
+    other: pair.wall_piece,
+    pieces,
+  }
 }
 
 // Lists the faults that involve these pieces, which are in rising order.

@@ -1,0 +1,121 @@
+// Looks for nearby grid points that mend the faults of the nearest ones.
+//
+// It takes one fault at a time, and searches best-first over moves of the points that shape it.
+// Nothing here has to be right for the rules to hold, since they're checked again afterward.
+import ./figure { Figure }
+import ./grid
+import ./moves { Freedom, Neighborhood, Shift }
+import ./outline { Coordinate, Point, unit }
+import ./rules { Fault, Rules }
+
+// The most arrangements to try for one fault, at each Freedom.
+const trials_per_fault = 400
+
+// How bad some faults are. `excess` is how far they're over the tolerance, which only guides.
+data Score { strays: Int = 0, others: Int = 0, excess: Int = 0 }
+
+fn score_of(faults: [Fault], rules: Rules) -> Score {
+  var score = Score {}
+  for fault in faults {
+    if fault.reason is :too_far(distance) {
+      score.strays += 1
+      score.excess += (distance - rules.tolerance).units
+    } else {
+      // Counting pieces rewards pulling a long contact apart a bit at a time.
+      score.others += fault.pieces.size
+    }
+  }
+
+  score
+}
+
+// One kind of fault is never traded for the other, so what's left shows the designer the cause.
+fn Score.improves_on(self, other: Score) -> Bool {
+  @strays <= other.strays
+    and @others <= other.others
+    and @strays + @others < other.strays + other.others
+}
+
+// A fault weighs as much as a fifth of a unit of excess.
+fn Score.weight(self) -> Int { 200 * (@strays + @others) + @excess }
+
+// Positions for a Neighborhood's points.
+type Arrangement = List<Point>
+
+data Trial { points: Arrangement, weight: Int }
+
+// Returns none if that would take a point more than `reach` from its nearest grid point.
+fn shifted(points: [Point], shifts: [Shift], ideal: [Point], reach: Int) -> Arrangement? {
+  var moved = copy points
+  for shift in shifts {
+    value = try Coordinate.of(moved[shift.point].on(shift.axis) + shift.way * unit)
+    if (value - grid.nearest(ideal[shift.point].on(shift.axis))).abs() / unit > reach {
+      return none
+    }
+
+    moved[shift.point].set(shift.axis, value)
+  }
+
+  moved
+}
+
+// How much a move adds to the sum of the points' squared distances from where they belong.
+fn added_displacement(points: [Point], shifts: [Shift], ideal: [Point]) -> Int {
+  shifts.sum(shift => {
+    offset = points[shift.point].on(shift.axis) - ideal[shift.point].on(shift.axis)
+    2 * offset * shift.way + unit
+  })
+}
+
+fn arrange(edit rounded: Figure, neighborhood: Neighborhood, points: [Point]) {
+  for index, id in neighborhood.points {
+    if rounded.point(id) != points[index] { rounded.move(id, points[index]) }
+  }
+}
+
+// Keeps the first arrangement that's an improvement, trying small displacements first. If there's
+// none, it leaves the figure as it was.
+fn improve(edit rounded: Figure, rules: Rules, fault: Fault, freedom: Freedom, reach: Int) {
+  neighborhood = moves.around(rules.original, fault.pieces, freedom)
+  pieces = neighborhood.affected_pieces(rounded)
+  faults = rules.faults_in(rounded, pieces)
+
+  // An earlier repair may have mended this one too.
+  if not faults.any(each => each.pieces.any(piece => fault.pieces.has(piece))) { return }
+
+  to_beat = score_of(faults, rules)
+  ideal = neighborhood.points.map(id => rules.original.point(id))
+  start = neighborhood.points.map(id => rounded.point(id))
+  var seen = Set.of([start])
+  var frontier: List<Trial> = [Trial { points: start, weight: to_beat.weight() }]
+  while seen.size <= trials_per_fault
+      and frontier.find_min_by(trial => trial.weight) is some(best) {
+    from = frontier.remove(best).points
+    for shifts in neighborhood.moves.sorted_by(shifts => added_displacement(from, shifts, ideal)) {
+      points = shifted(from, shifts, ideal, reach) else continue
+      if seen.has(points) { continue }
+      arrange(edit rounded, neighborhood, points)
+      score = score_of(rules.faults_in(rounded, pieces), rules)
+      if score.improves_on(to_beat) { return }
+      seen.add(points)
+      if seen.size > trials_per_fault { break }
+      frontier.push(Trial { points, weight: score.weight() })
+    }
+  }
+
+  arrange(edit rounded, neighborhood, start)
+}
+
+// Moves points by up to `reach` units each way from their nearest grid points, until there are no
+// faults or nothing helps.
+pub fn repair(edit rounded: Figure, rules: Rules, reach: Int) {
+  var faults = rules.faults(rounded)
+  for freedom in Freedom.all {
+    while not faults.is_empty() {
+      before = score_of(faults, rules)
+      for fault in faults { improve(edit rounded, rules, fault, freedom, reach) }
+      faults = rules.faults(rounded)
+      if not score_of(faults, rules).improves_on(before) { break }
+    }
+  }
+}
