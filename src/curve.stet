@@ -113,10 +113,18 @@ pub fn Curve.nearest(self, target: Vector) -> Foot {
     turn = right.minus(middle).minus(middle.minus(left))
     step = slope / (3.0 * tangent.dot(tangent) + 2.0 * offset.dot(turn))
     if step.abs() < 1e-11 or high - low < 1e-6 { break }
-    t = if low < t - step < high { t - step } else { (low + high) / 2.0 }
+    t = step_within(t - step, low, high)
   }
 
   @nearer(@nearer(@nearer(best, t, target), 0.0, target), 1.0, target)
+}
+
+// A step past an end of the curve goes most of the way there. It stops short because a curve can
+// have no speed at its end, and then the next step would have no direction.
+fn step_within(t: F64, low: F64, high: F64) -> F64 {
+  if low < t < high { return t }
+  share = if t <= 0.0 and low == 0.0 { 0.01 } else if t >= 1.0 and high == 1.0 { 0.99 } else { 0.5 }
+  low + (high - low) * share
 }
 
 fn Curve.nearer(self, foot: Foot, t: F64, target: Vector) -> Foot {

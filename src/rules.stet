@@ -70,7 +70,7 @@ fn Rules.piece_deviation(self, rounded: Figure, piece: Size, goal: Goal) -> Boun
   Bound { ..worse, distance: min(worse.distance, gap) }
 }
 
-fn Rules.tolerance_fault(self, rounded: Figure, piece: Size) -> Fault? {
+pub fn Rules.tolerance_fault(self, rounded: Figure, piece: Size) -> Fault? {
   goal = Goal { enough: in_units(@tolerance) + noise / 2.0, slack: 0.005 }
   bound = @piece_deviation(rounded, piece, goal)
   distance = round_up(bound.distance)

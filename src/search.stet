@@ -44,6 +44,9 @@ type Arrangement = List<Point>
 
 data Trial { points: Arrangement, weight: Int }
 
+// A search that found nothing, which isn't worth repeating until something near it changes.
+data DeadEnd { freedom: Freedom, pieces: List<Size>, start: Arrangement, score: Score }
+
 // Returns none if that would take a point more than `reach` from its nearest grid point.
 fn shifted(points: [Point], shifts: [Shift], ideal: [Point], reach: Int) -> Arrangement? {
   var moved = copy points
@@ -73,9 +76,23 @@ fn arrange(edit rounded: Figure, neighborhood: Neighborhood, points: [Point]) {
   }
 }
 
+// If the fault is that a piece strays, and it still does, returns by how much. Most trials end
+// here, which spares them the slower rules.
+fn remaining_excess(rounded: Figure, rules: Rules, fault: Fault) -> Int? {
+  if fault.reason is not :too_far(_) { return none }
+  score_of([try rules.tolerance_fault(rounded, fault.piece)], rules).excess
+}
+
 // Keeps the first arrangement that's an improvement, trying small displacements first. If there's
 // none, it leaves the figure as it was.
-fn improve(edit rounded: Figure, rules: Rules, fault: Fault, freedom: Freedom, reach: Int) {
+fn improve(
+  edit rounded: Figure,
+  rules: Rules,
+  fault: Fault,
+  freedom: Freedom,
+  reach: Int,
+  edit dead_ends: Set<DeadEnd>,
+) {
   neighborhood = moves.around(rules.original, fault.pieces, freedom)
   pieces = neighborhood.affected_pieces(rounded)
   faults = rules.faults_in(rounded, pieces)
@@ -86,6 +103,9 @@ fn improve(edit rounded: Figure, rules: Rules, fault: Fault, freedom: Freedom, r
   to_beat = score_of(faults, rules)
   ideal = neighborhood.points.map(id => rules.original.point(id))
   start = neighborhood.points.map(id => rounded.point(id))
+  dead_end = DeadEnd { freedom, pieces: fault.pieces, start, score: to_beat }
+  if dead_ends.has(dead_end) { return }
+
   var seen = Set.of([start])
   var frontier: List<Trial> = [Trial { points: start, weight: to_beat.weight() }]
   while seen.size <= trials_per_fault
@@ -95,7 +115,11 @@ fn improve(edit rounded: Figure, rules: Rules, fault: Fault, freedom: Freedom, r
       points = shifted(from, shifts, ideal, reach) else continue
       if seen.has(points) { continue }
       arrange(edit rounded, neighborhood, points)
-      score = score_of(rules.faults_in(rounded, pieces), rules)
+      score = match remaining_excess(rounded, rules, fault) {
+        some(excess) => Score { ..to_beat, excess }
+        none => score_of(rules.faults_in(rounded, pieces), rules)
+      }
+
       if score.improves_on(to_beat) { return }
       seen.add(points)
       if seen.size > trials_per_fault { break }
@@ -104,16 +128,20 @@ fn improve(edit rounded: Figure, rules: Rules, fault: Fault, freedom: Freedom, r
   }
 
   arrange(edit rounded, neighborhood, start)
+  dead_ends.add(dead_end)
 }
 
 // Moves points by up to `reach` units each way from their nearest grid points, until there are no
 // faults or nothing helps.
 pub fn repair(edit rounded: Figure, rules: Rules, reach: Int) {
-  var faults = rules.faults(rounded)
+  var faults = rules.faults(rounded), dead_ends = Set<DeadEnd>()
   for freedom in Freedom.all {
     while not faults.is_empty() {
       before = score_of(faults, rules)
-      for fault in faults { improve(edit rounded, rules, fault, freedom, reach) }
+      for fault in faults {
+        improve(edit rounded, rules, fault, freedom, reach, edit dead_ends)
+      }
+
       faults = rules.faults(rounded)
       if not score_of(faults, rules).improves_on(before) { break }
     }
