@@ -77,8 +77,8 @@ pub fn find(figure: Figure, pieces: [Size]) -> List<Contact> {
     done.add(index)
     piece = figure.pieces[index]
     if piece.is_point { continue }
-    for other_index, other in figure.pieces {
-      if not piece.bounds.is_near(other.bounds, contact_distance) { continue }
+    for other_index in figure.pieces_near(piece.bounds, contact_distance) {
+      other = figure.pieces[other_index]
       if other.is_point or done.has(other_index) { continue }
       var steps = List<(Size, Size)>()
       find_meeting_steps(Stretch.whole(piece.curve), Stretch.whole(other.curve), edit steps)

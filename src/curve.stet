@@ -134,16 +134,16 @@ fn Curve.nearer(self, foot: Foot, t: F64, target: Vector) -> Foot {
 
 pub data Bounds { low: Vector, high: Vector }
 
+pub fn Vector.bounds(self) -> Bounds { Bounds { low: self, high: self } }
+
 pub fn Curve.bounds(self) -> Bounds {
+  @a.bounds().union(@b.bounds()).union(@c.bounds()).union(@d.bounds())
+}
+
+pub fn Bounds.union(self, other: Bounds) -> Bounds {
   Bounds {
-    low: Vector {
-      x: min(min(@a.x, @b.x), min(@c.x, @d.x)),
-      y: min(min(@a.y, @b.y), min(@c.y, @d.y)),
-    },
-    high: Vector {
-      x: max(max(@a.x, @b.x), max(@c.x, @d.x)),
-      y: max(max(@a.y, @b.y), max(@c.y, @d.y)),
-    },
+    low: Vector { x: min(@low.x, other.low.x), y: min(@low.y, other.low.y) },
+    high: Vector { x: max(@high.x, other.high.x), y: max(@high.y, other.high.y) },
   }
 }
 

@@ -3,7 +3,7 @@
 // Each part of the curve is paired with a part of a target, between the points nearest to its two
 // ends. Their `gap` bounds the distance for every point of the part, however poor the pairing is.
 // Parts are halved until that bound is small enough, or is close to a distance that really occurs.
-import ./curve { Bounds, Curve, Vector }
+import ./curve { Curve, Vector }
 
 // How far a bound may be above the true distance, in font units.
 pub const precision = 0.0002
@@ -32,7 +32,7 @@ fn Probe.sample(edit self, t: F64) -> Sample {
   point = @curve.at(t)
   var best = Sample { t, target: 0, target_t: 0.0, distance: F64.infinity() }
   for target, curve in @targets {
-    if not curve.bounds().is_near(Bounds { low: point, high: point }, best.distance) { continue }
+    if not curve.bounds().is_near(point.bounds(), best.distance) { continue }
     foot = curve.nearest(point)
     if foot.distance < best.distance {
       best = Sample { t, target, target_t: foot.t, distance: foot.distance }

@@ -16,7 +16,13 @@ pub data Piece {
 // The pieces of one contour.
 pub data Span { first: Size, size: Size }
 
-pub type Figure { pub readonly pieces: List<Piece>, pub readonly spans: List<Span> }
+const block_size = 32
+
+pub type Figure {
+  pub readonly pieces: List<Piece>,
+  pub readonly spans: List<Span>,
+  blocks: List<Bounds>,  // Each one holds the bounds of `block_size` consecutive pieces.
+}
 
 // Slot 0 is a piece's start, and the slots after it are its handles.
 pub data PointId { piece: Size, slot: Size }
@@ -46,10 +52,29 @@ pub fn Figure.of(contours: [Contour]) -> Figure {
     }
   }
 
-  Figure { pieces, spans }
+  var blocks = List<Bounds>()
+  for index, piece in pieces {
+    if index % block_size == 0 { blocks.push(piece.bounds) }
+    blocks[index / block_size] = blocks[index / block_size].union(piece.bounds)
+  }
+
+  Figure { pieces, spans, blocks }
 }
 
 pub fn Figure.indexes(self) -> List<Size> { List.filled_by(@pieces.size, i => i) }
+
+// Returns the pieces whose bounds are within `distance` of these, in rising order.
+pub fn Figure.pieces_near(self, bounds: Bounds, distance: F64) -> List<Size> {
+  var found = List<Size>()
+  for number, block in @blocks {
+    if not block.is_near(bounds, distance) { continue }
+    for index in number * block_size..min((number + 1) * block_size, @pieces.size) {
+      if @pieces[index].bounds.is_near(bounds, distance) { found.push(index) }
+    }
+  }
+
+  found
+}
 
 // Returns the piece that's `offset` places further round the same contour.
 pub fn Figure.along(self, piece: Size, offset: Int) -> Size {
@@ -84,6 +109,7 @@ pub fn Figure.move(edit self, id: PointId, to: Point) {
 
 fn Figure.refresh(edit self, piece: Size) {
   @pieces[piece] = Piece(@pieces[piece].segment, @end(piece), @pieces[piece].contour)
+  @blocks[piece / block_size] = @blocks[piece / block_size].union(@pieces[piece].bounds)
 }
 
 // Leaves out the pieces that have shrunk to a point, unless that's all there is of a contour.

@@ -1,6 +1,5 @@
 // Catches a tiny contour that hops right over another. No crossing is left to show for that, but a
 // hole may have become ink.
-import ./curve { Bounds }
 import ./figure { Figure }
 import ./outline { Point }
 import ./polyline { Stretch, contact_distance }
@@ -14,11 +13,9 @@ pub fn neighbors(original: Figure, distance: F64) -> List<Neighbors> {
   for contour, span in original.spans {
     if original.direction(contour) == :neither { continue }
     start = original.pieces[span.first].curve.a
-    for wall_piece, piece in original.pieces {
-      if piece.contour == contour { continue }
-      if piece.bounds.is_near(Bounds { low: start, high: start }, distance) {
-        found.push(Neighbors { contour, wall: piece.contour, wall_piece })
-      }
+    for wall_piece in original.pieces_near(start.bounds(), distance) {
+      wall = original.pieces[wall_piece].contour
+      if wall != contour { found.push(Neighbors { contour, wall, wall_piece }) }
     }
   }
 

@@ -54,9 +54,12 @@ pub fn normalize(contours: [Contour], limits: Limits) -> Outcome {
   original = Figure.of(splits.map(split => split.contour))
   rules = Rules(original, contours.map(contour => direction.of(contour)), limits.tolerance)
   var rounded = grid.nearest_figure(rules.original)
-  search.repair(edit rounded, rules, limits.reach)
+  var faults = rules.faults(rounded)
+  if not faults.is_empty() {
+    search.repair(edit rounded, rules, faults, limits.reach)
+    faults = rules.faults(rounded)
+  }
 
-  faults = rules.faults(rounded)
   if not faults.is_empty() {
     origins = origins_of(splits)
     return :refused(faults.map(fault => {

@@ -133,8 +133,8 @@ fn improve(
 
 // Moves points by up to `reach` units each way from their nearest grid points, until there are no
 // faults or nothing helps.
-pub fn repair(edit rounded: Figure, rules: Rules, reach: Int) {
-  var faults = rules.faults(rounded), dead_ends = Set<DeadEnd>()
+pub fn repair(edit rounded: Figure, rules: Rules, found: [Fault], reach: Int) {
+  var faults = copy found, dead_ends = Set<DeadEnd>()
   for freedom in Freedom.all {
     while not faults.is_empty() {
       before = score_of(faults, rules)
