@@ -37,11 +37,7 @@ pub fn Chord.winding(self, point: Point) -> Int {
 }
 
 pub fn Chord.distance_to(self, point: Point) -> F64 {
-  (start, end, target) = (Vector.of(@start), Vector.of(@end), Vector.of(point))
-  if @start == @end { return start.distance(target) }
-  along = end.minus(start)
-  start.mix(end, (target.minus(start).dot(along) / along.dot(along)).clamp(0.0, 1.0))
-    .distance(target)
+  Vector.of(point).distance_to_line(Vector.of(@start), Vector.of(@end))
 }
 
 // Where two chords come closest, and how close that is.

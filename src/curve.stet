@@ -30,6 +30,13 @@ pub fn Vector.distance(self, other: Vector) -> F64 {
   offset.dot(offset).sqrt()
 }
 
+// The distance to the nearest point of the straight segment from `start` to `end`.
+pub fn Vector.distance_to_line(self, start: Vector, end: Vector) -> F64 {
+  if start == end { return @distance(start) }
+  along = end.minus(start)
+  @distance(start.mix(end, (@minus(start).dot(along) / along.dot(along)).clamp(0.0, 1.0)))
+}
+
 // The polar form of a Bézier curve, which takes one parameter for each degree. With `from` for some
 // of them and `to` for the rest, it gives a control point of the curve's part from `from` to `to`.
 fn blossom(points: [Vector], parameters: [F64]) -> Vector {
@@ -88,6 +95,10 @@ pub fn Curve.gap(self, other: Curve) -> F64 {
 // eighth of the largest second derivative.
 pub fn Curve.sag(self) -> F64 {
   0.75 * max(@b.minus(@a).distance(@c.minus(@b)), @c.minus(@b).distance(@d.minus(@c)))
+}
+
+pub fn Curve.is_straight(self, within: F64) -> Bool {
+  @b.distance_to_line(@a, @d) <= within and @c.distance_to_line(@a, @d) <= within
 }
 
 // A point on a curve, and its distance from some other point.

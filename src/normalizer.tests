@@ -2,7 +2,7 @@ import math { tau }
 import random
 import ./drawing { draw }
 import ./model
-import ./outline { Point, Segment }
+import ./outline { Point, Segment, unit }
 
 fn nearest_only(commands: Str, tolerance: Distance = 1) -> Outcome {
   normalize(draw(commands), Limits { tolerance, reach: 0 })
@@ -206,4 +206,35 @@ test "the search saves most of the rings that the nearest points spoil" {
   saved =
     spoiled.count(ring => normalize(ring, Limits { tolerance: 1, reach: 2 }) is :normalized(_, _))
   expect spoiled.size >= 10 and 10 * saved >= 9 * spoiled.size
+}
+
+test "long curves that double back along a straight line are quick" {
+  spike = "move 2e-6 3e-6; cubic 3e-6 0 0 5e-6 -999999.999999 4e-6; cubic -1e6 5e-6 4e-6 2e-6 3e-6 0; close"
+  expect reasons(nearest_only("{spike}; {spike}; {spike}"))
+    == [:loses_direction, :loses_direction, :loses_direction]
+}
+
+// Quarter units on a small grid, where ties, cusps, repeated points and shared edges are common.
+// Curves that coincide cost time by their size, so test/large.sh tries the largest of those.
+type Quarters = Int where -6 <= it <= 6
+type Stroke = List<(Quarters, Quarters)> where 1 <= it.size <= 3
+type Doodle = List<Stroke> where 1 <= it.size <= 3
+
+fn contour_of(doodle: Doodle) -> Contour {
+  Contour {
+    segments: doodle.map(stroke => {
+      points = stroke.map(((x, y)) => Point { x: x * unit / 4, y: y * unit / 4 })
+      Segment { start: points[0], handles: copy points[1..] }
+    }),
+  }
+}
+
+test "a degenerate glyph is refused, or stays within its bound" (first: Doodle, second: Doodle) {
+  set_time_limit(120s)
+  before = [contour_of(first), contour_of(second)]
+  :normalized(after, deviation) = normalize(before, Limits { tolerance: 1, reach: 0 }) else return
+  for i in 0..2 {
+    expect model.sampled_distance(before[i], after[i]) <= F64(deviation.units) / 1000.0 + 0.003
+    expect model.sampled_distance(after[i], before[i]) <= F64(deviation.units) / 1000.0 + 0.003
+  }
 }

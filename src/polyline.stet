@@ -19,8 +19,10 @@ fn Stretch.new(curve: Curve, steps: Size, from: Size, to: Size) -> Stretch {
   Stretch { curve, steps, from, to, chord: Chord { start: ends[0], end: ends[1] } }
 }
 
-// A part that covers 1 / n of the parameters sags by at most 1 / n² of what the whole curve does.
 fn step_count(curve: Curve) -> Size {
+  if curve.is_straight(flatness) { return 1 }
+
+  // A part that covers 1 / n of the parameters sags by at most 1 / n² of what the whole curve does.
   max((curve.sag() / flatness).sqrt().ceil().to_int(0, 1 << 32) else panic("a curve is finite"), 1)
 }
 
