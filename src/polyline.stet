@@ -1,8 +1,8 @@
 // Follows each piece with a chain of short edges, which are only worked out where they're needed.
-import arrays
 import ./chord { Chord }
 import ./curve { Curve }
 import ./figure { Figure }
+import ./outline { Point }
 
 // A chain is never farther than this from its curve, apart from rounding to millionths.
 const flatness = 0.00002
@@ -14,9 +14,13 @@ pub const contact_distance = 0.0001
 // The edges of one piece's chain from `from` up to `to`, with the chord between their ends.
 pub data Stretch { curve: Curve, steps: Size, from: Size, to: Size, chord: Chord }
 
+fn vertex(curve: Curve, step: Size, steps: Size) -> Point {
+  curve.at(F64(step) / F64(steps)).to_point()
+}
+
 fn Stretch.new(curve: Curve, steps: Size, from: Size, to: Size) -> Stretch {
-  ends = arrays.map([from, to], step => curve.at(F64(step) / F64(steps)).to_point())
-  Stretch { curve, steps, from, to, chord: Chord { start: ends[0], end: ends[1] } }
+  chord = Chord { start: vertex(curve, from, steps), end: vertex(curve, to, steps) }
+  Stretch { curve, steps, from, to, chord }
 }
 
 fn step_count(curve: Curve) -> Size {
@@ -40,7 +44,7 @@ pub fn Stretch.sag(self) -> F64 {
 
 pub fn Stretch.halves(self) -> [Stretch; 2] {
   middle = (@from + @to) / 2
-  point = @curve.at(F64(middle) / F64(@steps)).to_point()
+  point = vertex(@curve, middle, @steps)
   [
     Stretch { ..self, to: middle, chord: Chord { ..@chord, end: point } },
     Stretch { ..self, from: middle, chord: Chord { ..@chord, start: point } },

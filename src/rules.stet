@@ -1,5 +1,4 @@
 // Compares a rounded glyph with its original, and lists each place where it breaks a rule.
-import arrays
 import ./contacts { Contact }
 import ./curve { Curve, Vector }
 import ./deviation { Bound, Goal }
@@ -55,7 +54,8 @@ fn round_up(distance: F64) -> Distance {
 
 // A piece's ends may slide along the outline, so it's also compared with the pieces on each side.
 fn curves_around(figure: Figure, piece: Size) -> [Curve; 3] {
-  arrays.map([0, -1, 1], offset => figure.pieces[figure.along(piece, offset)].curve)
+  (before, after) = (figure.along(piece, -1), figure.along(piece, 1))
+  [figure.pieces[piece].curve, figure.pieces[before].curve, figure.pieces[after].curve]
 }
 
 // Bounds the distance in both directions, from the rounded piece to the original outline and from
