@@ -17,7 +17,10 @@ data Options {
 } where tolerance >= 0, "--tolerance can't be negative", reach >= 0, "--reach can't be negative"
 
 Options is cli.Cli {
-  file as "FILE", out as "-o --out FILE", tolerance as "-t --tolerance UNITS"
+  file as "FILE",
+  out as "-o --out FILE",
+  tolerance as "-t --tolerance UNITS",
+  reach as "--reach UNITS"
 }
 
 // The ways that a run can fail. Each one holds the message for the user.

@@ -48,6 +48,7 @@ pub fn normalize(contours: [Contour], limits: Limits) -> Outcome {
     keeps_exact_rules(contours, after) and deviation <= limits.tolerance
   }
 
+  claim if result is :normalized(_, _) { last Rules.faults returned [] }
   claim if result is :refused(obstacles) { obstacles.size > 0 }
 
   splits = contours.map(contour => extrema.split(contour))
