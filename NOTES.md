@@ -17,4 +17,17 @@
 3. No part of a curve strays farther than my tolerance, or farther than the report says.
 4. In a glyph that was normalized, every point is on whole units, and every extremum has a point.
 5. A glyph that can't be normalized is left exactly as I drew it, and I'm told where and why.
-6. My input file is never overwritten.
+6. The file that I name as the input is never overwritten.
+
+## Other rules
+- Handles are rounded as well as on-curve points. Halves round up, even below zero.
+- A segment that rounds to no length is dropped, so an extremum very near a point merges with it.
+- Lines stay lines, quadratics stay quadratics and cubics stay cubics. A contour keeps its start.
+- A contour may not flatten to zero area, double back along itself where it didn't, or hop to the
+  other side of a neighbor.
+- A smooth join may get a slight kink. A level or upright line or handle only tilts if the search
+  found nothing else.
+- The reasons given for an unchanged glyph are the faults that the search couldn't mend.
+- Comments and blank lines are kept. In a normalized glyph, those inside a contour move ahead of it.
+- Output has LF line ends and no byte-order mark, even in an unchanged glyph.
+- A syntax error anywhere stops the run, and nothing is written. Glyph names may repeat.
