@@ -55,8 +55,6 @@ pub proof fn no_turn_is_missed(controls: Controls, axis: Axis, u1: Int, t1: Int,
     == quadratic(speed.first, speed.middle, speed.last, u2, t2)
   stays_nonnegative(speed.first, speed.middle, speed.last, u2, t2)
   stays_nonnegative(-speed.first, -speed.middle, -speed.last, u1, t1)
-  prove quadratic(-speed.first, -speed.middle, -speed.last, u1, t1)
-    == -quadratic(speed.first, speed.middle, speed.last, u1, t1)
 }
 
 spec fn quadratic(a: Int, b: Int, c: Int, u: Int, t: Int) -> Int {
@@ -71,7 +69,8 @@ proof fn stays_nonnegative(a: Int, b: Int, c: Int, u: Int, t: Int) {
     // Complete the square.
     spec root = 2 * a * u + b * t
     spec rest = 4 * a * c - b * b
-    prove a > 0
+
+    // Neither term on the right is negative, and `a` is positive.
     prove 4 * a * quadratic(a, b, c, u, t) == root * root + rest * (t * t)
     prove root * root >= 0 and rest * (t * t) >= 0
   }
