@@ -78,6 +78,15 @@ test "--reach 0 turns the search off, and the report names both sides of a touch
   })
 }
 
+test "--reach limits how far a handle may slide" with scenarios {
+  // The only handle that fits is two units from the nearest grid point.
+  curve = "glyph a\nmove 0 0\nquad 36.4 7.5 100 20\nline 0 20\nclose\n"
+  with_tool(() => {
+    expect run_command("- -t 0.05 --reach 1", input: curve).stdout == curve
+    expect run_command("- -t 0.05", input: curve).stdout.contains("quad 34 7 100 20")
+  })
+}
+
 test "a bad tolerance is refused" with scenarios {
   with_tool(() => {
     expect run_command("in -t {each("-1", "nan", "0.0001")}").exit_code == 2

@@ -41,3 +41,29 @@ test "a loop may not turn inside out" {
   expect Overlaps.of(original).new_among(original, contacts.find(rounded, rounded.indexes())).size
     == 1
 }
+
+// The edge crosses the slab's top on its first segment, and again on its second once it's rounded.
+// In between, the original dips this far into the slab.
+fn slides_past_dip(depth: F64) -> Bool {
+  new_contacts([0.3, -depth, -0.3, -9.0], [1.0, 1.0, -0.01, -9.0]) == 0
+}
+
+test slides_past_dip {
+  1.9 => true
+  2.2 => false
+}
+
+// The edge runs just under the slab's top for this many segments, and is rounded to just over it.
+fn slides_by(segments: Size, is_backward: Bool) -> Bool {
+  var before = [0.3] + List.filled(segments, -0.3) + [-9.0]
+  var after = [1.0] + List.filled(segments, 1.0) + [-9.0]
+  if is_backward { (before, after) = (before.reversed(), after.reversed()) }
+  new_contacts(before, after) == 0
+}
+
+test slides_by {
+  2, false => true
+  2, true  => true
+  3, false => false
+  3, true  => false
+}
