@@ -11,7 +11,6 @@ pub data Neighbors { contour: Size, wall: Size, wall_piece: Size }
 pub fn neighbors(original: Figure, distance: F64) -> List<Neighbors> {
   var found = List<Neighbors>()
   for contour, span in original.spans {
-    if original.direction(contour) == :neither { continue }
     start = original.pieces[span.first].curve.a
     for wall_piece in original.pieces_near(start.bounds(), distance) {
       wall = original.pieces[wall_piece].contour

@@ -21,3 +21,15 @@ test "a hop is caught when a speck and a wall each move by the whole tolerance" 
   (before, after) = (speck_and_slab(0.01 - 2.0 * step, 0.0), speck_and_slab(0.01 - step, -step))
   expect reasons(before, after, tolerance) == [:jumps]
 }
+
+test "a contour with no net area may not hop either" {
+  (slab, lowered) = (
+    "move 0 0.4; line 0 -50; line 99 -50; line 99 0.4; close",
+    "move 0 0; line 0 -50; line 99 -50; line 99 0; close",
+  )
+
+  // The two loops of a bow tie cancel out, but both are drawn.
+  bow_tie = "move 50 0.1; line 52 0.3; line 52 0.1; line 50 0.3; close"
+  expect reasons("{slab}; {bow_tie}", "{lowered}; {bow_tie}") == [:jumps]
+  expect reasons("{slab}; move 50 0.2; close", "{lowered}; move 50 0.2; close") == [:jumps]
+}
