@@ -10,14 +10,15 @@ import ./polyline { Edge, Stretch, contact_distance }
 // Two pieces, and one point where they meet.
 pub data Meeting { first: Size, second: Size, at: Vector }
 
+pub fn Meeting.mirrored(self) -> Meeting { Meeting { first: @second, second: @first, at: @at } }
+
 // `crossing` is 1 if the second strand crosses the first from right to left, -1 if from left to
 // right, and 0 if they only touch. There's a meeting for each pair of pieces that takes part.
 pub data Contact { crossing: Int, meetings: List<Meeting> } where meetings.size > 0
 
 // The same contact, with its strands in the other order.
 pub fn Contact.mirrored(self) -> Contact {
-  meetings = @meetings.map(each => Meeting { first: each.second, second: each.first, at: each.at })
-  Contact { crossing: -@crossing, meetings }
+  Contact { crossing: -@crossing, meetings: @meetings.map(meeting => meeting.mirrored()) }
 }
 
 // Adds the steps of each pair of edges that meet.

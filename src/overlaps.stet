@@ -55,8 +55,23 @@ fn strand(figure: Figure, piece: Size, offset: Int) -> List<Size> {
   List.filled_by(offset.abs() + 1, i => figure.along(piece, i * offset.sign()))
 }
 
-// Walks the first strand of the original from the new place to the old, watching the second.
+// The same candidate, with its strands in the other order.
+fn Candidate.mirrored(self) -> Candidate {
+  Candidate {
+    overlap: Overlap { ..@overlap, crossing: -@overlap.crossing },
+    meeting: @meeting.mirrored(),
+    first_offset: @second_offset,
+    second_offset: @first_offset,
+  }
+}
+
+// Both strands are walked, since one can make a long detour while the other stays near its ends.
 fn Candidate.is_same_place(self, original: Figure) -> Bool {
+  @stays_in_corridor(original) and @mirrored().stays_in_corridor(original)
+}
+
+// Walks the first strand of the original from the new place to the old, watching the second.
+fn Candidate.stays_in_corridor(self, original: Figure) -> Bool {
   first = strand(original, @meeting.first, @first_offset)
   second = strand(original, @meeting.second, @second_offset)
   if first.any(piece => second.has(piece)) { return false }

@@ -7,9 +7,12 @@ fn over_slab(heights: [F64]) -> Figure {
   Figure.of(draw("{commands}; line {100 * heights.size} 50; close"))
 }
 
-fn new_contacts(before: [F64], after: [F64]) -> Int {
-  (original, rounded) = (over_slab(before), over_slab(after))
+fn count_new(original: Figure, rounded: Figure) -> Int {
   Overlaps.of(original).new_among(original, contacts.find(rounded, rounded.indexes())).size
+}
+
+fn new_contacts(before: [F64], after: [F64]) -> Int {
+  count_new(over_slab(before), over_slab(after))
 }
 
 test new_contacts {
@@ -38,8 +41,7 @@ test "crossings that vanish in one place don't excuse new ones in another" {
 test "a loop may not turn inside out" {
   original = Figure.of(draw("move 0 0; line 2 1; line 2 0; line 0 1; close"))
   rounded = Figure.of(draw("move 0 1; line 2 0; line 2 1; line 0 0; close"))
-  expect Overlaps.of(original).new_among(original, contacts.find(rounded, rounded.indexes())).size
-    == 1
+  expect count_new(original, rounded) == 1
 }
 
 // The edge crosses the slab's top on its first segment, and again on its second once it's rounded.
@@ -66,4 +68,16 @@ test slides_by {
   2, true  => true
   3, false => false
   3, true  => false
+}
+
+// An arch whose left foot stands on a slab, and whose right foot is this far above it.
+fn arch_on_slab(gap: F64, is_slab_first: Bool) -> Figure {
+  slab = "move 0 0; line 0 -50; line 99 -50; line 99 0; close"
+  arch = "move 30 50; line 40 0; line 41.5 30; line 43 {gap}; line 50 50; close"
+  Figure.of(draw(if is_slab_first { "{slab}; {arch}" } else { "{arch}; {slab}" }))
+}
+
+test "a touch may not cross a narrow arch, whichever contour comes first" {
+  is_slab_first = each(true, false)
+  expect count_new(arch_on_slab(0.4, is_slab_first), arch_on_slab(0.0, is_slab_first)) == 1
 }
