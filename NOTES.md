@@ -7,6 +7,8 @@
 - **How far may an old crossing move and still be "where it was before"?** It may slide along a
   stretch where the two original strands ran within 2 units of each other, by at most two segments.
   It may also disappear.
+- **May an old touch or crossing spread into a shared edge?** Only as far as it may slide. A gap
+  that closes any farther from it is a new touch.
 - **Which way does a contour run if it crosses itself?** The way of its net signed area. A contour
   whose area is exactly zero has no direction to keep.
 

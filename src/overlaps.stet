@@ -33,9 +33,9 @@ pub fn Overlaps.of(original: Figure) -> Overlaps {
 // An overlap that a meeting may have come from, and how many pieces away it is on each strand.
 data Candidate { overlap: Overlap, meeting: Meeting, first_offset: Int, second_offset: Int }
 
-fn Overlaps.candidates(self, original: Figure, contact: Contact) -> List<Candidate> {
+fn Overlaps.candidates(self, original: Figure, meetings: [Meeting]) -> List<Candidate> {
   var found = List<Candidate>()
-  for meeting in contact.meetings {
+  for meeting in meetings {
     for first_offset in -max_slide..=max_slide {
       for second_offset in -max_slide..=max_slide {
         first = original.along(meeting.first, first_offset)
@@ -92,23 +92,32 @@ fn Candidate.stays_in_corridor(self, original: Figure) -> Bool {
   true
 }
 
+fn Overlaps.accounts_for(self, original: Figure, meeting: Meeting) -> Bool {
+  @candidates(original, [meeting]).any(candidate => candidate.is_same_place(original))
+}
+
 // Returns the contacts of a rounded glyph that the original didn't have. Any old contact may become
-// a touch, but a crossing needs an old crossing of its own that runs the same way.
+// a touch, but a crossing needs an old crossing of its own that runs the same way. If a contact has
+// spread farther than it may slide, the part that's too far is a new touch.
 pub fn Overlaps.new_among(self, original: Figure, found: [Contact]) -> List<Contact> {
   var taken = Set<Size>(), fresh = List<Contact>()
   for contact in found {
-    is_touch = contact.crossing == 0
-    candidates = @candidates(original, contact)
-    source = candidates.first_where(candidate => {
-      is_free =
-        candidate.overlap.crossing == contact.crossing and not taken.has(candidate.overlap.id)
-      (is_touch or is_free) and candidate.is_same_place(original)
-    })
+    if contact.crossing != 0 {
+      candidates = @candidates(original, contact.meetings)
+      source = candidates.first_where(candidate => {
+        candidate.overlap.crossing == contact.crossing
+          and not taken.has(candidate.overlap.id)
+          and candidate.is_same_place(original)
+      }) else {
+        fresh.push(contact)
+        continue
+      }
 
-    match source {
-      some(candidate) => if not is_touch { taken.add(candidate.overlap.id) }
-      none => fresh.push(contact)
+      taken.add(source.overlap.id)
     }
+
+    meetings = contact.meetings.filter(meeting => not @accounts_for(original, meeting))
+    if not meetings.is_empty() { fresh.push(Contact { crossing: 0, meetings }) }
   }
 
   fresh

@@ -81,3 +81,18 @@ test "a touch may not cross a narrow arch, whichever contour comes first" {
   is_slab_first = each(true, false)
   expect count_new(arch_on_slab(0.4, is_slab_first), arch_on_slab(0.0, is_slab_first)) == 1
 }
+
+// The edge meets the slab's top at one point, and then runs just over it for this many segments.
+// Rounding closes that gap.
+fn spreads_over(segments: Size, is_crossing: Bool) -> Bool {
+  lead = if is_crossing { -9.0 } else { 9.0 }
+  before = [lead, 0.0] + List.filled(segments, 0.4) + [9.0]
+  after = [lead, 0.0] + List.filled(segments, 0.0) + [9.0]
+  new_contacts(before, after) == 0
+}
+
+test "an old contact doesn't excuse closing a gap far from it" {
+  is_crossing = each(false, true)
+  expect spreads_over(2, is_crossing)
+  expect not spreads_over(each(3, 20), is_crossing)
+}
