@@ -1,21 +1,42 @@
-// A slow, plain check of the spec's rules on dense samples. It calls none of the program's
-// geometry.
+// A slow, plain view of outlines as dense samples. It calls none of the program's geometry.
 import ./outline { Contour, unit }
 
-type Spot = (F64, F64)
+pub type Spot = (F64, F64)
 
 const samples_per_curve = 64
 
-// Returns points along a contour, ending with the first one again.
-fn sample(contour: Contour) -> List<Spot> {
-  var spots = List<Spot>()
-  for index, segment in contour.segments {
-    end = contour.segments[(index + 1) % contour.segments.size].start
-    var controls: List<Spot> = []
-    for point in [segment.start] + segment.handles + [end] {
-      controls.push((F64(point.x) / F64(unit), F64(point.y) / F64(unit)))
-    }
+// On curves of up to some 20 units, the lines between samples cut corners by up to this much.
+pub const sampling_error = 0.003
 
+fn controls_of(contour: Contour, index: Size) -> List<Spot> {
+  segment = contour.segments[index]
+  end = contour.segments[(index + 1) % contour.segments.size].start
+  points = [segment.start] + segment.handles + [end]
+  points.map(point => (F64(point.x) / F64(unit), F64(point.y) / F64(unit)))
+}
+
+// A position is the index of a segment plus a parameter, and wraps round the contour.
+pub fn spot_at(contour: Contour, position: F64) -> Spot {
+  index = position.floor().to_int() else panic("a position is finite")
+  de_casteljau(controls_of(contour, index.floor_mod(contour.segments.size)), position - F64(index))
+}
+
+// Returns how many equal steps it takes for straight lines to stay within `error` of a segment.
+pub fn steps_to_follow(contour: Contour, index: Size, error: F64) -> Size {
+  controls = controls_of(contour, index)
+  var bend = 0.0
+  for i in 2..controls.size {
+    bend = max(bend, 2.0 * distance(mix(controls[i - 2], controls[i], 0.5), controls[i - 1]))
+  }
+
+  1 + ((0.75 * bend / error).sqrt().to_int(0, 1 << 32) else panic("a curve is finite"))
+}
+
+// Returns points along a contour, ending with the first one again.
+pub fn sample(contour: Contour) -> List<Spot> {
+  var spots = List<Spot>()
+  for index in 0..contour.segments.size {
+    controls = controls_of(contour, index)
     steps = if controls.size == 2 { 4 } else { samples_per_curve }
     for step in 0..steps { spots.push(de_casteljau(controls, F64(step) / F64(steps))) }
   }
@@ -27,11 +48,50 @@ fn sample(contour: Contour) -> List<Spot> {
 
 fn de_casteljau(controls: [Spot], t: F64) -> Spot {
   if controls.size == 1 { return controls[0] }
-  (a, b) = (de_casteljau(controls[..controls.size - 1], t), de_casteljau(controls[1..], t))
-  (a.0 + (b.0 - a.0) * t, a.1 + (b.1 - a.1) * t)
+  mix(de_casteljau(controls[..controls.size - 1], t), de_casteljau(controls[1..], t), t)
 }
 
-fn turn(a: Spot, b: Spot, c: Spot) -> F64 { (b.0 - a.0) * (c.1 - a.1) - (b.1 - a.1) * (c.0 - a.0) }
+pub fn mix(a: Spot, b: Spot, t: F64) -> Spot { (a.0 + (b.0 - a.0) * t, a.1 + (b.1 - a.1) * t) }
+
+pub fn turn(a: Spot, b: Spot, c: Spot) -> F64 {
+  (b.0 - a.0) * (c.1 - a.1) - (b.1 - a.1) * (c.0 - a.0)
+}
+
+pub fn distance(a: Spot, b: Spot) -> F64 {
+  ((a.0 - b.0) * (a.0 - b.0) + (a.1 - b.1) * (a.1 - b.1)).sqrt()
+}
+
+pub fn distance_to_line(spot: Spot, start: Spot, end: Spot) -> F64 {
+  (dx, dy) = (end.0 - start.0, end.1 - start.1)
+  (x, y) = (spot.0 - start.0, spot.1 - start.1)
+  t = if start == end { 0.0 } else { ((x * dx + y * dy) / (dx * dx + dy * dy)).clamp(0.0, 1.0) }
+  ((x - t * dx) * (x - t * dx) + (y - t * dy) * (y - t * dy)).sqrt()
+}
+
+// It may stop at any distance that's `enough` or less.
+pub fn distance_to_path(spot: Spot, path: [Spot], enough: F64 = 0.0) -> F64 {
+  var nearest = distance(spot, path[0])
+  for i in 1..path.size {
+    if nearest <= enough { break }
+    nearest = min(nearest, distance_to_line(spot, path[i - 1], path[i]))
+  }
+
+  nearest
+}
+
+// Counts the turns that a closed path makes round a spot.
+pub fn winding(path: [Spot], spot: Spot) -> Int {
+  var turns = 0
+  for i in 1..path.size {
+    is_rising = path[i].1 > spot.1
+    if (path[i - 1].1 > spot.1) == is_rising { continue }
+    if (turn(path[i - 1], path[i], spot) > 0.0) == is_rising {
+      turns += if is_rising { 1 } else { -1 }
+    }
+  }
+
+  turns
+}
 
 pub fn sampled_area(contour: Contour) -> F64 {
   spots = sample(contour)
@@ -42,22 +102,13 @@ pub fn sampled_area(contour: Contour) -> F64 {
 
 // How far the samples of one contour get from the other.
 pub fn sampled_distance(from: Contour, to: Contour) -> F64 {
-  targets = sample(to)
+  path = sample(to)
   var farthest = 0.0
   for spot in sample(from) {
-    var nearest = (targets[0].0 - spot.0).powi(2) + (targets[0].1 - spot.1).powi(2)
-    for i in 1..targets.size {
-      if nearest <= farthest { break }
-      (dx, dy) = (targets[i].0 - targets[i - 1].0, targets[i].1 - targets[i - 1].1)
-      (x, y) = (spot.0 - targets[i - 1].0, spot.1 - targets[i - 1].1)
-      t = ((x * dx + y * dy) / (dx * dx + dy * dy)).clamp(0.0, 1.0)
-      nearest = min(nearest, (x - t * dx) * (x - t * dx) + (y - t * dy) * (y - t * dy))
-    }
-
-    farthest = max(farthest, nearest)
+    farthest = max(farthest, distance_to_path(spot, path, farthest))
   }
 
-  farthest.sqrt()
+  farthest
 }
 
 fn straddles(a: Spot, b: Spot, c: Spot, d: Spot) -> Bool { turn(a, b, c) * turn(a, b, d) < -1e-18 }
