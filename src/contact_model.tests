@@ -148,12 +148,15 @@ fn slideway(contours: [Contour], on: SegmentId, position: F64, other: SegmentId)
   (low, high) = (F64(on.segment - max_slide), F64(on.segment + max_slide + 1))
   var path: List<Spot> = [spot_at(contours[on.contour], position)]
   for way in [-1.0, 1.0] {
-    var at = position
+    // The steps are lined up with the corners, so that they don't cut any.
+    var at = (position * F64(steps_per_segment) - way / 2.0).round() / F64(steps_per_segment)
     loop {
       at = (at + way / F64(steps_per_segment)).clamp(low, high)
       spot = spot_at(contours[on.contour], at)
       path.push(spot)
-      if at == low or at == high or distance_to_path(spot, other_path) > corridor + 0.01 { break }
+      if at == low or at == high or distance_to_path(spot, other_path, corridor) > corridor + 0.01 {
+        break
+      }
     }
 
     path.reverse()
@@ -196,10 +199,13 @@ fn assign(
   false
 }
 
-// Each segment of `before` and `after` has to run one way along each axis.
-pub fn new_contacts(before: [Contour], after: [Contour], bound: F64) -> List<Violation> {
-  (earlier, later) = (contacts_of(before), contacts_of(after))
-  var violations = List<Violation>(), owners = Map<Size, Size>()
+fn new_contacts(
+  earlier: [Contact],
+  later: [Contact],
+  before: [Contour],
+  bound: F64,
+) -> List<Violation> {
+  var found = List<Violation>(), owners = Map<Size, Size>()
   crossings = later.filter(contact => contact.crossing != 0)
   sources = crossings.map(contact => List.filled_by(earlier.size, i => i).filter(i => {
     earlier[i].crossing == contact.crossing
@@ -209,17 +215,17 @@ pub fn new_contacts(before: [Contour], after: [Contour], bound: F64) -> List<Vio
   for index, contact in crossings {
     var tried = Set<Size>()
     if not assign(index, sources, edit owners, edit tried) {
-      violations.push(:new_crossing(contact.meetings[0].spots[0]))
+      found.push(:new_crossing(contact.meetings[0].spots[0]))
     }
   }
 
   for meeting in later.flat_map(contact => contact.meetings) {
     if not earlier.any(contact => meeting.is_in(contact, before, bound)) {
-      violations.push(:new_touch(meeting.spots[0]))
+      found.push(:new_touch(meeting.spots[0]))
     }
   }
 
-  violations
+  found
 }
 
 fn Meeting.is_in(self, earlier: Contact, before: [Contour], bound: F64) -> Bool {
@@ -227,31 +233,46 @@ fn Meeting.is_in(self, earlier: Contact, before: [Contour], bound: F64) -> Bool 
 }
 
 // Returns how many times the wall winds round each sample of the contour that's clear of it.
-fn sides(contour: Contour, wall: Contour, clearance: F64) -> Set<Int> {
+fn sides(contour: Contour, wall: Contour) -> Set<Int> {
   path = sample(wall)
   var found = Set<Int>()
   for spot in sample(contour) {
-    if distance_to_path(spot, path) > clearance { found.add(model.winding(path, spot)) }
+    turns = model.winding(path, spot)
+    if not found.has(turns) and distance_to_path(spot, path) > model.sampling_error {
+      found.add(turns)
+    }
   }
 
   found
 }
 
-// Finds each contour that has left all the sides of a neighbor that it was on.
-pub fn new_sides(before: [Contour], after: [Contour]) -> List<Violation> {
-  var violations = List<Violation>()
+fn Contact.is_crossing_of(self, contour: Size, wall: Size) -> Bool {
+  @crossing != 0 and @meetings[0].first.contour == contour and @meetings[0].second.contour == wall
+}
+
+// Finds each contour that was on one side of a neighbor, and is now on another.
+fn new_sides(earlier: [Contact], before: [Contour], after: [Contour]) -> List<Violation> {
+  var found = List<Violation>()
   for contour in 0..before.size {
     for wall in 0..before.size {
-      if wall == contour { continue }
-      was = sides(before[contour], before[wall], model.sampling_error)
-      now = sides(after[contour], after[wall], model.sampling_error)
-      if was.size == 1 and now.size == 1 and was != now {
-        violations.push(:new_side(contour, wall))
+      if wall == contour or earlier.any(contact => contact.is_crossing_of(contour, wall)) {
+        continue
+      }
+
+      was = sides(before[contour], before[wall])
+      if not was.is_empty() and not was.has_all(sides(after[contour], after[wall])) {
+        found.push(:new_side(contour, wall))
       }
     }
   }
 
-  violations
+  found
+}
+
+// Each segment has to run one way along each axis, and `after` may stray by up to `bound`.
+pub fn violations(before: [Contour], after: [Contour], bound: F64) -> List<Violation> {
+  earlier = contacts_of(before)
+  new_contacts(earlier, contacts_of(after), before, bound) + new_sides(earlier, before, after)
 }
 
 const slab = "move -9 0; line -9 -50; line 900 -50; line 900 0; close"
@@ -264,7 +285,7 @@ fn verdict(before: [F64], after: [F64]) -> Str {
     draw("{commands}; line {100 * heights.size} 50; close")
   }) else panic("two drawings")
 
-  match new_contacts(was, now, 1.5).first() {
+  match violations(was, now, 1.5).first() {
     none => "kept"
     some(:new_crossing(_)) => "crosses"
     some(_) => "touches"
@@ -287,6 +308,6 @@ test "the model sees a speck change sides" {
     draw("{slab}; move 50 {y}; line 51 {y}; close")
   }) else panic("three drawings")
 
-  expect new_sides(inside, deeper) == []
-  expect new_sides(inside, outside) == [:new_side(1, 0)]
+  expect violations(inside, deeper, 1.0) == []
+  expect violations(inside, outside, 1.0) == [:new_side(1, 0)]
 }

@@ -110,20 +110,3 @@ pub fn sampled_distance(from: Contour, to: Contour) -> F64 {
 
   farthest
 }
-
-fn straddles(a: Spot, b: Spot, c: Spot, d: Spot) -> Bool { turn(a, b, c) * turn(a, b, d) < -1e-18 }
-
-// For a contour and itself, this counts each crossing twice.
-pub fn sampled_crossings(first: Contour, second: Contour) -> Int {
-  (a, b) = (sample(first), sample(second))
-  var count = 0
-  for i in 1..a.size {
-    for j in 1..b.size {
-      if straddles(a[i - 1], a[i], b[j - 1], b[j]) and straddles(b[j - 1], b[j], a[i - 1], a[i]) {
-        count += 1
-      }
-    }
-  }
-
-  count
-}

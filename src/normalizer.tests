@@ -1,8 +1,5 @@
-import math { tau }
-import random
 import ./drawing { draw }
-import ./model
-import ./outline { Point, Segment, unit }
+import ./random_glyphs
 
 fn nearest_only(commands: Str, tolerance: Distance = 1) -> Outcome {
   normalize(draw(commands), Limits { tolerance, reach: 0 })
@@ -148,60 +145,9 @@ test "the search stays within the range of coordinates" {
     == draw("move 1e6 0; line 1e6 9; line 999999 9; line 999999 0; close")
 }
 
-// Returns a ring with a hole, so small and thin that the nearest grid points often spoil it. Its
-// handles stray enough that some contours cross to begin with.
-fn random_ring(seed: Int) -> List<Contour> {
-  var rng = random.new(seed)
-  corners = 3 + rng.below(3)
-  (radius, wall, start) = (3.0 + 6.0 * rng.float(), 0.3 + rng.float(), tau * rng.float())
-  handle_counts = List.filled_by(corners, _ => rng.below(3))
-  var contours = List<Contour>()
-  for (size, way) in [(radius, 1.0), (radius - wall, -1.0)] {
-    var segments = List<Segment>()
-    for corner in 0..corners {
-      count = 1 + handle_counts[if way > 0.0 { corner } else { corners - 1 - corner }]
-      points = List.filled_by(count, i => {
-        angle = start + way * tau * (F64(corner) + F64(i) / F64(count)) / F64(corners)
-        reach = size * (if i == 0 { 1.0 } else { 1.3 }) + 0.6 * rng.float()
-        Vector { x: reach * angle.cos(), y: reach * angle.sin() }.to_point()
-      })
-
-      segments.push(Segment { start: points[0], handles: copy points[1..] })
-    }
-
-    contours.push(Contour { segments })
-  }
-
-  contours
-}
-
-test "whatever is normalized keeps the rules, by a plain model" (seed: u32, is_tight: Bool) {
-  set_time_limit(120s)
-  before = random_ring(seed)
-  limits = Limits { tolerance: if is_tight { 0.6 } else { 1 }, reach: 2 }
-  :normalized(after, deviation) = normalize(before, limits) else return
-
-  // The model's own samples cut corners by up to this much.
-  sampling_error = 0.003
-  bound = F64(deviation.units) / 1000.0
-  var farthest = 0.0
-  for i in 0..2 {
-    expect model.sampled_area(before[i]) * model.sampled_area(after[i]) > 0.0
-    farthest = max(farthest, model.sampled_distance(before[i], after[i]))
-    farthest = max(farthest, model.sampled_distance(after[i], before[i]))
-    for j in 0..=i {
-      expect model.sampled_crossings(after[i], after[j])
-        <= model.sampled_crossings(before[i], before[j])
-    }
-  }
-
-  expect farthest <= bound + sampling_error
-  expect normalize(after, limits) == :normalized(after, 0)
-}
-
 test "the search saves most of the rings that the nearest points spoil" {
   set_time_limit(120s)
-  rings = List.filled_by(40, seed => random_ring(seed))
+  rings = List.filled_by(40, seed => random_glyphs.ring(seed))
   spoiled = rings.filter(ring => normalize(ring, Limits { tolerance: 1, reach: 0 }) is :refused(_))
   saved =
     spoiled.count(ring => normalize(ring, Limits { tolerance: 1, reach: 2 }) is :normalized(_, _))
@@ -212,29 +158,4 @@ test "long curves that double back along a straight line are quick" {
   spike = "move 2e-6 3e-6; cubic 3e-6 0 0 5e-6 -999999.999999 4e-6; cubic -1e6 5e-6 4e-6 2e-6 3e-6 0; close"
   expect reasons(nearest_only("{spike}; {spike}; {spike}"))
     == [:loses_direction, :loses_direction, :loses_direction]
-}
-
-// Quarter units on a small grid, where ties, cusps, repeated points and shared edges are common.
-// Curves that coincide cost time by their size, so test/large.sh tries the largest of those.
-type Quarters = Int where -6 <= it <= 6
-type Stroke = List<(Quarters, Quarters)> where 1 <= it.size <= 3
-type Doodle = List<Stroke> where 1 <= it.size <= 3
-
-fn contour_of(doodle: Doodle) -> Contour {
-  Contour {
-    segments: doodle.map(stroke => {
-      points = stroke.map(((x, y)) => Point { x: x * unit / 4, y: y * unit / 4 })
-      Segment { start: points[0], handles: copy points[1..] }
-    }),
-  }
-}
-
-test "a degenerate glyph is refused, or stays within its bound" (first: Doodle, second: Doodle) {
-  set_time_limit(120s)
-  before = [contour_of(first), contour_of(second)]
-  :normalized(after, deviation) = normalize(before, Limits { tolerance: 1, reach: 0 }) else return
-  for i in 0..2 {
-    expect model.sampled_distance(before[i], after[i]) <= F64(deviation.units) / 1000.0 + 0.003
-    expect model.sampled_distance(after[i], before[i]) <= F64(deviation.units) / 1000.0 + 0.003
-  }
 }

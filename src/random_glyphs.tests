@@ -1,0 +1,126 @@
+// Glyphs that are hard to round, each family in its own way.
+import math { tau }
+import random
+import ./curve { Vector }
+import ./drawing { draw }
+import ./outline { Contour, Point, Segment, unit }
+
+// Returns a ring with a hole, so small and thin that the nearest grid points often spoil it. Its
+// handles stray enough that some contours cross to begin with.
+pub fn ring(seed: Int) -> List<Contour> {
+  var rng = random.new(seed)
+  corners = 3 + rng.below(3)
+  (radius, wall, start) = (3.0 + 6.0 * rng.float(), 0.3 + rng.float(), tau * rng.float())
+  handle_counts = List.filled_by(corners, _ => rng.below(3))
+  var contours = List<Contour>()
+  for (size, way) in [(radius, 1.0), (radius - wall, -1.0)] {
+    var segments = List<Segment>()
+    for corner in 0..corners {
+      count = 1 + handle_counts[if way > 0.0 { corner } else { corners - 1 - corner }]
+      points = List.filled_by(count, i => {
+        angle = start + way * tau * (F64(corner) + F64(i) / F64(count)) / F64(corners)
+        reach = size * (if i == 0 { 1.0 } else { 1.3 }) + 0.6 * rng.float()
+        Vector { x: reach * angle.cos(), y: reach * angle.sin() }.to_point()
+      })
+
+      segments.push(Segment { start: points[0], handles: copy points[1..] })
+    }
+
+    contours.push(Contour { segments })
+  }
+
+  contours
+}
+
+fn between(edit rng: random.Rng, low: F64, high: F64) -> F64 { low + (high - low) * rng.float() }
+
+// Returns a contour of lines and curves that goes round a center, at about this distance from it.
+fn blob(edit rng: random.Rng, center: Vector, radius: F64) -> Contour {
+  corners = 3 + rng.below(3)
+  (start, way) = (tau * rng.float(), if rng.below(2) == 0 { 1.0 } else { -1.0 })
+  segments = List.filled_by(corners, corner => {
+    count = 1 + rng.below(3)
+    points = List.filled_by(count, i => {
+      angle = start + way * tau * (F64(corner) + F64(i) / F64(count)) / F64(corners)
+      reach = radius * between(edit rng, 0.7, 1.3)
+      Vector { x: center.x + reach * angle.cos(), y: center.y + reach * angle.sin() }.to_point()
+    })
+
+    Segment { start: points[0], handles: copy points[1..] }
+  })
+
+  Contour { segments }
+}
+
+// Returns two to four contours, which may overlap, nest or stand apart.
+pub fn cluster(seed: Int) -> List<Contour> {
+  var rng = random.new(seed)
+  List.filled_by(2 + rng.below(3), _ => {
+    center = Vector { x: 6.0 * rng.float(), y: 6.0 * rng.float() }
+    radius = between(edit rng, 1.0, 6.0)
+    blob(edit rng, center, radius)
+  })
+}
+
+// A slab whose top slopes a little, so that rounding moves it by a different amount at each place.
+data Slab { left: F64, right: F64, width: F64 }
+
+fn Slab.new(edit rng: random.Rng, width: F64) -> Slab {
+  Slab { left: between(edit rng, -1.5, 1.5), right: between(edit rng, -1.5, 1.5), width }
+}
+
+fn Slab.top_at(self, x: F64) -> F64 { @left + (@right - @left) * x / @width }
+
+fn Slab.commands(self) -> Text {
+  "move 0 {@left}; line 0 -30; line {@width} -30; line {@width} {@right}; close"
+}
+
+// Returns a slab, and a shape whose lower edge weaves along its top. Their crossings are shallow,
+// so they slide, vanish and appear.
+pub fn weave(seed: Int) -> List<Contour> {
+  var rng = random.new(seed)
+  count = 3 + rng.below(7)
+  slab = Slab(edit rng, 12.0 * F64(count + 1))
+  var commands = "move 6 30"
+  for i in 1..=count {
+    x = 12.0 * F64(i) + between(edit rng, -3.0, 3.0)
+    swing = if rng.below(4) == 0 { 4.0 } else { 0.5 }
+    commands.add("; line {x} {slab.top_at(x) + between(edit rng, -swing, swing)}")
+  }
+
+  var contours = draw("{slab.commands()}; {commands}; line {slab.width - 6.0} 30; close")
+  rng.shuffle(edit contours)
+  contours
+}
+
+// Returns a slab, and thin triangles so near its top that they can round to its other side.
+pub fn specks(seed: Int) -> List<Contour> {
+  var rng = random.new(seed)
+  slab = Slab(edit rng, 40.0)
+  var commands = slab.commands()
+  for i in 1..=2 {
+    x = 12.0 * F64(i) + 4.0 * rng.float()
+    y = slab.top_at(x) + between(edit rng, -0.6, 0.6)
+    (width, height) = (between(edit rng, -3.0, 3.0), between(edit rng, -0.3, 0.3))
+    commands.add("; move {x} {y}; line {x + width} {y}; line {x} {y + height}; close")
+  }
+
+  var contours = draw(commands)
+  rng.shuffle(edit contours)
+  contours
+}
+
+// Quarter units on a small grid, where ties, cusps, repeated points and shared edges are common.
+// Curves that coincide cost time by their size, so test/large.sh tries the largest of those.
+pub type Quarters = Int where -6 <= it <= 6
+pub type Stroke = List<(Quarters, Quarters)> where 1 <= it.size <= 3
+pub type Doodle = List<Stroke> where 1 <= it.size <= 3
+
+pub fn contour_of(doodle: Doodle) -> Contour {
+  Contour {
+    segments: doodle.map(stroke => {
+      points = stroke.map(((x, y)) => Point { x: x * unit / 4, y: y * unit / 4 })
+      Segment { start: points[0], handles: copy points[1..] }
+    }),
+  }
+}
