@@ -1,6 +1,7 @@
 // Remembers where a glyph's contours met before rounding, to tell old contacts from new ones.
 import ./contacts { Contact, Meeting }
 import ./curve { Vector }
+import ./deviation { Goal }
 import ./figure { Figure }
 
 // Strands that cross at a shallow angle move their crossing a long way when they're rounded. It's
@@ -76,17 +77,22 @@ fn Candidate.stays_in_corridor(self, original: Figure) -> Bool {
   second = strand(original, @meeting.second, @second_offset)
   if first.any(piece => second.has(piece)) { return false }
 
-  // A position counts whole pieces from the meeting's, plus a parameter.
-  from = original.pieces[@meeting.first].curve.nearest(@meeting.at).t
-  to = F64(@first_offset) + original.pieces[first[first.size - 1]].curve.nearest(@overlap.at).t
-  samples = if @meeting.at.distance(@overlap.at) <= corridor { 1 } else { 32 }
-  for i in 0..samples {
-    position = from + (to - from) * F64(i) / F64(samples)
-    offset = position.floor().to_int() else panic("a position is finite")
-    point = original.pieces[original.along(@meeting.first, offset)].curve.at(position - F64(offset))
-    if second.all(piece => original.pieces[piece].curve.nearest(point).distance > corridor) {
-      return false
-    }
+  targets = second.map(piece => original.pieces[piece].curve)
+  start = original.pieces[@meeting.first].curve.nearest(@meeting.at).t
+
+  // A contact that has hardly moved needs no walk.
+  if @meeting.at.distance(@overlap.at) <= corridor {
+    point = original.pieces[@meeting.first].curve.at(start)
+    return targets.any(target => target.nearest(point).distance <= corridor)
+  }
+
+  (entry, exit) = if @first_offset > 0 { (0.0, 1.0) } else { (1.0, 0.0) }
+  for i, piece in first {
+    curve = original.pieces[piece].curve
+    from = if i == 0 { start } else { entry }
+    to = if i == first.size - 1 { curve.nearest(@overlap.at).t } else { exit }
+    goal = Goal { enough: corridor, slack: F64.infinity() }
+    if deviation.farthest(curve.part(from, to), targets, goal).distance > corridor { return false }
   }
 
   true

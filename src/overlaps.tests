@@ -1,4 +1,5 @@
 import ./drawing { draw }
+import ./grid
 
 // Puts a shape with this lower edge, from left to right, over a slab whose top is at y = 0.
 fn over_slab(heights: [F64]) -> Figure {
@@ -95,4 +96,12 @@ test "an old contact doesn't excuse closing a gap far from it" {
   is_crossing = each(false, true)
   expect spreads_over(2, is_crossing)
   expect not spreads_over(each(3, 20), is_crossing)
+}
+
+// A random glyph showed this. The corner at (-5.1, 0.2) is just over 2 units from the other
+// contour, and lies between an old crossing and the point that rounds onto an edge.
+test "a touch may not slide round a corner that only just leaves the corridor" {
+  before = "move -5.124359 0.17582; cubic -3.221425 -0.407194 -1.345717 -0.841544 0.296764 -0.841544; cubic 2.561861 -0.841544 4.383398 -0.015483 5.221083 2.38592; line 0.377174 10.443451; close; move -3.571716 2.141608; quad -0.677107 4.950475 3.342126 5.362149; line 7.422396 -1.883126; line -0.243825 -4.433369; cubic -3.291822 -3.703151 -2.548762 -0.413301 -3.571716 2.141608; close"
+  original = Figure.of(draw(before))
+  expect count_new(original, grid.nearest_figure(original)) == 1
 }
