@@ -9,7 +9,7 @@ import ./rules { Distance, Reason, Rules }
 import ./search
 
 // `reach` is how many units the search may move a point each way from its nearest grid point.
-pub data Limits { tolerance: Distance, reach: Int }
+pub data Limits { tolerance: Distance, reach: Int } where tolerance >= 0, reach >= 0
 
 // A segment of the glyph as it was read.
 pub data Origin { contour: Size, segment: Size }

@@ -49,6 +49,9 @@ const noise = 1e-6
 fn in_units(distance: Distance) -> F64 { F64(distance.units) / 1000.0 }
 
 fn round_up(distance: F64) -> Distance {
+  // No two points of a glyph are anywhere near this far apart.
+  claim if 0.0 <= distance <= 1e7 { distance - 0.000002 <= in_units(result) <= distance + 0.001 }
+
   Distance.units(((distance - noise) * 1000.0).ceil().to_int() else panic("a bound is finite"))
 }
 
@@ -70,9 +73,18 @@ fn Rules.piece_deviation(self, rounded: Figure, piece: Size, goal: Goal) -> Boun
   Bound { ..worse, distance: min(worse.distance, gap) }
 }
 
+// A bound that's only refined until it's clear whether the piece is within the tolerance.
+fn Rules.rough_bound(self, rounded: Figure, piece: Size) -> Bound {
+  @piece_deviation(rounded, piece, Goal {
+    enough: in_units(@tolerance) + noise / 2.0,
+    slack: 0.005,
+  })
+}
+
 pub fn Rules.tolerance_fault(self, rounded: Figure, piece: Size) -> Fault? {
-  goal = Goal { enough: in_units(@tolerance) + noise / 2.0, slack: 0.005 }
-  bound = @piece_deviation(rounded, piece, goal)
+  claim (result is none) == (round_up(@rough_bound(rounded, piece).distance) <= @tolerance)
+
+  bound = @rough_bound(rounded, piece)
   distance = round_up(bound.distance)
   if distance <= @tolerance { return none }
   Fault { reason: :too_far(distance), piece, at: bound.at, pieces: [piece] }
@@ -137,13 +149,31 @@ pub fn Rules.faults_in(self, rounded: Figure, pieces: [Size]) -> List<Fault> {
 
 pub fn Rules.faults(self, rounded: Figure) -> List<Fault> { @faults_in(rounded, rounded.indexes()) }
 
-// Bounds how far a glyph strays, given that it has no faults.
+// Bounds how far a glyph strays, whether or not that's within the tolerance.
 pub fn Rules.deviation(self, rounded: Figure) -> Distance {
-  var worst = 0.0
-  for piece in 0..rounded.pieces.size {
-    worst = max(worst, @piece_deviation(rounded, piece, Goal { enough: worst }).distance)
+  // It covers a bound that was worked out for each piece.
+  claim every piece in 0..rounded.pieces.size {
+    any goal: Goal {
+      round_up(@piece_deviation(rounded, piece, goal).distance) <= result
+    }
   }
 
-  // With no faults, the tolerance is a bound too, and may be the tighter one by a hair.
-  min(round_up(worst), @tolerance)
+  claim if every piece in 0..rounded.pieces.size { @tolerance_fault(rounded, piece) is none } {
+    result <= max(@tolerance, 0)
+  }
+
+  var worst: Distance = 0
+  for piece in 0..rounded.pieces.size {
+    var bound =
+      round_up(@piece_deviation(rounded, piece, Goal { enough: in_units(worst) }).distance)
+
+    // Both are bounds, and the one that the tolerance was checked by may be tighter by a hair.
+    if bound > @tolerance {
+      bound = min(bound, round_up(@rough_bound(rounded, piece).distance))
+    }
+
+    worst = max(worst, bound)
+  }
+
+  worst
 }

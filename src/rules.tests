@@ -33,3 +33,8 @@ test "a contour with no net area may not hop either" {
   expect reasons("{slab}; {bow_tie}", "{lowered}; {bow_tie}") == [:jumps]
   expect reasons("{slab}; move 50 0.2; close", "{lowered}; move 50 0.2; close") == [:jumps]
 }
+
+test "the deviation is measured, and isn't cut down to the tolerance" {
+  rules = rules_of("move 0 0; line 9 0; line 9 9.5; line 0 9; close", each(0, 0.1, 0.5, 7))
+  expect rules.deviation(Figure.of(draw("move 0 0; line 9 0; line 9 10; line 0 9; close"))) == 0.5
+}
