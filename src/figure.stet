@@ -2,16 +2,22 @@
 // rounded version have the same pieces at the same indexes.
 import ./curve { Bounds, Curve }
 import ./direction { Direction }
-import ./outline { Contour, Point, Segment }
+import ./outline { Contour, Controls, Point, Segment }
 
-pub data Piece {
-  segment: Segment,
-  contour: Size,
-  curve: Curve,
-  bounds: Bounds,
-  area: i128,
-  is_point: Bool,  // Rounding can shrink a short piece to nothing.
+pub type Piece {
+  pub readonly segment: Segment,
+  pub readonly end: Point,
+  pub readonly contour: Size,
+  pub readonly curve: Curve,
+  pub readonly bounds: Bounds,
+  pub readonly area: i128,
+  pub readonly is_point: Bool,  // Rounding can shrink a short piece to nothing.
 }
+  // The rules read these fields and the writer reads the points, so they must never disagree.
+  claim identical(@curve, Curve.of(@segment.controls(@end)))
+  claim identical(@bounds, @curve.bounds())
+  claim @area == direction.swept_area(@segment.controls(@end))
+  claim @is_point == @segment.controls(@end).all(point => point == @end)
 
 // The pieces of one contour.
 pub data Span { first: Size, size: Size }
@@ -23,15 +29,44 @@ pub type Figure {
   pub readonly spans: List<Span>,
   blocks: List<Bounds>,  // Each one holds the bounds of `block_size` consecutive pieces.
 }
+  claim is_divided(@pieces, @spans) and is_joined(@pieces, @spans)
 
-// Slot 0 is a piece's start, and the slots after it are its handles.
+// Each piece is in the span of its own contour and no other, and no span is empty.
+spec fn is_divided(pieces: [Piece], spans: [Span]) -> Bool {
+  (every index, piece in pieces {
+    piece.contour < spans.size
+      and spans[piece.contour].first
+        <= index
+        < spans[piece.contour].first + spans[piece.contour].size
+  })
+    and every contour, span in spans {
+      span.size > 0
+        and span.first + span.size <= pieces.size
+        and every index in span.first..span.first + span.size { pieces[index].contour == contour }
+    }
+}
+
+// Each piece ends where the next one of its contour starts.
+spec fn is_joined(pieces: [Piece], spans: [Span]) -> Bool {
+  every index, piece in pieces {
+    spans.get(piece.contour) is some(span)
+      and pieces.get(after(span, index)) is some(next)
+      and piece.end == next.segment.start
+  }
+}
+
+spec fn after(span: Span, index: Int) -> Int {
+  if index + 1 < span.first + span.size { index + 1 } else { span.first }
+}
+
 pub data PointId { piece: Size, slot: Size }
 
-fn Piece.new(segment: Segment, end: Point, contour: Size) -> Piece {
+fn Piece.new(take segment: Segment, end: Point, contour: Size) -> Piece {
   controls = segment.controls(end)
   curve = Curve.of(controls)
   Piece {
     segment,
+    end,
     contour,
     curve,
     bounds: curve.bounds(),
@@ -40,22 +75,49 @@ fn Piece.new(segment: Segment, end: Point, contour: Size) -> Piece {
   }
 }
 
+pub fn Piece.controls(self) -> Controls { @segment.controls(@end) }
+
 pub fn Span.indexes(self) -> List<Size> { List.filled_by(@size, i => @first + i) }
 
+pub spec fn holds_contour(pieces: [Piece], span: Span, contour: Contour) -> Bool {
+  span.size == contour.segments.size
+    and span.first + span.size <= pieces.size
+    and every i, segment in contour.segments { pieces[span.first + i].segment == segment }
+}
+
+fn pieces_of(contour: Contour, index: Size) -> List<Piece> {
+  claim result.size == contour.segments.size
+  claim every i, piece in result {
+    piece.segment == contour.segments[i]
+      and piece.contour == index
+      and piece.end == contour.segments[if i + 1 < result.size { i + 1 } else { 0 }].start
+  }
+
+  count = contour.segments.size
+  List.filled_by(
+    count,
+    i => Piece(contour.segments[i], contour.segments[(i + 1) % count].start, index),
+  )
+}
+
 pub fn Figure.of(contours: [Contour]) -> Figure {
+  // It has every segment of every contour, in order.
+  claim result.spans.size == contours.size
+  claim every index, span in result.spans { holds_contour(result.pieces, span, contours[index]) }
+
   var pieces = List<Piece>(), spans = List<Span>()
   for index, contour in contours {
-    count = contour.segments.size
-    spans.push(Span { first: pieces.size, size: count })
-    for i, segment in contour.segments {
-      pieces.push(Piece(segment, contour.segments[(i + 1) % count].start, index))
-    }
+    invariant spans.size == index and is_divided(pieces, spans) and is_joined(pieces, spans)
+    invariant every done, span in spans { holds_contour(pieces, span, contours[done]) }
+
+    spans.push(Span { first: pieces.size, size: contour.segments.size })
+    pieces.append(pieces_of(contour, index))
   }
 
   var blocks = List<Bounds>()
   for index, piece in pieces {
     if index % block_size == 0 { blocks.push(piece.bounds) }
-    blocks[index / block_size] = blocks[index / block_size].union(piece.bounds)
+    cover(edit blocks, index, piece.bounds)
   }
 
   Figure { pieces, spans, blocks }
@@ -82,8 +144,6 @@ pub fn Figure.along(self, piece: Size, offset: Int) -> Size {
   span.first + (piece - span.first + offset).floor_mod(span.size)
 }
 
-pub fn Figure.end(self, piece: Size) -> Point { @pieces[@along(piece, 1)].segment.start }
-
 pub fn Figure.direction(self, contour: Size) -> Direction {
   span = @spans[contour]
   var area: i128 = 0
@@ -95,21 +155,32 @@ pub fn Figure.point_ids(self, piece: Size) -> List<PointId> {
   List.filled_by(1 + @pieces[piece].segment.handles.size, slot => PointId { piece, slot })
 }
 
-pub fn Figure.point(self, id: PointId) -> Point {
-  segment = @pieces[id.piece].segment
-  if id.slot == 0 { segment.start } else { segment.handles[id.slot - 1] }
-}
+pub fn Figure.point(self, id: PointId) -> Point { @pieces[id.piece].segment.point(id.slot) }
 
 pub fn Figure.move(edit self, id: PointId, to: Point) {
-  edit segment = @pieces[id.piece].segment
-  if id.slot == 0 { segment.start = to } else { segment.handles[id.slot - 1] = to }
-  @refresh(id.piece)
-  if id.slot == 0 { @refresh(@along(id.piece, -1)) }
+  // Only that point changes.
+  claim @spans == old @spans and @pieces.size == (old @pieces).size
+  claim every index, piece in @pieces {
+    piece.segment
+      == if index == id.piece {
+        (old @pieces)[index].segment.with_point(id.slot, to)
+      } else {
+        (old @pieces)[index].segment
+      }
+  }
+
+  previous = @along(id.piece, -1)
+  piece = @pieces[id.piece]
+  @pieces[id.piece] = Piece(piece.segment.with_point(id.slot, to), piece.end, piece.contour)
+  cover(edit @blocks, id.piece, @pieces[id.piece].bounds)
+  if id.slot == 0 {
+    @pieces[previous] = Piece(copy @pieces[previous].segment, to, @pieces[previous].contour)
+    cover(edit @blocks, previous, @pieces[previous].bounds)
+  }
 }
 
-fn Figure.refresh(edit self, piece: Size) {
-  @pieces[piece] = Piece(@pieces[piece].segment, @end(piece), @pieces[piece].contour)
-  @blocks[piece / block_size] = @blocks[piece / block_size].union(@pieces[piece].bounds)
+fn cover(edit blocks: List<Bounds>, piece: Size, bounds: Bounds) {
+  blocks[piece / block_size] = blocks[piece / block_size].union(bounds)
 }
 
 // Leaves out the pieces that have shrunk to a point, unless that's all there is of a contour.

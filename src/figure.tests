@@ -18,5 +18,6 @@ test "the index finds the pieces that a scan does, before and after points move"
   bounds = Vector { x: F64(x), y: F64(y) }.bounds()
   expect figure.pieces_near(bounds, 3.0)
     == figure.indexes().filter(i => figure.pieces[i].bounds.is_near(bounds, 3.0))
-  expect figure.indexes().all(i => figure.pieces[i].curve.d == Vector.of(figure.end(i)))
+  expect figure.indexes()
+    .all(i => figure.pieces[i].curve.d == Vector.of(figure.pieces[(i + 1) % 100].segment.start))
 }

@@ -33,6 +33,17 @@ pub type Handles = List<Point> where it.size <= 2
 // the first starts, so an open contour can't be represented.
 pub data Segment { start: Point, handles: Handles = [] }
 
+// Slot 0 is a segment's start, and the slots after it are its handles.
+pub fn Segment.point(self, slot: Size) -> Point {
+  if slot == 0 { @start } else { @handles[slot - 1] }
+}
+
+pub fn Segment.with_point(self, slot: Size, point: Point) -> Segment {
+  var moved = self
+  if slot == 0 { moved.start = point } else { moved.handles[slot - 1] = point }
+  moved
+}
+
 pub data Contour { segments: List<Segment> } where segments.size > 0
 
 // All the control points of a segment, including both ends.

@@ -91,10 +91,7 @@ pub fn Rules.tolerance_fault(self, rounded: Figure, piece: Size) -> Fault? {
 }
 
 fn extremum_fault(rounded: Figure, piece: Size) -> Fault? {
-  if not extrema.turns_back(rounded.pieces[piece].segment.controls(rounded.end(piece))) {
-    return none
-  }
-
+  if not extrema.turns_back(rounded.pieces[piece].controls()) { return none }
   Fault { reason: :turns_back, piece, at: rounded.pieces[piece].curve.at(0.5), pieces: [piece] }
 }
 
