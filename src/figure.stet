@@ -185,10 +185,52 @@ fn cover(edit blocks: List<Bounds>, piece: Size, bounds: Bounds) {
 
 // Leaves out the pieces that have shrunk to a point, unless that's all there is of a contour.
 pub fn Figure.contours(self) -> List<Contour> {
-  @spans.map(span => {
-    pieces = @pieces[span.first..span.first + span.size]
-    var segments = pieces.filter(piece => not piece.is_point).map(piece => piece.segment)
-    if segments.is_empty() { segments.push(Segment { start: pieces[0].segment.start }) }
-    Contour { segments }
-  })
+  claim result.size == @spans.size
+  claim every index, span in @spans {
+    draws(result[index], @pieces[span.first..span.first + span.size])
+  }
+
+  List.filled_by(@spans.size, index => @contour(index))
+}
+
+// The contour's segments are those of the pieces that have any length, with the same control points
+// at both ends and in between.
+pub spec fn draws(contour: Contour, pieces: [Piece]) -> Bool {
+  drawn = pieces.filter(piece => not piece.is_point)
+  if drawn.is_empty() {
+    return pieces.size > 0 and contour.segments == [Segment { start: pieces[0].end }]
+  }
+
+  contour.segments.size == drawn.size
+    and every i, piece in drawn { contour.controls(i) == piece.controls() }
+}
+
+fn Figure.contour(self, index: Size) -> Contour {
+  require index < @spans.size
+  claim draws(result, @pieces[@spans[index].first..@spans[index].first + @spans[index].size])
+
+  span = @spans[index]
+  pieces = @pieces[span.first..span.first + span.size]
+  start = pieces[0].segment.start
+  drawn = pieces.filter(piece => not piece.is_point)
+  prove is_path(pieces, start, start)
+  proof dropping_points_keeps_path(pieces, start, start)
+  if drawn.is_empty() { return Contour { segments: [Segment { start }] } }
+  Contour { segments: drawn.map(piece => piece.segment) }
+}
+
+spec fn is_path(pieces: [Piece], from: Point, to: Point) -> Bool {
+  if pieces.is_empty() { return from == to }
+  pieces[0].segment.start == from
+    and pieces[pieces.size - 1].end == to
+    and every i in 1..pieces.size { pieces[i - 1].end == pieces[i].segment.start }
+}
+
+proof fn dropping_points_keeps_path(pieces: [Piece], from: Point, to: Point) {
+  require is_path(pieces, from, to)
+  claim is_path(pieces.filter(piece => not piece.is_point), from, to)
+
+  if pieces.last() is some(last) {
+    dropping_points_keeps_path(pieces[..pieces.size - 1], from, last.segment.start)
+  }
 }
