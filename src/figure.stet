@@ -123,7 +123,11 @@ pub fn Figure.of(contours: [Contour]) -> Figure {
   Figure { pieces, spans, blocks }
 }
 
-pub fn Figure.indexes(self) -> List<Size> { List.filled_by(@pieces.size, i => i) }
+pub fn Figure.indexes(self) -> List<Size> {
+  claim result.size == @pieces.size and every i, index in result { index == i }
+
+  List.filled_by(@pieces.size, i => i)
+}
 
 // Returns the pieces whose bounds are within `distance` of these, in rising order.
 pub fn Figure.pieces_near(self, bounds: Bounds, distance: F64) -> List<Size> {

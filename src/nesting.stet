@@ -9,6 +9,8 @@ pub data Neighbors { contour: Size, wall: Size, wall_piece: Size }
 
 // All of a contour has to be within `distance` of a wall to get over it, so one point is tested.
 pub fn neighbors(original: Figure, distance: F64) -> List<Neighbors> {
+  claim every pair in result { pair.contour < original.spans.size }
+
   var found = List<Neighbors>()
   for contour, span in original.spans {
     start = original.pieces[span.first].curve.a

@@ -43,17 +43,32 @@ pub fn keeps_exact_rules(before: [Contour], after: [Contour]) -> Bool {
   after.all(contour => is_normal(contour))
 }
 
+fn rules_for(contours: [Contour], tolerance: Distance) -> Rules {
+  claim result.tolerance == tolerance and result.original.spans.size == contours.size
+  claim every index, span in result.original.spans {
+    figure.holds_contour(result.original.pieces, span, extrema.split(contours[index]).contour)
+  }
+
+  original = Figure.of(contours.map(contour => extrema.split(contour).contour))
+  Rules(original, contours.map(contour => direction.of(contour)), tolerance)
+}
+
 pub fn normalize(contours: [Contour], limits: Limits) -> Outcome {
   claim if result is :normalized(after, deviation) {
     keeps_exact_rules(contours, after) and deviation <= limits.tolerance
   }
 
-  claim if result is :normalized(_, _) { last Rules.faults returned [] }
+  // What's returned and reported on is the figure that passed, judged against this glyph.
+  claim if result is :normalized(after, deviation) {
+    last Rules.faults(judge, checked) returned []
+      and identical(judge, rules_for(contours, limits.tolerance))
+      and after == checked.contours()
+      and deviation == judge.deviation(checked)
+  }
+
   claim if result is :refused(obstacles) { obstacles.size > 0 }
 
-  splits = contours.map(contour => extrema.split(contour))
-  original = Figure.of(splits.map(split => split.contour))
-  rules = Rules(original, contours.map(contour => direction.of(contour)), limits.tolerance)
+  rules = rules_for(contours, limits.tolerance)
   var rounded = grid.nearest_figure(rules.original)
   var faults = rules.faults(rounded)
   if not faults.is_empty() {
@@ -62,7 +77,7 @@ pub fn normalize(contours: [Contour], limits: Limits) -> Outcome {
   }
 
   if not faults.is_empty() {
-    origins = origins_of(splits)
+    origins = origins_of(contours)
     return :refused(faults.map(fault => {
       other = fault.other.map(piece => origins[piece])
       Obstacle { reason: fault.reason, origin: origins[fault.piece], at: fault.at, other }
@@ -75,10 +90,12 @@ pub fn normalize(contours: [Contour], limits: Limits) -> Outcome {
 }
 
 // Returns the origin of each piece.
-fn origins_of(splits: [extrema.Split]) -> List<Origin> {
+fn origins_of(contours: [Contour]) -> List<Origin> {
   var origins = List<Origin>()
-  for contour, split in splits {
-    for segment in split.origins { origins.push(Origin { contour, segment }) }
+  for index, contour in contours {
+    for segment in extrema.split(contour).origins {
+      origins.push(Origin { contour: index, segment })
+    }
   }
 
   origins

@@ -28,6 +28,8 @@ pub type Rules {
   neighbors: List<Neighbors>,
   pub readonly tolerance: Distance,
 }
+  claim @directions.size == @original.spans.size
+  claim every pair in @neighbors { pair.contour < @original.spans.size }
 
 // `directions` come from the contours as they were read, and `original` has their extrema added.
 pub fn Rules.new(
@@ -91,11 +93,15 @@ pub fn Rules.tolerance_fault(self, rounded: Figure, piece: Size) -> Fault? {
 }
 
 fn extremum_fault(rounded: Figure, piece: Size) -> Fault? {
+  claim (result is not none) == extrema.turns_back(rounded.pieces[piece].controls())
+
   if not extrema.turns_back(rounded.pieces[piece].controls()) { return none }
   Fault { reason: :turns_back, piece, at: rounded.pieces[piece].curve.at(0.5), pieces: [piece] }
 }
 
 fn Rules.direction_fault(self, rounded: Figure, contour: Size) -> Fault? {
+  claim (result is none) == direction.is_kept(@directions[contour], rounded.direction(contour))
+
   if direction.is_kept(@directions[contour], rounded.direction(contour)) { return none }
   pieces = rounded.spans[contour].indexes()
   piece = pieces[0]
@@ -112,6 +118,8 @@ fn contact_fault(contact: Contact) -> Fault {
 }
 
 fn Rules.jump_fault(self, rounded: Figure, pair: Neighbors) -> Fault? {
+  claim (result is not none) == pair.has_jumped(@original, rounded)
+
   if not pair.has_jumped(@original, rounded) { return none }
   var pieces = rounded.spans[pair.contour].indexes()
   piece = pieces[0]
@@ -125,26 +133,93 @@ fn Rules.jump_fault(self, rounded: Figure, pair: Neighbors) -> Fault? {
   }
 }
 
-// Lists the faults that involve these pieces, which are in rising order.
-pub fn Rules.faults_in(self, rounded: Figure, pieces: [Size]) -> List<Fault> {
-  var contours = pieces.map(piece => rounded.pieces[piece].contour)
+// Returns the contours that these pieces belong to, which are in rising order.
+fn contours_of(figure: Figure, pieces: [Size]) -> List<Size> {
+  claim every piece in pieces { result.has(figure.pieces[piece].contour) }
+
+  var contours = pieces.map(piece => figure.pieces[piece].contour)
   contours.dedup()
-  var faults = contours.filter_map(contour => @direction_fault(rounded, contour))
-  faults.append(pieces.filter_map(piece => extremum_fault(rounded, piece)))
-  faults.append(pieces.filter_map(piece => @tolerance_fault(rounded, piece)))
-  for contact in @overlaps.new_among(@original, contacts.find(rounded, pieces)) {
-    faults.push(contact_fault(contact))
-  }
-
-  for pair in @neighbors {
-    if not contours.has(pair.contour) and not contours.has(pair.wall) { continue }
-    if @jump_fault(rounded, pair) is some(fault) { faults.push(fault) }
-  }
-
-  faults
+  contours
 }
 
-pub fn Rules.faults(self, rounded: Figure) -> List<Fault> { @faults_in(rounded, rounded.indexes()) }
+// Lists the faults that involve these pieces, which are in rising order.
+pub fn Rules.faults_in(self, rounded: Figure, pieces: [Size]) -> List<Fault> {
+  spec passes = result.is_empty()
+  claim if passes {
+    every piece in pieces { extremum_fault(rounded, piece) is none }
+  }
+
+  claim if passes {
+    every piece in pieces { @tolerance_fault(rounded, piece) is none }
+  }
+
+  claim if passes {
+    @overlaps.new_among(@original, contacts.find(rounded, pieces)).is_empty()
+  }
+
+  claim if passes {
+    every piece in pieces {
+      @direction_fault(rounded, rounded.pieces[piece].contour) is none
+    }
+  }
+
+  claim if passes {
+    every pair in @neighbors {
+      every piece in pieces {
+        if rounded.pieces[piece].contour == pair.contour { @jump_fault(rounded, pair) is none }
+      }
+    }
+  }
+
+  contours = contours_of(rounded, pieces)
+  flips = contours.filter_map(contour => @direction_fault(rounded, contour))
+  turns = pieces.filter_map(piece => extremum_fault(rounded, piece))
+  strays = pieces.filter_map(piece => @tolerance_fault(rounded, piece))
+  fresh = @overlaps.new_among(@original, contacts.find(rounded, pieces))
+  jumps = @neighbors.filter_map(pair => {
+    if contours.has(pair.contour) or contours.has(pair.wall) {
+      @jump_fault(rounded, pair)
+    } else {
+      none
+    }
+  })
+
+  flips + turns + strays + fresh.map(contact => contact_fault(contact)) + jumps
+}
+
+pub fn Rules.faults(self, rounded: Figure) -> List<Fault> {
+  require rounded.spans.size == @original.spans.size
+
+  // A figure only passes if each contour, piece and pair of neighbors has passed all its rules.
+  spec passes = result.is_empty()
+  claim if passes {
+    every piece in 0..rounded.pieces.size { extremum_fault(rounded, piece) is none }
+  }
+
+  claim if passes {
+    every piece in 0..rounded.pieces.size { @tolerance_fault(rounded, piece) is none }
+  }
+
+  claim if passes {
+    @overlaps.new_among(@original, contacts.find(rounded, rounded.indexes())).is_empty()
+  }
+
+  claim if passes {
+    every contour in 0..rounded.spans.size { @direction_fault(rounded, contour) is none }
+  }
+
+  claim if passes {
+    every pair in @neighbors { @jump_fault(rounded, pair) is none }
+  }
+
+  pieces = rounded.indexes()
+  prove every piece in 0..rounded.pieces.size { pieces[piece] == piece }
+  prove every contour, span in rounded.spans {
+    pieces[span.first] == span.first and rounded.pieces[span.first].contour == contour
+  }
+
+  @faults_in(rounded, pieces)
+}
 
 // Bounds how far a glyph strays, whether or not that's within the tolerance.
 pub fn Rules.deviation(self, rounded: Figure) -> Distance {
