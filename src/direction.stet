@@ -1,5 +1,6 @@
 // Which way a contour runs, from its exact signed area.
-import ./outline { Contour, Controls, Point }
+import ./extrema { derivative }
+import ./outline { Axis, Contour, Controls, Point }
 
 // With y pointing up. A contour is `neither` if its area is exactly zero.
 pub type Direction = clockwise | counterclockwise | neither
@@ -20,6 +21,31 @@ fn cubic_area(a: Point, b: Point, c: Point, d: Point) -> i128 {
   18 * (cross(a, b) + cross(c, d)) + 9 * (cross(a, c) + cross(b, c) + cross(b, d)) + 3 * cross(a, d)
 }
 
+// The textbook point of a Bézier curve at the parameter t / (u + t), times (u + t)³.
+spec fn position(controls: Controls, axis: Axis, u: Int, t: Int) -> Int {
+  (a, b) = (controls[0].on(axis), controls[1].on(axis))
+  if controls.size == 2 { return (a * u + b * t) * (u + t) * (u + t) }
+  c = controls[2].on(axis)
+  if controls.size == 3 { return (a * u * u + 2 * b * u * t + c * t * t) * (u + t) }
+  a * u * u * u + 3 * b * u * u * t + 3 * c * u * t * t + controls[3].on(axis) * t * t * t
+}
+
+// x·y′ - y·x′ at the parameter quarters / 4, times 1,024. The swept area is half of its integral.
+spec fn sweep_rate(controls: Controls, quarters: Int) -> Int {
+  (u, t) = (4 - quarters, quarters)
+  rate = position(controls, :x, u, t) * derivative(controls, :y, u, t)
+    - position(controls, :y, u, t) * derivative(controls, :x, u, t)
+  (controls.size - 1) * rate
+}
+
+// The formulas agree with that integral. Boole's rule gives it exactly, up to the fifth degree.
+pub proof fn swept_area_is_the_integral(controls: Controls) {
+  spec ends = sweep_rate(controls, 0) + sweep_rate(controls, 4)
+  spec quarters = sweep_rate(controls, 1) + sweep_rate(controls, 3)
+  spec boole = 7 * ends + 32 * quarters + 12 * sweep_rate(controls, 2)
+  claim 2 * 90 * 1024 * swept_area(controls) == 60 * boole by { cases controls.size }
+}
+
 // Drawing a segment backward sweeps the opposite area.
 pub proof fn reversing_negates_area(a: Point, b: Point, c: Point, d: Point) {
   claim swept_area([a, b]) == -swept_area([b, a])
@@ -31,7 +57,15 @@ pub fn of_area(area: i128) -> Direction {
   if area > 0 { :counterclockwise } else if area < 0 { :clockwise } else { :neither }
 }
 
+// 60 times the area that a contour encloses, which is negative if it runs clockwise.
+pub spec fn signed_area(contour: Contour) -> Int {
+  range_list(0, contour.segments.size).sum(index => swept_area(contour.controls(index)))
+}
+
 pub fn of(contour: Contour) -> Direction {
+  claim (result == :counterclockwise) == (signed_area(contour) > 0)
+  claim (result == :clockwise) == (signed_area(contour) < 0)
+
   var area: i128 = 0
   for index in 0..contour.segments.size { area += swept_area(contour.controls(index)) }
   of_area(area)

@@ -1,6 +1,6 @@
 // Normalizes one glyph: splits it at its extrema, rounds it, mends it, and checks the result.
 import ./curve { Vector }
-import ./direction
+import ./direction { signed_area }
 import ./extrema
 import ./figure { Figure }
 import ./grid
@@ -21,7 +21,27 @@ pub type Outcome =
   | normalized(contours: List<Contour>, deviation: Distance)
   | refused(List<Obstacle>)
 
+// Rules 1 and 4 of NOTES.md: the contour runs the same way round, its points are whole, and none of
+// its segments has an extremum between its ends.
+pub spec fn is_normal_form_of(after: Contour, before: Contour) -> Bool {
+  (if signed_area(before) > 0 { signed_area(after) > 0 })
+    and (if signed_area(before) < 0 { signed_area(after) < 0 })
+    and after.is_whole()
+    and every index in 0..after.segments.size { not extrema.turns_back(after.controls(index)) }
+}
+
+pub spec fn are_normal_forms_of(after: [Contour], before: [Contour]) -> Bool {
+  after.size == before.size
+    and every index, contour in after { is_normal_form_of(contour, before[index]) }
+}
+
 fn is_normal(contour: Contour) -> Bool {
+  claim if result {
+    contour.is_whole() and every index in 0..contour.segments.size {
+      not extrema.turns_back(contour.controls(index))
+    }
+  }
+
   for index, segment in contour.segments {
     if not grid.has(segment.start) or not segment.handles.all(handle => grid.has(handle)) {
       return false
@@ -35,6 +55,8 @@ fn is_normal(contour: Contour) -> Bool {
 
 // The rules that can be tested exactly, on the contours as they're read and written.
 pub fn keeps_exact_rules(before: [Contour], after: [Contour]) -> Bool {
+  claim if result { are_normal_forms_of(after, before) }
+
   if after.size != before.size { return false }
   for index, contour in after {
     if not direction.is_kept(direction.of(before[index]), direction.of(contour)) { return false }
@@ -55,7 +77,7 @@ fn rules_for(contours: [Contour], tolerance: Distance) -> Rules {
 
 pub fn normalize(contours: [Contour], limits: Limits) -> Outcome {
   claim if result is :normalized(after, deviation) {
-    keeps_exact_rules(contours, after) and deviation <= limits.tolerance
+    are_normal_forms_of(after, contours) and deviation <= limits.tolerance
   }
 
   // What's returned and reported on is the figure that passed, judged against this glyph.

@@ -10,6 +10,8 @@ pub type Coordinate = Int where -max_units * unit <= it <= max_units * unit
 
 pub data Point { x: Coordinate, y: Coordinate }
 
+pub spec fn Point.is_whole(self) -> Bool { @x % unit == 0 and @y % unit == 0 }
+
 pub type Axis = x | y
 
 pub fn Point.on(self, axis: Axis) -> Coordinate {
@@ -45,6 +47,12 @@ pub fn Segment.with_point(self, slot: Size, point: Point) -> Segment {
 }
 
 pub data Contour { segments: List<Segment> } where segments.size > 0
+
+pub spec fn Contour.is_whole(self) -> Bool {
+  every segment in @segments {
+    segment.start.is_whole() and every handle in segment.handles { handle.is_whole() }
+  }
+}
 
 // All the control points of a segment, including both ends.
 pub type Controls = List<Point> where 2 <= it.size <= 4
