@@ -84,6 +84,7 @@ pub fn normalize(contours: [Contour], limits: Limits) -> Outcome {
   claim if result is :normalized(after, deviation) {
     last Rules.faults(judge, checked) returned []
       and identical(judge, rules_for(contours, limits.tolerance))
+      and grid.is_rounding(checked, judge.original, limits.reach)
       and after == checked.contours()
       and deviation == judge.deviation(checked)
   }

@@ -1,9 +1,10 @@
 // Looks for nearby grid points that mend the faults of the nearest ones.
 //
 // It takes one fault at a time, and searches best-first over moves of the points that shape it.
-// Nothing here has to be right for the rules to hold, since they're checked again afterward.
+// It's proved to stay within reach. Nothing else here has to be right for the rules to hold, since
+// they're checked again afterward.
 import ./figure { Figure }
-import ./grid
+import ./grid { is_in_reach, is_rounding }
 import ./moves { Freedom, Neighborhood, Shift }
 import ./outline { Coordinate, Point, unit }
 import ./rules { Fault, Rules }
@@ -47,10 +48,19 @@ data Trial { points: Arrangement, weight: Int }
 // A search that found nothing, which isn't worth repeating until something near it changes.
 data DeadEnd { freedom: Freedom, pieces: List<Size>, start: Arrangement, score: Score }
 
+spec fn are_in_reach(points: [Point], ideal: [Point], reach: Int) -> Bool {
+  points.size == ideal.size and every i, point in points { is_in_reach(point, ideal[i], reach) }
+}
+
 // Returns none if that would take a point more than `reach` from its nearest grid point.
 fn shifted(points: [Point], shifts: [Shift], ideal: [Point], reach: Int) -> Arrangement? {
+  proved require are_in_reach(points, ideal, reach)
+  claim if result is some(after) { are_in_reach(after, ideal, reach) }
+
   var moved = copy points
   for shift in shifts {
+    invariant are_in_reach(moved, ideal, reach)
+
     value = try Coordinate.of(moved[shift.point].on(shift.axis) + shift.way * unit)
     if (value - grid.nearest(ideal[shift.point].on(shift.axis))).abs() / unit > reach {
       return none
@@ -70,8 +80,28 @@ fn added_displacement(points: [Point], shifts: [Shift], ideal: [Point]) -> Int {
   })
 }
 
+spec fn fits(neighborhood: Neighborhood, points: [Point], original: Figure, reach: Int) -> Bool {
+  points.size == neighborhood.points.size and every index, id in neighborhood.points {
+    original.pieces.get(id.piece) is some(piece)
+      and id.slot <= piece.segment.handles.size
+      and is_in_reach(points[index], piece.segment.point(id.slot), reach)
+  }
+}
+
 fn arrange(edit rounded: Figure, neighborhood: Neighborhood, points: [Point]) {
+  claim every original: Figure, reach: Int {
+    if is_rounding(old rounded, original, reach) and fits(neighborhood, points, original, reach) {
+      is_rounding(rounded, original, reach)
+    }
+  }
+
   for index, id in neighborhood.points {
+    invariant every original: Figure, reach: Int {
+      if is_rounding(old rounded, original, reach) and fits(neighborhood, points, original, reach) {
+        is_rounding(rounded, original, reach)
+      }
+    }
+
     if rounded.point(id) != points[index] { rounded.move(id, points[index]) }
   }
 }
@@ -93,6 +123,9 @@ fn improve(
   reach: Int,
   edit dead_ends: Set<DeadEnd>,
 ) {
+  proved require is_rounding(rounded, rules.original, reach)
+  claim is_rounding(rounded, rules.original, reach)
+
   neighborhood = moves.around(rules.original, fault.pieces, freedom)
   pieces = neighborhood.affected_pieces(rounded)
   faults = rules.faults_in(rounded, pieces)
@@ -106,12 +139,19 @@ fn improve(
   dead_end = DeadEnd { freedom, pieces: fault.pieces, start, score: to_beat }
   if dead_ends.has(dead_end) { return }
 
+  prove are_in_reach(start, ideal, reach)
   var seen = Set.of([start])
   var frontier: List<Trial> = [Trial { points: start, weight: to_beat.weight() }]
   while seen.size <= trials_per_fault
       and frontier.find_min_by(trial => trial.weight) is some(best) {
+    invariant is_rounding(rounded, rules.original, reach)
+    invariant every trial in frontier { are_in_reach(trial.points, ideal, reach) }
+
     from = frontier.remove(best).points
     for shifts in neighborhood.moves.sorted_by(shifts => added_displacement(from, shifts, ideal)) {
+      invariant is_rounding(rounded, rules.original, reach)
+      invariant every trial in frontier { are_in_reach(trial.points, ideal, reach) }
+
       points = shifted(from, shifts, ideal, reach) else continue
       if seen.has(points) { continue }
       arrange(edit rounded, neighborhood, points)
@@ -134,6 +174,9 @@ fn improve(
 // Moves points by up to `reach` units each way from their nearest grid points, until there are no
 // faults or nothing helps.
 pub fn repair(edit rounded: Figure, rules: Rules, found: [Fault], reach: Int) {
+  proved require is_rounding(rounded, rules.original, reach)
+  claim is_rounding(rounded, rules.original, reach)
+
   var faults = copy found, dead_ends = Set<DeadEnd>()
   for freedom in Freedom.all {
     while not faults.is_empty() {
