@@ -151,7 +151,19 @@ pub fn Curve.bounds(self) -> Bounds {
   @a.bounds().union(@b.bounds()).union(@c.bounds()).union(@d.bounds())
 }
 
+// This is false if either has a NaN.
+pub spec fn Bounds.holds(self, other: Bounds) -> Bool {
+  @low.x <= other.low.x
+    and @low.y <= other.low.y
+    and other.high.x <= @high.x
+    and other.high.y <= @high.y
+}
+
 pub fn Bounds.union(self, other: Bounds) -> Bounds {
+  claim if @is_in_range() and other.is_in_range() {
+    result.is_in_range() and result.holds(self) and result.holds(other)
+  }
+
   Bounds {
     low: Vector { x: min(@low.x, other.low.x), y: min(@low.y, other.low.y) },
     high: Vector { x: max(@high.x, other.high.x), y: max(@high.y, other.high.y) },
@@ -164,4 +176,15 @@ pub fn Bounds.is_near(self, other: Bounds, distance: F64) -> Bool {
     and other.low.x - @high.x <= distance
     and @low.y - other.high.y <= distance
     and other.low.y - @high.y <= distance
+}
+
+// Finite, with room to spare for any glyph.
+pub spec fn Bounds.is_in_range(self) -> Bool {
+  -1e7 <= @low.x <= @high.x <= 1e7 and -1e7 <= @low.y <= @high.y <= 1e7
+}
+
+// Whatever is near a box is near any box that holds it, however the subtractions round.
+pub proof fn larger_box_is_near(outer: Bounds, inner: Bounds, other: Bounds, distance: F64) {
+  require outer.is_in_range(), inner.is_in_range()
+  claim if outer.holds(inner) and inner.is_near(other, distance) { outer.is_near(other, distance) }
 }

@@ -15,7 +15,7 @@ pub type Piece {
 }
   // The rules read these fields and the writer reads the points, so they must never disagree.
   claim identical(@curve, Curve.of(@segment.controls(@end)))
-  claim identical(@bounds, @curve.bounds())
+  claim identical(@bounds, @curve.bounds()) and @bounds.is_in_range()
   claim @area == direction.swept_area(@segment.controls(@end))
   claim @is_point == @segment.controls(@end).all(point => point == @end)
 
@@ -30,6 +30,13 @@ pub type Figure {
   blocks: List<Bounds>,  // Each one holds the bounds of `block_size` consecutive pieces.
 }
   claim is_divided(@pieces, @spans) and is_joined(@pieces, @spans)
+  claim covers(@blocks, @pieces)
+
+spec fn covers(blocks: [Bounds], pieces: [Piece]) -> Bool {
+  (every block in blocks { block.is_in_range() }) and every index, piece in pieces {
+    index / block_size < blocks.size and blocks[index / block_size].holds(piece.bounds)
+  }
+}
 
 // Each piece is in the span of its own contour and no other, and no span is empty.
 spec fn is_divided(pieces: [Piece], spans: [Span]) -> Bool {
@@ -116,6 +123,8 @@ pub fn Figure.of(contours: [Contour]) -> Figure {
 
   var blocks = List<Bounds>()
   for index, piece in pieces {
+    invariant blocks.size == index.ceil_div(block_size) and covers(blocks, pieces[..index])
+
     if index % block_size == 0 { blocks.push(piece.bounds) }
     cover(edit blocks, index, piece.bounds)
   }
@@ -131,10 +140,31 @@ pub fn Figure.indexes(self) -> List<Size> {
 
 // Returns the pieces whose bounds are within `distance` of these, in rising order.
 pub fn Figure.pieces_near(self, bounds: Bounds, distance: F64) -> List<Size> {
+  // The blocks never hide a piece.
+  claim every index, piece in @pieces {
+    if piece.bounds.is_near(bounds, distance) { result.has(index) }
+  }
+
+  prove every index, piece in @pieces {
+    if piece.bounds.is_near(bounds, distance) {
+      @blocks[index / block_size].is_near(bounds, distance)
+    }
+  } by {
+    curve.larger_box_is_near(@blocks[index / block_size], piece.bounds, bounds, distance)
+  }
+
   var found = List<Size>()
   for number, block in @blocks {
+    invariant every done, piece in @pieces {
+      if done < number * block_size and piece.bounds.is_near(bounds, distance) { found.has(done) }
+    }
+
     if not block.is_near(bounds, distance) { continue }
     for index in number * block_size..min((number + 1) * block_size, @pieces.size) {
+      invariant every done, piece in @pieces {
+        if done < index and piece.bounds.is_near(bounds, distance) { found.has(done) }
+      }
+
       if @pieces[index].bounds.is_near(bounds, distance) { found.push(index) }
     }
   }
