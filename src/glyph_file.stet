@@ -1,6 +1,9 @@
 // Reads and writes the text format that README.md describes.
 import decimal
 import ./outline { Contour, Coordinate, Point, Segment, max_units, unit }
+import ./spelling {
+  Stroke, spelled_contour, spelled_glyph, spelled_point, spelled_stroke, strokes_of, written_count,
+}
 
 pub data GlyphFile { preamble: Text, glyphs: List<Glyph> }
 
@@ -25,12 +28,12 @@ pub table Problem | message: Str {
 
 pub data SyntaxError { line: Int, problem: Problem }
 
-table Command | point_count: Int {
-  move        | 1
-  line        | 1
-  quad        | 2
-  cubic       | 3
-  close       | 0
+pub table Command | point_count: Int {
+  move            | 1
+  line            | 1
+  quad            | 2
+  cubic           | 3
+  close           | 0
 }
 
 // A contour that hasn't reached its `close` yet.
@@ -126,28 +129,54 @@ pub fn parse(text: Str) -> GlyphFile {
   GlyphFile { preamble, glyphs }
 }
 
-fn coordinate_text(value: Coordinate) -> Text { decimal.text(value, 6).without_trailing_zeros() }
+pub table drawing_command(handle_count: Int) -> Command {
+  0    => :line
+  1    => :quad
+  else => :cubic
+}
+
+fn coordinate_text(value: Coordinate) -> Text {
+  claim if value % unit == 0 { result == signed_decimal(value / unit) }
+
+  if value % unit == 0 { "{value / unit}" } else { decimal.text(value, 6).without_trailing_zeros() }
+}
 
 fn command_text(command: Command, points: [Point]) -> Text {
-  numbers = points.map(point => " {coordinate_text(point.x)} {coordinate_text(point.y)}")
-  "  {command.name}{numbers.join("")}\n"
+  claim if every point in points { point.is_whole() } {
+    result == spelled_stroke(Stroke { command, points })
+  }
+
+  var text = "  {command.name}"
+  for index, point in points {
+    invariant if every each_point in points { each_point.is_whole() } {
+      text
+        == "  ".bytes + command.name.bytes + points[..index].flat_map(done => spelled_point(done))
+    }
+
+    text.add(" {coordinate_text(point.x)} {coordinate_text(point.y)}")
+  }
+
+  text + "\n"
 }
 
 fn contour_text(contour: Contour) -> Text {
+  claim if contour.is_whole() { result == spelled_contour(contour) }
+
   var text = command_text(:move, [contour.segments[0].start])
   for index in 0..contour.segments.size {
+    invariant index <= written_count(contour)
+    invariant if contour.is_whole() {
+      text == strokes_of(contour)[..index + 1].flat_map(stroke => spelled_stroke(stroke))
+    }
+
     controls = contour.controls(index)
     is_last = index == contour.segments.size - 1
 
     // `close` draws the last segment if that's a line.
     if is_last and controls.size == 2 and (index == 0 or controls[0] != controls[1]) { break }
-    command: Command = match controls.size {
-      2 => :line
-      3 => :quad
-      else => :cubic
-    }
-
-    text.add(command_text(command, controls[1..]))
+    prove strokes_of(contour)[index + 1]
+      == Stroke { command: drawing_command(controls.size - 2), points: controls[1..] }
+    text.add(command_text(drawing_command(controls.size - 2), controls[1..]))
   }
 
   text + command_text(:close, [])
@@ -156,6 +185,9 @@ fn contour_text(contour: Contour) -> Text {
 // Returns the glyph's text with these contours in place of its own.
 pub fn Glyph.text_with(self, contours: [Contour]) -> Text {
   require contours.size == @contours.size
+  claim if every contour in contours { contour.is_whole() } {
+    result == spelled_glyph(self, contours)
+  }
 
   var text = ""
   for index, contour in contours { text.add(@surroundings[index] + contour_text(contour)) }
