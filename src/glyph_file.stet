@@ -13,7 +13,7 @@ pub data Glyph {
   segment_lines: List<List<Int>> = [],  // The line number of each segment of each contour.
   source: Text = "",                    // All of the glyph's lines, as they were read.
   // The lines that aren't drawing commands: those ahead of each contour, and those after the last.
-  surroundings: List<Text> = [""],
+  surroundings: List<Text>,
 }
 
 pub table Problem | message: Str {
@@ -79,6 +79,8 @@ fn expect_closed(pen: Pen?) {
 }
 
 fn Glyph.apply_command(edit self, edit pen: Pen?, command: Command, numbers: [Str], line: Int) {
+  claim @source == old @source
+
   points = parse_points(numbers, command.point_count, line)
   match command {
     :move => {
@@ -93,40 +95,58 @@ fn Glyph.apply_command(edit self, edit pen: Pen?, command: Command, numbers: [St
   }
 }
 
-fn Glyph.keep_line(edit self, text: Str) {
-  @source.add("{text}\n")
-  @surroundings[@contours.size].add("{text}\n")
+spec fn sources(glyphs: [Glyph]) -> [u8] { glyphs.flat_map(glyph => glyph.source.bytes) }
+
+spec fn GlyphFile.kept_text(self) -> [u8] { @preamble.bytes + sources(@glyphs) }
+
+spec fn joined(lines: [Str]) -> [u8] { lines.flat_map(line => line.bytes + "\n".bytes) }
+
+fn apply_line(edit glyphs: List<Glyph>, edit pen: Pen?, content: Str, line: Int) {
+  claim if succeeds { sources(glyphs) == sources(old glyphs) }
+
+  words = content.words().list()
+  if words.is_empty() or words[0].starts_with("#") {
+    if edit glyphs.last() is some(glyph) {
+      glyph.surroundings[glyph.contours.size].add("{content}\n")
+    }
+  } else if words[0] == "glyph" {
+    expect_closed(pen)
+    [_, name] = words else fail SyntaxError { line, problem: :bad_name }
+    glyphs.push(Glyph { name, surroundings: ["{content}\n"] })
+  } else {
+    command = Command.from_name(words[0]) else fail SyntaxError { line, problem: :unknown_command }
+    edit glyph = glyphs.last() else fail SyntaxError { line, problem: :no_glyph }
+    glyph.apply_command(edit pen, command, words[1..], line)
+  }
+}
+
+// A line belongs to the latest glyph, if there's been one.
+fn GlyphFile.keep_line(edit self, content: Str) {
+  claim @kept_text() == (old self).kept_text() + content.bytes + "\n".bytes
+
+  if edit @glyphs.last() is some(glyph) {
+    glyph.source.add("{content}\n")
+  } else {
+    @preamble.add("{content}\n")
+  }
 }
 
 pub fn parse(text: Str) -> GlyphFile {
-  var preamble = "", glyphs = List<Glyph>()
+  // Every line is kept once, in order, exactly as it was read. `lines` drops a byte-order mark.
+  claim if succeeds { result.kept_text() == joined(text.lines()) }
+
+  var file = GlyphFile { preamble: "", glyphs: [] }
   var pen: Pen? = none
-  for index, content in text.trim_prefix("\u{feff}").lines() {
-    line = index + 1
-    words = content.words().list()
-    if words.is_empty() or words[0].starts_with("#") {
-      if edit glyphs.last() is some(glyph) {
-        glyph.keep_line(content)
-      } else {
-        preamble.add("{content}\n")
-      }
-    } else if words[0] == "glyph" {
-      expect_closed(pen)
-      [_, name] = words else fail SyntaxError { line, problem: :bad_name }
-      var glyph = Glyph { name }
-      glyph.keep_line(content)
-      glyphs.push(glyph)
-    } else {
-      command = Command.from_name(words[0])
-        else fail SyntaxError { line, problem: :unknown_command }
-      edit glyph = glyphs.last() else fail SyntaxError { line, problem: :no_glyph }
-      glyph.apply_command(edit pen, command, words[1..], line)
-      glyph.source.add("{content}\n")
-    }
+  lines = text.lines()
+  for index, content in lines {
+    invariant file.kept_text() == joined(lines[..index])
+
+    apply_line(edit file.glyphs, edit pen, content, index + 1)
+    file.keep_line(content)
   }
 
   expect_closed(pen)
-  GlyphFile { preamble, glyphs }
+  file
 }
 
 pub table drawing_command(handle_count: Int) -> Command {
