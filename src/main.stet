@@ -3,10 +3,11 @@ import cli
 import cores
 import io
 import system
-import ./glyph_file { Glyph }
+import ./glyph_file { Glyph, GlyphFile }
 import ./normalizer { Limits, Outcome }
 import ./report
 import ./rules { Distance }
+import ./spelling
 
 // Adds points at the extrema of glyph outlines, and rounds all points to whole units.
 data Options {
@@ -23,23 +24,68 @@ Options is cli.Cli {
   reach as "--reach UNITS"
 }
 
+// There's no other way to change a file, so the claims of `run` cover all that's saved.
+claim never uses files except [files.read, write_outlines]
+claim never uses write_outlines except [run]
+
 // The ways that a run can fail. Each one holds the message for the user.
 type Failure = bad_input(Text) | write_failed(Text)
 
-fn read_glyphs(path: Path?) -> glyph_file.GlyphFile {
+fn read_glyphs(path: Path?) -> GlyphFile {
   bytes = io.reader_or_stdin(path).read_all() catch e { fail Failure.bad_input("{e}") }
   text = bytes.utf8() else fail Failure.bad_input("the input isn't UTF-8 text")
   glyph_file.parse(text) catch e { fail Failure.bad_input("line {e.line}: {e.problem.message}") }
 }
 
 fn overwrites_input(options: Options) -> Bool {
+  claim if succeeds
+      and not result
+      and options.file.path() is some(input)
+      and options.out is some(out) {
+    io.is_same_file(input, out.path()) returned false
+  }
+
   input = options.file.path() else return false
   output = options.out?.path() else return false
   io.is_same_file(input, output) catch e { fail Failure.bad_input("{e}") }
 }
 
+// Each glyph has its own outcome, which keeps the rules that `normalize` claims.
+spec fn are_outcomes_of(outcomes: [Outcome], glyphs: [Glyph], limits: Limits) -> Bool {
+  outcomes.size == glyphs.size and every index, outcome in outcomes {
+    identical(outcome, normalizer.normalize(glyphs[index].contours, limits))
+      and if outcome is :normalized(after, _) {
+        normalizer.are_normal_forms_of(after, glyphs[index].contours)
+      }
+  }
+}
+
+fn normalize_all(glyphs: [Glyph], limits: Limits) -> List<Outcome> {
+  claim are_outcomes_of(result, glyphs, limits)
+
+  cores.map(glyphs, glyph => normalizer.normalize(glyph.contours, limits))
+}
+
+spec fn spelled_outcome(glyph: Glyph, outcome: Outcome) -> [u8] {
+  match outcome {
+    :normalized(contours, _) => spelling.spelled_glyph(glyph, contours)
+    :refused(_) => glyph.source.bytes
+  }
+}
+
+// Each glyph is written once, in order, with its own outcome.
+spec fn spelled_file(file: GlyphFile, outcomes: [Outcome]) -> [u8] {
+  file.preamble.bytes + range_list(0, min(file.glyphs.size, outcomes.size))
+    .flat_map(index => spelled_outcome(file.glyphs[index], outcomes[index]))
+}
+
 fn output_text(glyph: Glyph, outcome: Outcome) -> Text {
+  proved require if outcome is :normalized(contours, _) {
+    every contour in contours { contour.is_whole() }
+  }
+
   claim if outcome is :refused(_) { result == glyph.source }
+  claim result == spelled_outcome(glyph, outcome)
 
   match outcome {
     :normalized(contours, _) => glyph.text_with(contours)
@@ -47,20 +93,60 @@ fn output_text(glyph: Glyph, outcome: Outcome) -> Text {
   }
 }
 
+fn file_text(file: GlyphFile, outcomes: [Outcome]) -> Text {
+  require outcomes.size == file.glyphs.size
+  proved require every outcome in outcomes {
+    if outcome is :normalized(contours, _) {
+      every contour in contours { contour.is_whole() }
+    }
+  }
+
+  claim result == spelled_file(file, outcomes)
+
+  var text = file.preamble
+  for index, glyph in file.glyphs { text.add(output_text(glyph, outcomes[index])) }
+  text
+}
+
+fn write_outlines(out: Path?, text: Str) {
+  claim before io.save_or_print(path, _) { path == out }
+  claim never uses files except [io.save_or_print]
+  claim if succeeds and out is none { io.printed() == text.bytes }
+
+  io.save_or_print(out, add => add(text)) catch e {
+    fail Failure.write_failed("couldn't write the outlines: {e}")
+  }
+}
+
 fn run(options: Options) -> u8 {
-  claim before io.save_or_print(_, _) { overwrites_input returned false }
+  claim never uses Stdout except [write_outlines]
+  claim before io.save_or_print(_, _) { overwrites_input(options) returned false }
+
+  // What's written is the text of the outcomes for the glyphs that were read.
+  claim before write_outlines(out, text) {
+    out == options.out?.path() and any read_glyphs(path) returned file {
+      path == options.file.path() and any normalize_all(_, _) returned outcomes {
+        are_outcomes_of(outcomes, file.glyphs, Limits {
+          tolerance: options.tolerance,
+          reach: options.reach,
+        }) and text == spelled_file(file, outcomes)
+      }
+    }
+  }
+
+  claim write_outlines.calls.size <= 1
+  claim if succeeds { write_outlines returned _ }
+  claim if succeeds {
+    any normalize_all(_, _) returned outcomes {
+      result == if outcomes.all(outcome => outcome is :normalized(_, _)) { 0 } else { 1 }
+    }
+  }
 
   if overwrites_input(options) { fail Failure.bad_input("--out would overwrite the input") }
   file = read_glyphs(options.file.path())
-  limits = Limits { tolerance: options.tolerance, reach: options.reach }
-  outcomes = cores.map(file.glyphs, glyph => normalizer.normalize(glyph.contours, limits))
-  io.save_or_print(options.out?.path(), add => {
-    add(file.preamble)
-    for index, glyph in file.glyphs { add(output_text(glyph, outcomes[index])) }
-  }) catch e {
-    fail Failure.write_failed("couldn't write the outlines: {e}")
-  }
-
+  outcomes =
+    normalize_all(file.glyphs, Limits { tolerance: options.tolerance, reach: options.reach })
+  write_outlines(options.out?.path(), file_text(file, outcomes))
   for index, glyph in file.glyphs {
     io.print_error(report.glyph_lines(glyph, outcomes[index]).join("\n"))
   }
