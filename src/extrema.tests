@@ -1,4 +1,5 @@
 import ./drawing { draw }
+import ./model
 import ./outline { unit }
 
 fn split_drawing(commands: Str) -> Contour { split(draw(commands)[0]).contour }
@@ -49,4 +50,27 @@ test "a segment is split exactly when it turns back" (contour: Contour) {
   for index in 0..contour.segments.size {
     expect (origins.count(origin => origin == index) > 1) == turns_back(contour.controls(index))
   }
+}
+
+// Deviation is measured from the split outline, so any error here would be missing from the report.
+test "the parts follow the original curve to within 0.00001 units" (contour: Contour) {
+  result = split(contour)
+  var part = 0
+  for index in 0..contour.segments.size {
+    cuts = cuts_of(contour.controls(index))
+    expect cuts[0].t == 0.0 and cuts[cuts.size - 1].t == 1.0
+    for i in 1..cuts.size {
+      expect result.origins[part] == index
+      expect result.contour.segments[part].handles.size == contour.segments[index].handles.size
+      for share in [0.0, 0.25, 0.5, 0.75, 1.0] {
+        t = cuts[i - 1].t + (cuts[i].t - cuts[i - 1].t) * share
+        spots = (model.spot_on(contour, index, t), model.spot_on(result.contour, part, share))
+        expect model.distance(spots.0, spots.1) <= 0.00001
+      }
+
+      part += 1
+    }
+  }
+
+  expect part == result.contour.segments.size
 }

@@ -1,5 +1,6 @@
 // These tests run the real main on a simulated machine.
 import server/scenarios { CommandResult, check_all_or_nothing, read_file, run_command }
+import ./random_glyphs
 
 const triangle = "glyph a\n  move 0 0\n  line 10 0\n  line 0 10\n  close\n"
 
@@ -84,6 +85,52 @@ test "--reach limits how far a handle may slide" with scenarios {
   with_tool(() => {
     expect run_command("- -t 0.05 --reach 1", input: curve).stdout == curve
     expect run_command("- -t 0.05", input: curve).stdout.contains("quad 34 7 100 20")
+  })
+}
+
+type Seeds = List<u16> where it.size <= 4
+
+// Names repeat, and comments stand inside contours and between glyphs.
+fn random_font(seeds: Seeds) -> Text {
+  var text = "# A font\n"
+  for seed in seeds {
+    contours = random_glyphs.weave(seed)
+    surroundings = ["glyph g{seed % 2}\n", "", "\n# End of {seed}\n"]
+    drawn = Glyph { name: "", contours, surroundings }.text_with(contours)
+    text.add(drawn.replace("  close", "# line 0.5 0.5\n\tclose "))
+  }
+
+  text
+}
+
+fn comments(text: Str) -> List<Text> {
+  text.lines().filter(line => line.starts_with("#")).map(line => "{line}")
+}
+
+test "the output reads back as each glyph's outcome, and the report agrees" (seeds: Seeds)
+    with scenarios {
+  set_time_limit(120s)
+  input = random_font(seeds)
+  with_tool(() => {
+    ran = run_command("- -t 0.55 --reach 1 -o new", input: input)
+    output = read_file("new") else panic("it was written")
+    (before, after) = (glyph_file.parse(input).glyphs, glyph_file.parse(output).glyphs)
+    headings = ran.stderr.lines().filter(line => line.starts_with("g"))
+    expect after.size == before.size and headings.size == before.size
+    expect comments(output) == comments(input)
+    for i, glyph in before {
+      expect after[i].name == glyph.name
+      match normalizer.normalize(glyph.contours, Limits { tolerance: 0.55, reach: 1 }) {
+        :normalized(contours, deviation) => {
+          expect after[i].contours == contours
+          expect headings[i].starts_with("{glyph.name}: strays at most {deviation}, ")
+        }
+        :refused(_) => {
+          expect after[i].source == glyph.source
+          expect headings[i] == "{glyph.name}: left unchanged"
+        }
+      }
+    }
   })
 }
 

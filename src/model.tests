@@ -15,10 +15,14 @@ fn controls_of(contour: Contour, index: Size) -> List<Spot> {
   points.map(point => (F64(point.x) / F64(unit), F64(point.y) / F64(unit)))
 }
 
+pub fn spot_on(contour: Contour, index: Size, t: F64) -> Spot {
+  de_casteljau(controls_of(contour, index), t)
+}
+
 // A position is the index of a segment plus a parameter, and wraps round the contour.
 pub fn spot_at(contour: Contour, position: F64) -> Spot {
   index = position.floor().to_int() else panic("a position is finite")
-  de_casteljau(controls_of(contour, index.floor_mod(contour.segments.size)), position - F64(index))
+  spot_on(contour, index.floor_mod(contour.segments.size), position - F64(index))
 }
 
 // Returns how many equal steps it takes for straight lines to stay within `error` of a segment.

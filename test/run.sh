@@ -22,6 +22,17 @@ printf 'glyph a\n  move 0 0\n  line 10 0\n  line 0 10\n  close\n' > in
 expect_exit 0 "$PROGRAM" in
 diff in out
 
+# The input isn't overwritten under another name either.
+printf 'glyph a\nmove 0.2 0\nline 10 0\nline 0 10\nclose\n' > rough
+cp rough rough.copy
+ln -s rough soft
+ln rough hard
+for names in 'rough -o soft' 'soft -o rough' 'rough -o hard'; do
+  expect_exit 2 "$PROGRAM" $names
+  expect_text err 'would overwrite the input'
+  cmp rough rough.copy
+done
+
 expect_exit 2 "$PROGRAM" missing
 expect_text err 'no such file or folder'
 
