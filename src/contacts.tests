@@ -57,3 +57,21 @@ test "curves that coincide or are tangent only touch" {
   expect census("{arch}; {arch}") == (0, 1)
   expect census("{arch}; move 10 1; quad 50 99 90 1; close") == (0, 1)
 }
+
+fn corner_beside_square(x: Str) -> (Int, Int) {
+  with_square("move {x} 5; line 20 0; line 20 10; close")
+}
+
+// README.md says that outlines within 0.0001 units count as touching.
+test corner_beside_square {
+  "10.00011" => (0, 0)
+  "10.00009" => (0, 1)
+  "9.99991"  => (0, 1)
+  "9.9998"   => (2, 0)
+}
+
+test "a curve that's nearly straight still crosses what its bulge reaches" {
+  // It passes 0.001 below the point (50, 50), and the triangle's corner is half as far.
+  bulge = "move 0 0; quad 50 49.998 100 100; line 0 100; close"
+  expect census("{bulge}; move 50 49.9995; line 90 0; line 90 9; close") == (2, 0)
+}

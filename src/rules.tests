@@ -38,3 +38,16 @@ test "the deviation is measured, and isn't cut down to the tolerance" {
   rules = rules_of("move 0 0; line 9 0; line 9 9.5; line 0 9; close", each(0, 0.1, 0.5, 7))
   expect rules.deviation(Figure.of(draw("move 0 0; line 9 0; line 9 10; line 0 9; close"))) == 0.5
 }
+
+test "a hop is caught over any of the walls that are near" {
+  (before, after) = (speck_and_slab(-0.3, 0.0), speck_and_slab(0.3, 0.0))
+  ceiling = "move 0 1; line 99 1; line 99 50; line 0 50; close"
+  expect reasons("{ceiling}; {before}", "{ceiling}; {after}") == [:jumps]
+  expect reasons("{before}; {ceiling}", "{after}; {ceiling}") == [:jumps]
+}
+
+test "straying a hundred-thousandth over the tolerance is a fault" {
+  (before, after) =
+    ("move 0 0; line 9.30001 0; line 0 9; close", "move 0 0; line 9 0; line 0 9; close")
+  expect reasons(before, after, 0.3).has(:too_far(0.301))
+}
