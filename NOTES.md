@@ -6,11 +6,14 @@
   crossing.
 - **How far may an old crossing move and still be "where it was before"?** It may slide along a
   stretch where the two original strands ran within 2 units of each other, by at most two segments.
-  It may also disappear.
-- **May an old touch or crossing spread into a shared edge?** Only as far as it may slide. A gap
-  that closes any farther from it is a new touch.
+  If it ends up within 2 units of where it was, the strands only have to have been that close at its
+  new place. It may also disappear.
+- **May an old touch or crossing spread into a shared edge?** Only as far as it may slide, and
+  within that it excuses any touch. A gap that closes any farther from it is a new touch.
 - **Which way does a contour run if it crosses itself?** The way of its net signed area. A contour
   whose area is exactly zero has no direction to keep.
+- **Is redirected input protected too?** No. `gridnorm - -o FILE < FILE` replaces FILE, since it
+  wasn't named as the input.
 
 ## Rules that must always hold
 1. Every contour is still there, is closed, and runs the same way round, so ink stays ink and a
@@ -26,7 +29,8 @@
 - A segment that rounds to no length is dropped, so an extremum very near a point merges with it.
 - Lines stay lines, quadratics stay quadratics and cubics stay cubics. A contour keeps its start.
 - A contour may not flatten to zero area, double back along itself where it didn't, or hop to the
-  other side of a neighbor.
+  other side of a neighbor. A contour that's a single point may not hop either, but may land on a
+  neighbor.
 - A smooth join may get a slight kink. A level or upright line or handle only tilts if the search
   found nothing else.
 - The reasons given for an unchanged glyph are the faults that the search couldn't mend.

@@ -56,20 +56,43 @@ A font of 6,000 glyphs takes under a second. A tolerance so tight that thousands
 takes about half a minute.
 
 ## What's proved, checked and tested
+The proofs are about runs that finish. That there's no panic or endless search is only tested.
+
 **Proved**
-- Each segment of a contour ends where the next begins, and the last where the first begins.
-- The nearest grid value is whole, and at most half a unit away.
-- The test for extrema misses none: a segment that passes never moves both ways along an axis.
-- A glyph that's refused has at least one reason, and is written as the text that was kept for it.
-- No outlines are written until the check that `--out` isn't the input has passed.
+- **Reading.** Every line is kept once, in order, as it was read, apart from its line end and a
+  byte-order mark.
+- **Writing.** The text that's written has each glyph once, in order, with its own outcome. A refused
+  glyph has at least one reason, and is the text that was kept for it. A normalized one has each of
+  its contours in whole numbers, as commands that describe just that closed contour.
+- **The exit code** of a run that wrote its outlines is 0 if every glyph was normalized, and 1 if not.
+- **The input.** Nothing is written until the system has said that `--out` isn't the file that was
+  named as the input, and no other code changes a file.
+- **Rounding.** The nearest grid value is whole, and at most half a unit away. The search keeps each
+  point whole and within `--reach` of that, and keeps each segment's kind.
+- **Direction and extrema.** The area formulas give the exact integral for each kind of segment. The
+  test for extrema misses none: a segment that passes never moves both ways along an axis.
+- **What's checked is what's written.** The outline that's returned is the one that passed the checks
+  below, less its segments of no length. The curves, areas and bounds that the checks read are never
+  out of date, and the index of bounds hides no nearby segment.
+- **The deviation** that's worked out for a normalized glyph covers the bound that was found for each
+  segment, to within 0.000002 units, and is within the tolerance.
 
 **Checked on every glyph,** with a proof that none is normalized without passing
 - The contours are all there, with their directions, on whole units, and with no extremum between
-  points. This is checked in exact arithmetic.
-- No tolerance, crossing or nesting fault was found.
+  points. This check is in exact arithmetic, and is proved to let nothing else through.
+- Every segment's deviation bound is within the tolerance, the search for new crossings and touches
+  was given every segment and found none, and no contour hopped over a neighbor that was listed for
+  it. That these three checks are right is only tested.
 
 **Only tested**
-- That those checks are right, apart from the one for extrema. The area, the deviation bound and
-  the crossings are tested on examples, and against a plain sampled model on random glyphs.
-- Splitting curves, the search, the report, and reading and writing the format, which includes
-  keeping a glyph's text.
+- That a deviation bound is never below the true distance, that all crossings and touches are found
+  and told from old ones, and that every neighbor within a hop is listed and judged correctly. There
+  are examples on both sides of their limits. Plain models also judge random rings, clusters, shallow
+  crossings, specks and degenerate glyphs, by their distances, their directions, where they cross or
+  touch, and which side of each neighbor a contour is on.
+- That splitting a curve keeps its shape. Deviation and crossings are measured from the split curve.
+- That the search finds a solution, and that a good glyph isn't refused.
+- Reading numbers and commands, which glyph a line or a comment is kept with, and that the program
+  reads its own output back as the same contours.
+- That the text reaches the `--out` file whole. For standard output, it's proved to be what's printed.
+- The report's words and numbers, including where and why a glyph was refused.
