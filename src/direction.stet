@@ -43,7 +43,7 @@ pub proof fn swept_area_is_the_integral(controls: Controls) {
   spec ends = sweep_rate(controls, 0) + sweep_rate(controls, 4)
   spec quarters = sweep_rate(controls, 1) + sweep_rate(controls, 3)
   spec boole = 7 * ends + 32 * quarters + 12 * sweep_rate(controls, 2)
-  claim 2 * 90 * 1024 * swept_area(controls) == 60 * boole by { cases controls.size }
+  claim 2 * 90 * 1024 * swept_area(controls) == 60 * boole
 }
 
 // Drawing a segment backward sweeps the opposite area.

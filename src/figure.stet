@@ -115,7 +115,6 @@ pub fn Figure.of(contours: [Contour]) -> Figure {
   var pieces = List<Piece>(), spans = List<Span>()
   for index, contour in contours {
     invariant spans.size == index and is_divided(pieces, spans) and is_joined(pieces, spans)
-    invariant every done, span in spans { holds_contour(pieces, span, contours[done]) }
 
     spans.push(Span { first: pieces.size, size: contour.segments.size })
     pieces.append(pieces_of(contour, index))

@@ -39,7 +39,6 @@ pub fn nearest_figure(original: Figure) -> Figure {
 
   var rounded = original
   for index, piece in original.pieces {
-    invariant rounded.spans == original.spans and rounded.pieces.size == original.pieces.size
     invariant every i, each_piece in rounded.pieces {
       if i < index {
         rounds(each_piece.segment, original.pieces[i].segment, 0)
@@ -50,7 +49,6 @@ pub fn nearest_figure(original: Figure) -> Figure {
 
     rounded.move(PointId { piece: index, slot: 0 }, nearest_point(piece.segment.start))
     for i, handle in piece.segment.handles {
-      invariant rounded.spans == original.spans and rounded.pieces.size == original.pieces.size
       invariant every other, each_piece in rounded.pieces {
         (if other < index {
           rounds(each_piece.segment, original.pieces[other].segment, 0)

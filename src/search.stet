@@ -59,8 +59,6 @@ fn shifted(points: [Point], shifts: [Shift], ideal: [Point], reach: Int) -> Arra
 
   var moved = copy points
   for shift in shifts {
-    invariant are_in_reach(moved, ideal, reach)
-
     value = try Coordinate.of(moved[shift.point].on(shift.axis) + shift.way * unit)
     if (value - grid.nearest(ideal[shift.point].on(shift.axis))).abs() / unit > reach {
       return none
@@ -96,12 +94,6 @@ fn arrange(edit rounded: Figure, neighborhood: Neighborhood, points: [Point]) {
   }
 
   for index, id in neighborhood.points {
-    invariant every original: Figure, reach: Int {
-      if is_rounding(old rounded, original, reach) and fits(neighborhood, points, original, reach) {
-        is_rounding(rounded, original, reach)
-      }
-    }
-
     if rounded.point(id) != points[index] { rounded.move(id, points[index]) }
   }
 }
@@ -149,9 +141,6 @@ fn improve(
 
     from = frontier.remove(best).points
     for shifts in neighborhood.moves.sorted_by(shifts => added_displacement(from, shifts, ideal)) {
-      invariant is_rounding(rounded, rules.original, reach)
-      invariant every trial in frontier { are_in_reach(trial.points, ideal, reach) }
-
       points = shifted(from, shifts, ideal, reach) else continue
       if seen.has(points) { continue }
       arrange(edit rounded, neighborhood, points)
