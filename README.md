@@ -92,7 +92,7 @@ The proofs are about runs that finish. That there's no panic or endless search i
   touch, and which side of each neighbor a contour is on.
 - That splitting a curve keeps its shape. Deviation and crossings are measured from the split curve.
 - That the search finds a solution, and that a good glyph isn't refused.
-- Reading numbers and commands, which glyph a line or a comment is kept with, and that the program
-  reads its own output back as the same contours.
+- Getting the input's text from its file, reading numbers and commands, which glyph a line or a
+  comment is kept with, and that the program reads its own output back as the same contours.
 - That the text reaches the `--out` file whole. For standard output, it's proved to be what's printed.
 - The report's words and numbers, including where and why a glyph was refused.
