@@ -159,3 +159,15 @@ test "long curves that double back along a straight line are quick" {
   expect reasons(nearest_only("{spike}; {spike}; {spike}"))
     == [:loses_direction, :loses_direction, :loses_direction]
 }
+
+// The hole is a sliver under the slab's sloping top, and its own top lies along that edge. The
+// nearest grid points put its bottom along the edge, and its top outside.
+test "a hole that shares an edge with its wall stays inside the wall" {
+  slab = "move 0 0.4; line 0 -50; line 100 -50; line 100 10.4; close"
+  hole = "move 10 1.4; line 36 4; line 50 5.4; line 30 3.1; close"
+  expect reasons(nearest_only("{slab}; {hole}")) == [:jumps]
+
+  [new_slab, new_hole] = contours_of(searched("{slab}; {hole}")) else panic("two contours")
+  expect [new_slab] == draw("move 0 0; line 0 -50; line 100 -50; line 100 10; close")
+  expect new_hole.segments.all(segment => 10 * segment.start.y <= segment.start.x)
+}
