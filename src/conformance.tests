@@ -78,6 +78,14 @@ test "specks by a wall keep the rules" (seed: u32, setting: Setting) {
   check(random_glyphs.specks(seed), limits_of(setting))
 }
 
+// Only a few twins in a hundred can trade sides, so each run tries many.
+test "contours that share edges keep the rules" (seed: u32, setting: Setting) {
+  set_time_limit(120s)
+  for i in 0..25 {
+    check(random_glyphs.twins(Int(seed) + i), limits_of(setting))
+  }
+}
+
 test "a degenerate glyph keeps the rules" (first: Doodle, second: Doodle, setting: Setting) {
   set_time_limit(120s)
   check([contour_of(first), contour_of(second)], limits_of(setting))

@@ -124,3 +124,25 @@ pub fn contour_of(doodle: Doodle) -> Contour {
     }),
   }
 }
+
+// Returns two thin polygons that share most of their points, so that they run together and then
+// part by less than a unit. Rounding changes which of their edges are shared.
+pub fn twins(seed: Int) -> List<Contour> {
+  var rng = random.new(seed)
+  corners = 4 + rng.below(3)
+  (width, height) = (between(edit rng, 1.0, 4.0), between(edit rng, 0.1, 1.0))
+  first = List.filled_by(corners, corner => {
+    angle = tau * (F64(corner) + rng.float()) / F64(corners)
+    Vector { x: width * angle.cos(), y: height * angle.sin() }
+  })
+
+  var second = copy first
+  edit stray = second[rng.below(corners)]
+  stray.x += between(edit rng, -0.6, 0.6)
+  stray.y += between(edit rng, -0.6, 0.6)
+  if rng.below(2) == 0 { second.reverse() }
+  List.filled_by(2, i => {
+    points = if i == 0 { first } else { second }
+    Contour { segments: points.map(point => Segment { start: point.to_point() }) }
+  })
+}
