@@ -48,15 +48,16 @@ fn Neighbors.side(self, figure: Figure, piece: Size) -> Int? {
   winding(figure, @wall, figure.pieces[piece].curve.at(0.5).to_point())
 }
 
-// True if each piece whose middle is clear of the wall has changed sides.
+// True if no piece has kept its side, and the contour is on another side than it was. A piece whose
+// middle is on the wall has no side, so the two sides may be shown by different pieces.
 pub fn Neighbors.has_jumped(self, original: Figure, rounded: Figure) -> Bool {
-  var has_changed = false
+  var sides_before = Set<Int>(), sides_after = Set<Int>()
   for piece in original.spans[@contour].indexes() {
-    before = @side(original, piece) else continue
-    after = @side(rounded, piece) else continue
-    if before == after { return false }
-    has_changed = true
+    (before, after) = (@side(original, piece), @side(rounded, piece))
+    if before is not none and before == after { return false }
+    if before is some(side) { sides_before.add(side) }
+    if after is some(side) { sides_after.add(side) }
   }
 
-  has_changed
+  sides_before.any(before => sides_after.any(after => after != before))
 }

@@ -168,6 +168,9 @@ test "a hole that shares an edge with its wall stays inside the wall" {
   expect reasons(nearest_only("{slab}; {hole}")) == [:jumps]
 
   [new_slab, new_hole] = contours_of(searched("{slab}; {hole}")) else panic("two contours")
-  expect [new_slab] == draw("move 0 0; line 0 -50; line 100 -50; line 100 10; close")
-  expect new_hole.segments.all(segment => 10 * segment.start.y <= segment.start.x)
+  (left, right) = (new_slab.segments[0].start, new_slab.segments[3].start)
+  for segment in new_hole.segments {
+    (x, y) = (i128(segment.start.x - left.x), i128(segment.start.y - left.y))
+    expect y * (right.x - left.x) <= x * (right.y - left.y)
+  }
 }
