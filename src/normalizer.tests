@@ -174,3 +174,9 @@ test "a hole that shares an edge with its wall stays inside the wall" {
     expect y * (right.x - left.x) <= x * (right.y - left.y)
   }
 }
+
+test "a segment that's too short to see doesn't let a spike flatten" {
+  tip = each("line 100 0.2", "line 100 0.2; line 100 0.20005")
+  drawing = "move 0 0; {tip}; line 0 0.4; line 0 50; line -50 0; line 0 -50; close"
+  expect reasons(nearest_only(drawing)) == [:touches]
+}
