@@ -1,12 +1,16 @@
 import ./drawing { draw }
 import ./extrema
+import ./outline { Contour, Point, Segment }
+import ./random_glyphs
 
 const square = "move 0 0; line 10 0; line 10 10; line 0 10; close"
 const arch = "move 0 0; quad 50 100 100 0; close"
 
 // Returns the numbers of crossings and of touches.
-fn census(commands: Str) -> (Int, Int) {
-  figure = Figure.of(draw(commands).map(contour => extrema.split(contour).contour))
+fn census(commands: Str) -> (Int, Int) { census_of(draw(commands)) }
+
+fn census_of(contours: [Contour]) -> (Int, Int) {
+  figure = Figure.of(contours.map(contour => extrema.split(contour).contour))
   found = find(figure, figure.indexes())
   (found.count(contact => contact.crossing != 0), found.count(contact => contact.crossing == 0))
 }
@@ -74,4 +78,16 @@ test "a curve that's nearly straight still crosses what its bulge reaches" {
   // It passes 0.001 below the point (50, 50), and the triangle's corner is half as far.
   bulge = "move 0 0; quad 50 49.998 100 100; line 0 100; close"
   expect census("{bulge}; move 50 49.9995; line 90 0; line 90 9; close") == (2, 0)
+}
+
+// In millionths, so it's always within the 0.0001 units that README.md says can't be told apart.
+type Slip = Int where -70 <= it <= 70
+
+test "a point that's repeated with a slip adds no contact" (seed: u32, at: u8, x: Slip, y: Slip) {
+  contours = random_glyphs.weave(seed)
+  var slipped = copy contours
+  index = Int(at) % contours[0].segments.size
+  point = contours[0].segments[index].start
+  slipped[0].segments.insert(index, Segment { start: Point { x: point.x + x, y: point.y + y } })
+  expect census_of(slipped) == census_of(contours)
 }
