@@ -34,8 +34,16 @@ fn find_meeting_steps(first: Stretch, second: Stretch, edit found: List<(Size, S
   }
 }
 
-// Follows a contact outward from one pair of edges. Returns none if it's only the point that two
-// consecutive pieces share.
+// A piece that's smaller than this, in font units, is part of the corner between its neighbors.
+const corner_size = 0.001
+
+fn is_part_of_corner(figure: Figure, piece: Size) -> Bool {
+  bounds = figure.pieces[piece].bounds
+  bounds.low.distance(bounds.high) < corner_size
+}
+
+// Follows a contact outward from one pair of edges. Returns none if it's only the corner between
+// two pieces.
 fn trace_contact(figure: Figure, start: (Edge, Edge), edit seen: Set<(Edge, Edge)>) -> Contact? {
   var meetings = Map<(Size, Size), Meeting>(), crossing = 0, is_joint = false
   var pending: List<(Edge, Edge)> = [start]
@@ -64,7 +72,11 @@ fn trace_contact(figure: Figure, start: (Edge, Edge), edit seen: Set<(Edge, Edge
     }
   }
 
-  if is_joint and meetings.size == 1 { return none }
+  pair_count = meetings.keys().count(((first, second)) => {
+    not is_part_of_corner(figure, first) and not is_part_of_corner(figure, second)
+  })
+
+  if is_joint and pair_count <= 1 { return none }
 
   // A joint that reaches further is a contour that doubles back along itself, which is a touch.
   Contact { crossing: if is_joint { 0 } else { crossing }, meetings: meetings.values() }
