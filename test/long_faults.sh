@@ -1,0 +1,20 @@
+#!/bin/sh
+# Has the built program, $PROGRAM, mend faults that run along many segments. Each takes a second or
+# two. It runs in an empty folder.
+set -eu
+
+# A level edge of this many points, which runs leftward if `way` is -1.
+edge='
+function edge(count, y, way,    i) {
+  for (i = 0; i < count; i++) print "line", 5 * (way > 0 ? i : count - 1 - i), y
+}'
+
+# Takes a name and an awk program that draws the contours of one glyph.
+check() {
+  awk "$edge BEGIN { print \"glyph $1\"; $2 }" > in
+  timeout 60 "$PROGRAM" in -o out || { echo "$1 wasn't normalized within a minute"; exit 1; }
+}
+
+# A gap between two contours, which the nearest points close.
+check gap 'print "move 0 -50"; edge(1000, 0.1, 1); print "close"
+  print "move 0 50"; edge(1000, 0.4, 1); print "close"'
