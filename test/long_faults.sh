@@ -18,3 +18,13 @@ check() {
 # A gap between two contours, which the nearest points close.
 check gap 'print "move 0 -50"; edge(1000, 0.1, 1); print "close"
   print "move 0 50"; edge(1000, 0.4, 1); print "close"'
+
+# A slit in one contour.
+check slit 'print "move -50 -50"; print "line 0 -50"; edge(1000, 0.1, 1); edge(1000, 0.4, -1)
+  print "line 0 50"; print "line -50 50"; print "close"'
+
+# A hairline, which the nearest points flatten.
+check hairline 'print "move -5 0.1"; edge(1000, 0.1, 1); edge(1000, 0.4, -1); print "close"'
+
+# A contour that's drawn twice, so that no piece of it shows which side of the other it's on.
+check twice 'for (n = 0; n < 2; n++) { print "move 0 50"; edge(20000, 0.1, 1); print "close" }'
