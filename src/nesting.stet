@@ -1,5 +1,6 @@
 // Catches a tiny contour that hops right over another. No crossing is left to show for that, but a
 // hole may have become ink.
+import ./curve { Vector }
 import ./figure { Figure }
 import ./outline { Point }
 import ./polyline { Stretch, contact_distance }
@@ -44,20 +45,34 @@ fn winding(figure: Figure, contour: Size, point: Point) -> Int? {
   turns
 }
 
-fn Neighbors.side(self, figure: Figure, piece: Size) -> Int? {
-  winding(figure, @wall, figure.pieces[piece].curve.at(0.5).to_point())
+fn middle_of(figure: Figure, piece: Size) -> Point { figure.pieces[piece].curve.at(0.5).to_point() }
+
+// Whether a piece's middle is off the wall. Unlike `side`, it doesn't go all round the wall.
+fn Neighbors.is_clear(self, figure: Figure, piece: Size) -> Bool {
+  point = middle_of(figure, piece)
+  figure.pieces_near(Vector.of(point).bounds(), 2.0 * contact_distance).all(near => {
+    figure.pieces[near].contour != @wall
+      or stretch_winding(Stretch.whole(figure.pieces[near].curve), point) is not none
+  })
 }
 
-// True if no piece has kept its side, and the contour is on another side than it was. A piece whose
-// middle is on the wall has no side, so the two sides may be shown by different pieces.
+fn Neighbors.side(self, figure: Figure, piece: Size) -> Int {
+  winding(figure, @wall, middle_of(figure, piece)) else panic("the piece is clear of the wall")
+}
+
+// True if each piece that's clear of the wall both before and after has changed sides. Where the
+// contours share edges there may be no such piece, and then different pieces show the two sides.
 pub fn Neighbors.has_jumped(self, original: Figure, rounded: Figure) -> Bool {
-  var sides_before = Set<Int>(), sides_after = Set<Int>()
-  for piece in original.spans[@contour].indexes() {
-    (before, after) = (@side(original, piece), @side(rounded, piece))
-    if before is not none and before == after { return false }
-    if before is some(side) { sides_before.add(side) }
-    if after is some(side) { sides_after.add(side) }
+  pieces = original.spans[@contour].indexes()
+  var has_changed = false
+  for piece in pieces {
+    if not @is_clear(rounded, piece) or not @is_clear(original, piece) { continue }
+    if @side(original, piece) == @side(rounded, piece) { return false }
+    has_changed = true
   }
 
-  sides_before.any(before => sides_after.any(after => after != before))
+  if has_changed { return true }
+  before = pieces.first_where(piece => @is_clear(original, piece)) else return false
+  after = pieces.first_where(piece => @is_clear(rounded, piece)) else return false
+  @side(original, before) != @side(rounded, after)
 }
