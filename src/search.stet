@@ -105,6 +105,17 @@ fn remaining_excess(rounded: Figure, rules: Rules, fault: Fault) -> Int? {
   score_of([try rules.tolerance_fault(rounded, fault.piece)], rules).excess
 }
 
+// The most pieces to move for one fault. Any more would use up the trials on single points, before
+// a whole edge had been moved.
+const pieces_per_fault = 32
+
+// Returns the pieces to move for a fault. If it's a long one, they're those nearest to its place.
+fn focus_of(fault: Fault, original: Figure) -> List<Size> {
+  if fault.pieces.size <= pieces_per_fault { return fault.pieces }
+  nearest = fault.pieces.sorted_by(piece => original.pieces[piece].curve.nearest(fault.at).distance)
+  copy nearest[..pieces_per_fault]
+}
+
 // Keeps the first arrangement that's an improvement, trying small displacements first. If there's
 // none, it leaves the figure as it was.
 fn improve(
@@ -118,7 +129,7 @@ fn improve(
   proved require is_rounding(rounded, rules.original, reach)
   claim is_rounding(rounded, rules.original, reach)
 
-  neighborhood = moves.around(rules.original, fault.pieces, freedom)
+  neighborhood = moves.around(rules.original, focus_of(fault, rules.original), freedom)
   pieces = neighborhood.affected_pieces(rounded)
   faults = rules.faults_in(rounded, pieces)
 
