@@ -76,3 +76,7 @@ test error_in {
   "glyph a\nmove 0 0\nquad 1 1" => (3, :wrong_count)
   "glyph a\nmove 0 x"           => (2, :bad_number)
 }
+
+test "a comment doesn't swallow a file whose lines end with CR alone" {
+  expect parse("# A font\rglyph a\rmove 0.5 0\rclose\r") fails SyntaxError { line: 1, .. }
+}
