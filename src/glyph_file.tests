@@ -80,3 +80,20 @@ test error_in {
 test "a comment doesn't swallow a file whose lines end with CR alone" {
   expect parse("# A font\rglyph a\rmove 0.5 0\rclose\r") fails SyntaxError { line: 1, .. }
 }
+
+table LineEnd | text: Str {
+  lf          | "\n"
+  cr_lf       | "\r\n"
+  cr          | "\r"
+}
+
+test "whatever ends each line, no command is passed over" (ends: [LineEnd; 6]) {
+  lines = ["# A font", "glyph a", "move 0 0", "# the stem", "line 0 9", "close"]
+  text = List.filled_by(6, i => "{lines[i]}{ends[i].text}").join("")
+  file = parse(text) catch _ {
+    expect ends.has(:cr)
+    return
+  }
+
+  expect file.glyphs.map(glyph => glyph.contours) == [parse(lines.join("\n")).glyphs[0].contours]
+}
