@@ -24,6 +24,7 @@ pub table Problem | message: Str {
   not_closed      | "the contour that begins here has no close"
   wrong_count     | "move and line take 2 numbers, quad takes 4, cubic 6 and close none"
   bad_number      | "expected a number from -1000000 to 1000000"
+  bad_line_end    | "a line has to end with LF or CR LF, and not CR alone"
 }
 
 pub data SyntaxError { line: Int, problem: Problem }
@@ -103,6 +104,9 @@ spec fn joined(lines: [Str]) -> [u8] { lines.flat_map(line => line.bytes + "\n".
 
 fn apply_line(edit glyphs: List<Glyph>, edit pen: Pen?, content: Str, line: Int) {
   claim if succeeds { sources(glyphs) == sources(old glyphs) }
+
+  // An editor may show what follows a CR as the next line, so a comment mustn't hide it.
+  if content.trim().has('\r') { fail SyntaxError { line, problem: :bad_line_end } }
 
   words = content.words().list()
   if words.is_empty() or words[0].starts_with("#") {
