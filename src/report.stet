@@ -44,7 +44,8 @@ pub fn glyph_lines(glyph: Glyph, outcome: Outcome) -> List<Text> {
   match outcome {
     :normalized(contours, deviation) => {
       segments = segment_count(contours).with_noun("segment", "segments")
-      ["{glyph.name}: strays at most {deviation}, {segments} (was {segment_count(glyph.contours)})"]
+      before = segment_count(glyph.contours).with_commas()
+      ["{glyph.name}: strays at most {deviation}, {segments} (was {before})"]
     }
     :refused(obstacles) => {
       var lines: List<Text> = ["{glyph.name}: left unchanged"]
@@ -58,5 +59,6 @@ pub fn glyph_lines(glyph: Glyph, outcome: Outcome) -> List<Text> {
 
 pub fn summary(outcomes: [Outcome]) -> Text {
   refused = outcomes.count(outcome => outcome is :refused(_))
-  "{(outcomes.size - refused).with_noun("glyph", "glyphs")} normalized, {refused} left unchanged"
+  glyphs = (outcomes.size - refused).with_noun("glyph", "glyphs")
+  "{glyphs} normalized, {refused.with_commas()} left unchanged"
 }
