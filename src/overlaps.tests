@@ -105,3 +105,17 @@ test "a touch may not slide round a corner that only just leaves the corridor" {
   original = Figure.of(draw(before))
   expect count_new(original, grid.nearest_figure(original)) == 1
 }
+
+// A tip stands on the slab. The corner after it is this high, and is moved down beside the tip.
+fn lands_beside_touch(height: F64) -> Bool {
+  slab = "move 0 0; line 0 -50; line 99 -50; line 99 0; close"
+  before = "{slab}; move 30 50; line 40 0; line 41 {height}; line 50 50; close"
+  after = "{slab}; move 30 50; line 40 0; line 41 0; line 50 50; close"
+  count_new(Figure.of(draw(before)), Figure.of(draw(after))) == 0
+}
+
+// Even within 2 units of an old touch, the strands have to have been that close at the new place.
+test lands_beside_touch {
+  1.9 => true
+  2.1 => false
+}
