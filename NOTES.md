@@ -7,11 +7,17 @@
 - **How far may an old crossing move and still be "where it was before"?** It may slide along a
   stretch where the two original strands ran within 2 units of each other, by at most two segments.
   If it ends up within 2 units of where it was, the strands only have to have been that close at its
-  new place. It may also disappear.
+  new place. It may also disappear. So where segments are much shorter than a unit, a glyph can be
+  refused for an overlap that it always had. The limit could be a length in place of a count.
 - **May an old touch or crossing spread into a shared edge?** Only as far as it may slide, and
-  within that it excuses any touch. A gap that closes any farther from it is a new touch.
+  within that it excuses any touch. A gap that closes any farther from it is a new touch. So a
+  hairline wedge of any length may close up if its sides already met at one end.
 - **Which way does a contour run if it crosses itself?** The way of its net signed area. A contour
-  whose area is exactly zero has no direction to keep.
+  whose area is exactly zero has no direction to keep, so a symmetric bow tie that's under a unit
+  thick may flatten, or even shrink to a point. It could be refused instead.
+- **May a contour's own loop change sides?** Yes, if it's joined to the rest at just one point and
+  is within the tolerance of it. Only the net direction is kept, so a sliver of a hole that's drawn
+  that way can come out as a sliver of ink. Refusing that would mean keeping the side of each touch.
 - **Is redirected input protected too?** No. `gridnorm - -o FILE < FILE` replaces FILE, since it
   wasn't named as the input.
 
@@ -28,12 +34,14 @@
 - Handles are rounded as well as on-curve points. Halves round up, even below zero.
 - A segment that rounds to no length is dropped, so an extremum very near a point merges with it.
 - Lines stay lines, quadratics stay quadratics and cubics stay cubics. A contour keeps its start.
-- A contour may not flatten to zero area, double back along itself where it didn't, or hop to the
-  other side of a neighbor. A contour that's a single point may not hop either, but may land on a
-  neighbor.
+- A contour with a direction may not flatten to zero area. No contour may double back along itself
+  where it didn't, or hop to the other side of a neighbor, even one that it shares edges with. A
+  contour that is or becomes a single point may land on a neighbor.
+- A segment that's under 0.001 units long is part of its corner, and isn't an old touch.
 - A smooth join may get a slight kink. A level or upright line or handle only tilts if the search
   found nothing else.
 - The reasons given for an unchanged glyph are the faults that the search couldn't mend.
 - Comments and blank lines are kept. In a normalized glyph, those inside a contour move ahead of it.
+- Input lines end with LF or CR LF. A line that goes on after a CR is a syntax error.
 - Output has LF line ends and no byte-order mark, even in an unchanged glyph.
 - A syntax error anywhere stops the run, and nothing is written. Glyph names may repeat.

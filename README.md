@@ -44,16 +44,19 @@ Numbers run from -1000000 to 1000000, and are read to the nearest millionth.
 ## How it works
 - **Deviation** is the farthest that any point of a new contour is from the old one, or the other
   way round. It's bounded over whole curves by their control points, and not by sampling, and is
-  reported rounded up to a thousandth. Rounding error can add under 0.00001 units.
+  reported rounded up to a thousandth. Rounding error can add under 0.00001 units. A segment is only
+  compared with its counterpart and the two beside that, so where several points crowd into one
+  unit, the bound can be well above the true distance, and a tight tolerance can refuse a good glyph.
 - **Direction** is the sign of a contour's exact area.
 - **Crossings** are resolved to 0.0001 units. Outlines that come that close count as touching, and a
   crossing about that shallow can't be told from a touch, or from the sharp corner that it's next to.
 - **The search** mends one fault at a time, and tries up to 800 arrangements for each. It first moves
-  level and upright runs of points together, and only then single points. It isn't exhaustive, so it
-  can miss a solution.
+  level and upright runs of points together, and only then single points. On a long fault, it works
+  on 32 segments at a time. It isn't exhaustive, so it can miss a solution.
 
 A font of 6,000 glyphs takes under a second. A tolerance so tight that thousands of glyphs fail
-takes about half a minute.
+takes about half a minute, and so can one fault that runs along a thousand segments and can't be
+mended.
 
 ## What's proved, checked and tested
 The proofs are about runs that finish. That there's no panic or endless search is only tested.
@@ -88,8 +91,8 @@ The proofs are about runs that finish. That there's no panic or endless search i
 - That a deviation bound is never below the true distance, that all crossings and touches are found
   and told from old ones, and that every neighbor within a hop is listed and judged correctly. There
   are examples on both sides of their limits. Plain models also judge random rings, clusters, shallow
-  crossings, specks and degenerate glyphs, by their distances, their directions, where they cross or
-  touch, and which side of each neighbor a contour is on.
+  crossings, specks, shared edges and degenerate glyphs, by their distances, their directions, where
+  they cross or touch, and which side of each neighbor a contour is on.
 - That splitting a curve keeps its shape. Deviation and crossings are measured from the split curve.
 - That the search finds a solution, and that a good glyph isn't refused.
 - Getting the input's text from its file, reading numbers and commands, which glyph a line or a
