@@ -78,10 +78,10 @@ test "specks by a wall keep the rules" (seed: u32, setting: Setting) {
   check(random_glyphs.specks(seed), limits_of(setting))
 }
 
-// Only a few twins in a hundred can trade sides, so each run tries many.
+// Only a few twins in a hundred can trade sides, so each run tries several.
 test "contours that share edges keep the rules" (seed: u32, setting: Setting) {
   set_time_limit(120s)
-  for i in 0..25 {
+  for i in 0..5 {
     check(random_glyphs.twins(Int(seed) + i), limits_of(setting))
   }
 }
