@@ -180,3 +180,31 @@ test "a segment that's too short to see doesn't let a spike flatten" {
   drawing = "move 0 0; {tip}; line 0 0.4; line 0 50; line -50 0; line 0 -50; close"
   expect reasons(nearest_only(drawing)) == [:touches]
 }
+
+const thin_bow_tie = "move 0 0; line 100 0.4; line 100 0; line 0 0.4; close"
+
+test "a contour with no net area may not flatten or shrink to a point" {
+  drawing = each(
+    thin_bow_tie,
+    "move 0 0; line 0.4 0.4; line 0.4 0; line 0 0.4; close",
+    "move 0 0; line 100 0.000001; line 100 0; line 0 0.000001; close",
+    "move 0 0; cubic 30 0.4 60 -0.4 90 0; close",
+  )
+  expect reasons(nearest_only(drawing)).has(:loses_direction)
+}
+
+test "a thin bow tie keeps some ink if the tolerance allows" {
+  expect reasons(searched(thin_bow_tie, 0.5)) == [:loses_direction]
+  expect contours_of(searched(thin_bow_tie)) == draw("move 0 0; line 100 1; line 100 0; close")
+}
+
+fn nearest_contours(commands: Str) -> List<Contour> { contours_of(nearest_only(commands)) }
+
+test "a tall bow tie, a flat stroke and a single point are just rounded" {
+  expect nearest_contours("move 0 0; line 100 20.4; line 100 0; line 0 20.4; close")
+    == draw("move 0 0; line 100 20; line 100 0; line 0 20; close")
+  expect nearest_contours("move 0.2 0.1; line 100 0.4; close")
+    == draw("move 0 0; line 100 0; close")
+  expect nearest_contours("move 5.2 7.7; close") == draw("move 5 8; close")
+  expect reasons(nearest_only("move 0.1 0; quad 31 70 100 9; quad 31 70 0.1 0; close")) == []
+}
