@@ -41,6 +41,9 @@ fn check_outline(before: [Contour], after: [Contour], deviation: Distance, limit
     // Samples can't tell which way a contour runs if it has next to no area.
     area = model.sampled_area(before[i])
     if area.abs() > sampling_error { expect area * model.sampled_area(after[i]) > 0.0 }
+    if model.surrounds_a_spot(before[i], sampling_error) {
+      expect model.surrounds_a_spot(after[i], 1e-6)
+    }
   }
 
   // A slide is counted in segments that end at extrema. extrema.tests checks the split itself.
@@ -83,6 +86,13 @@ test "contours that share edges keep the rules" (seed: u32, setting: Setting) {
   set_time_limit(120s)
   for i in 0..5 {
     check(random_glyphs.twins(Int(seed) + i), limits_of(setting))
+  }
+}
+
+test "a contour with no net area keeps the rules" (seed: u32, setting: Setting) {
+  set_time_limit(120s)
+  for i in 0..3 {
+    check([random_glyphs.bow_tie(Int(seed) + i)], limits_of(setting))
   }
 }
 

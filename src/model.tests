@@ -114,3 +114,20 @@ pub fn sampled_distance(from: Contour, to: Contour) -> F64 {
 
   farthest
 }
+
+// Whether the contour winds round some spot that's more than `margin` from it. It looks on both
+// sides of each sample.
+pub fn surrounds_a_spot(contour: Contour, margin: F64) -> Bool {
+  path = sample(contour)
+  for i in 1..path.size {
+    (start, end) = (path[i - 1], path[i])
+    middle = mix(start, end, 0.5)
+    for side in [-2.0, 2.0] {
+      scale = side * margin / distance(start, end)
+      spot = (middle.0 - scale * (end.1 - start.1), middle.1 + scale * (end.0 - start.0))
+      if winding(path, spot) != 0 and distance_to_path(spot, path, margin) > margin { return true }
+    }
+  }
+
+  false
+}

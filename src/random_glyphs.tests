@@ -146,3 +146,22 @@ pub fn twins(seed: Int) -> List<Contour> {
     Contour { segments: points.map(point => Segment { start: point.to_point() }) }
   })
 }
+
+// Returns a thin contour whose second half is the mirror image of its first, so that their areas
+// cancel exactly.
+pub fn bow_tie(seed: Int) -> Contour {
+  var rng = random.new(seed)
+  width = if rng.below(4) == 0 { 0.4 } else { 8.0 }
+  (axis, bottom, height) = (rng.below(unit), rng.float(), between(edit rng, 0.1, 1.0))
+  strokes = List.filled_by(2 + rng.below(2), _ => List.filled_by(1 + rng.below(3), _ => {
+    Vector { x: between(edit rng, -width, width), y: bottom + height * rng.float() }.to_point()
+  }))
+
+  mirrored = strokes.map(points => points.map(point => Point { ..point, x: axis - point.x }))
+  Contour {
+    segments: (strokes + mirrored).map(points => Segment {
+      start: points[0],
+      handles: copy points[1..],
+    }),
+  }
+}
