@@ -12,9 +12,7 @@
 - **May an old touch or crossing spread into a shared edge?** Only as far as it may slide, and
   within that it excuses any touch. A gap that closes any farther from it is a new touch. So a
   hairline wedge of any length may close up if its sides already met at one end.
-- **Which way does a contour run if it crosses itself?** The way of its net signed area. A contour
-  whose area is exactly zero has no direction to keep, so a symmetric bow tie that's under a unit
-  thick may flatten, or even shrink to a point. It could be refused instead.
+- **Which way does a contour run if it crosses itself?** The way of its net signed area.
 - **May a contour's own loop change sides?** Yes, if it's joined to the rest at just one point and
   is within the tolerance of it. Only the net direction is kept, so a sliver of a hole that's drawn
   that way can come out as a sliver of ink. Refusing that would mean keeping the side of each touch.
@@ -29,14 +27,16 @@
 4. In a glyph that was normalized, every point is on whole units, and every extremum has a point.
 5. A glyph that can't be normalized is left exactly as I drew it, and I'm told where and why.
 6. The file that I name as the input is never overwritten.
+7. No contour that enclosed some area comes out enclosing none.
 
 ## Other rules
 - Handles are rounded as well as on-curve points. Halves round up, even below zero.
 - A segment that rounds to no length is dropped, so an extremum very near a point merges with it.
 - Lines stay lines, quadratics stay quadratics and cubics stay cubics. A contour keeps its start.
-- A contour with a direction may not flatten to zero area. No contour may double back along itself
-  where it didn't, or hop to the other side of a neighbor, even one that it shares edges with. A
-  contour that is or becomes a single point may land on a neighbor.
+- A contour encloses some area unless it retraces all of its own path exactly.
+- No contour may double back along itself where it didn't, or hop to the other side of a neighbor,
+  even one that it shares edges with. A contour that is or becomes a single point may land on a
+  neighbor.
 - A segment that's under 0.001 units long is part of its corner, and isn't an old touch.
 - A smooth join may get a slight kink. A level or upright line or handle only tilts if the search
   found nothing else.

@@ -1,9 +1,14 @@
 // Which way a contour runs, from its exact signed area.
+import ./enclosure
 import ./extrema { derivative }
 import ./outline { Axis, Contour, Controls, Point }
 
-// With y pointing up. A contour is `neither` if its area is exactly zero.
-pub type Direction = clockwise | counterclockwise | neither
+// With y pointing up.
+pub type Direction =
+  | clockwise
+  | counterclockwise
+  | balanced  // It encloses some area, but as much each way round, as a bow tie may.
+  | flat      // It encloses none.
 
 fn cross(a: Point, b: Point) -> i128 { i128(a.x) * b.y - i128(a.y) * b.x }
 
@@ -53,8 +58,11 @@ pub proof fn reversing_negates_area(a: Point, b: Point, c: Point, d: Point) {
   claim swept_area([a, b, c, d]) == -swept_area([d, c, b, a])
 }
 
-pub fn of_area(area: i128) -> Direction {
-  if area > 0 { :counterclockwise } else if area < 0 { :clockwise } else { :neither }
+// Takes a closed path's net area. Its segments are only needed if that's zero.
+pub fn of_path(area: i128, segments: fn() -> List<Controls>) -> Direction {
+  if area > 0 { return :counterclockwise }
+  if area < 0 { return :clockwise }
+  if enclosure.has_area(segments()) { :balanced } else { :flat }
 }
 
 // 60 times the area that a contour encloses, which is negative if it runs clockwise.
@@ -62,15 +70,24 @@ pub spec fn signed_area(contour: Contour) -> Int {
   range_list(0, contour.segments.size).sum(index => swept_area(contour.controls(index)))
 }
 
+pub spec fn encloses_area(contour: Contour) -> Bool {
+  signed_area(contour) != 0 or enclosure.has_area(contour.all_controls())
+}
+
 pub fn of(contour: Contour) -> Direction {
   claim (result == :counterclockwise) == (signed_area(contour) > 0)
   claim (result == :clockwise) == (signed_area(contour) < 0)
+  claim (result == :flat) == not encloses_area(contour)
 
   var area: i128 = 0
   for index in 0..contour.segments.size { area += swept_area(contour.controls(index)) }
-  of_area(area)
+  of_path(area, () => contour.all_controls())
 }
 
 pub fn is_kept(before: Direction, after: Direction) -> Bool {
-  before == :neither or after == before
+  match before {
+    :clockwise | :counterclockwise => after == before
+    :balanced => after != :flat
+    :flat => true
+  }
 }

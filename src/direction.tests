@@ -8,8 +8,9 @@ test direction_of {
   "move 0 0; line 0 1; line 1 0; close"                   => :clockwise
   "move 0 0; quad 5 5 10 0; close"                        => :clockwise
   "move 0 0; cubic 9 0 0 9 0 0; close"                    => :counterclockwise
-  "move 5 5; close"                                       => :neither
-  "move 0 0; line 0.1 0.3; line 0.2 0.6; close"           => :neither
+  "move 5 5; close"                                       => :flat
+  "move 0 0; line 0.1 0.3; line 0.2 0.6; close"           => :flat
+  "move 0 0; line 9 1; line 9 0; line 0 1; close"         => :balanced
   "move 1e6 1e6; line -1e6 -1e6; line 0 -0.000001; close" => :counterclockwise
 }
 

@@ -179,9 +179,10 @@ pub fn Figure.along(self, piece: Size, offset: Int) -> Size {
 
 pub fn Figure.direction(self, contour: Size) -> Direction {
   span = @spans[contour]
+  pieces = @pieces[span.first..span.first + span.size]
   var area: i128 = 0
-  for piece in @pieces[span.first..span.first + span.size] { area += piece.area }
-  direction.of_area(area)
+  for piece in pieces { area += piece.area }
+  direction.of_path(area, () => pieces.map(piece => piece.controls()))
 }
 
 pub fn Figure.point_ids(self, piece: Size) -> List<PointId> {

@@ -1,6 +1,6 @@
 // Normalizes one glyph: splits it at its extrema, rounds it, mends it, and checks the result.
 import ./curve { Vector }
-import ./direction { signed_area }
+import ./direction { encloses_area, signed_area }
 import ./extrema
 import ./figure { Figure }
 import ./grid
@@ -21,11 +21,12 @@ pub type Outcome =
   | normalized(contours: List<Contour>, deviation: Distance)
   | refused(List<Obstacle>)
 
-// Rules 1 and 4 of NOTES.md: the contour runs the same way round, its points are whole, and none of
-// its segments has an extremum between its ends.
+// Rules 1 and 4 of NOTES.md: the contour runs the same way round and doesn't flatten, its points
+// are whole, and none of its segments has an extremum between its ends.
 pub spec fn is_normal_form_of(after: Contour, before: Contour) -> Bool {
   (if signed_area(before) > 0 { signed_area(after) > 0 })
     and (if signed_area(before) < 0 { signed_area(after) < 0 })
+    and (if encloses_area(before) { encloses_area(after) })
     and after.is_whole()
     and every index in 0..after.segments.size { not extrema.turns_back(after.controls(index)) }
 }

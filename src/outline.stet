@@ -74,3 +74,7 @@ pub fn Contour.controls(self, index: Size) -> Controls {
 
   @segments[index].controls(@segments[(index + 1) % @segments.size].start)
 }
+
+pub fn Contour.all_controls(self) -> List<Controls> {
+  List.filled_by(@segments.size, index => @controls(index))
+}
