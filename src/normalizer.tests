@@ -208,3 +208,63 @@ test "a tall bow tie, a flat stroke and a single point are just rounded" {
   expect nearest_contours("move 5.2 7.7; close") == draw("move 5 8; close")
   expect reasons(nearest_only("move 0.1 0; quad 31 70 100 9; quad 31 70 0.1 0; close")) == []
 }
+
+// In each of these, a hole is a loop of the outer contour, and the nearest points spoil it.
+const flipping_loop =
+  "move 0 0.3; line 0 -50; line 100 -50; line 100 13.3; line 0 0.3; line 61 7.9; line 75 9.6; close"
+
+const flattening_loop =
+  "move 0 -0.3; line 0 -50; line 100 -50; line 100 9.7; line 0 -0.3; line 24 -3; line 32 -4; close"
+
+const midway_loop = "move -20 0; line 50 0; line 30 0.3; line 0 0; line 0 30; line 100 30; line 100 -30; line -20 -30; close"
+
+const spoiled_loops: List<Text> = [
+  flipping_loop,
+  flattening_loop,
+  midway_loop,
+  // It shrinks to a point.
+  "move 0 0; line 0 -50; line 100 -50; line 100 10; line 0 0; line 0.4 -0.1; line 0.1 -0.4; close",
+  // It's a single curve.
+  "move 0 0; line 0 -50; line 100 -50; line 100 10; line 0 0; cubic 30 0.4 30 -0.4 0 0; close",
+  // It's a bow tie.
+  "move 0 0; line 0 -50; line 100 -50; line 100 10; line 0 0; line 20 0.4; line 40 -0.4; line 60 0; line 40 0.4; line 20 -0.4; close",
+  // It's joined in the middle of a sloping line.
+  "move -21 -7.3; line 51 16.7; line 30 10.1; line 0 -0.3; line 0 30; line 100 30; line 100 -30; line -21 -30; close",
+  // It's joined in the middle of a curve, and rounds onto that curve.
+  "move -40 0; quad 0 0 40 40; quad 20 20.4 0 10; line 0 60; line 100 60; line 100 -30; line -40 -30; close",
+]
+
+// Draws a contour from each of its points in turn.
+fn from_each_start(commands: Str) -> List<Contour> {
+  segments = draw(commands)[0].segments
+  List.filled_by(segments.size, start => Contour {
+    segments: segments[start..] + segments[..start],
+  })
+}
+
+test "a loop may not flip or flatten, wherever its contour starts" {
+  for contour in from_each_start(each(spoiled_loops)) {
+    expect reasons(normalize([contour], Limits { tolerance: 1, reach: 0 })) != []
+    expect reasons(normalize([contour], Limits { tolerance: 1, reach: 2 })) == []
+  }
+}
+
+test "a loop that has no answer within the tolerance is refused" {
+  expect reasons(searched(midway_loop, 0.5)) != []
+}
+
+test "a wide loop, a hairline wedge and a tiny crossed loop are just rounded" {
+  expect nearest_contours(
+    "move 0 0.3; line 0 -50; line 100 -50; line 100 13.3; line 0 0.3; line 61.2 -7.9; line 40.4 -30.6; close"
+  )
+    == draw(
+      "move 0 0; line 0 -50; line 100 -50; line 100 13; line 0 0; line 61 -8; line 40 -31; close"
+    )
+
+  slab = "move 0 0; line 900 0; line 900 -50; line 0 -50; close"
+  expect nearest_contours("{slab}; move 0 0; line 0 50; line 900 50; line 900 0.4; close")
+    == draw("{slab}; move 0 0; line 0 50; line 900 50; line 900 0; close")
+
+  expect nearest_contours("move 0 0; line 100.3 0; line 100 -0.3; line 100 100; line 0 100; close")
+    == draw("move 0 0; line 100 0; line 100 100; line 0 100; close")
+}
