@@ -233,7 +233,7 @@ fn Meeting.is_in(self, earlier: Contact, before: [Contour], bound: F64) -> Bool 
 }
 
 // Returns how many times the wall winds round each sample of the contour that's clear of it.
-fn sides(contour: Contour, wall: Contour) -> Set<Int> {
+pub fn sides(contour: Contour, wall: Contour) -> Set<Int> {
   path = sample(wall)
   var found = Set<Int>()
   for spot in sample(contour) {
