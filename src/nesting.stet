@@ -1,5 +1,6 @@
 // Catches a tiny contour that hops right over another. No crossing is left to show for that, but a
 // hole may have become ink.
+import ./circuit { Circuit }
 import ./curve { Vector }
 import ./figure { Figure }
 import ./outline { Point }
@@ -35,44 +36,57 @@ fn stretch_winding(stretch: Stretch, point: Point) -> Int? {
   (try stretch_winding(halves[0], point)) + (try stretch_winding(halves[1], point))
 }
 
-// Counts the turns that a contour makes round a point. Returns none if the point is on it.
-fn winding(figure: Figure, contour: Size, point: Point) -> Int? {
+// A closed path and its wall, either before or after rounding.
+pub data Scene { figure: read Figure, path: Circuit, wall: Circuit }
+
+fn Scene.middle_of(self, segment: Size) -> Point {
+  @path.curve(@figure, segment).at(0.5).to_point()
+}
+
+// Whether a segment's middle is off the wall. Unlike `side`, it doesn't go all round the wall.
+fn Scene.is_clear(self, segment: Size) -> Bool {
+  point = @middle_of(segment)
+  near = @wall.curves_near(@figure, Vector.of(point).bounds(), 2.0 * contact_distance)
+  near.all(curve => stretch_winding(Stretch.whole(curve), point) is not none)
+}
+
+// Counts the turns that the wall makes round a segment's middle.
+fn Scene.side(self, segment: Size) -> Int {
+  point = @middle_of(segment)
   var turns = 0
-  for piece in figure.spans[contour].indexes() {
-    turns += try stretch_winding(Stretch.whole(figure.pieces[piece].curve), point)
+  for i in 0..@wall.segment_count() {
+    turns += stretch_winding(Stretch.whole(@wall.curve(@figure, i)), point)
+      else panic("the segment is clear of the wall")
   }
 
   turns
 }
 
-fn middle_of(figure: Figure, piece: Size) -> Point { figure.pieces[piece].curve.at(0.5).to_point() }
-
-// Whether a piece's middle is off the wall. Unlike `side`, it doesn't go all round the wall.
-fn Neighbors.is_clear(self, figure: Figure, piece: Size) -> Bool {
-  point = middle_of(figure, piece)
-  figure.pieces_near(Vector.of(point).bounds(), 2.0 * contact_distance).all(near => {
-    figure.pieces[near].contour != @wall
-      or stretch_winding(Stretch.whole(figure.pieces[near].curve), point) is not none
-  })
-}
-
-fn Neighbors.side(self, figure: Figure, piece: Size) -> Int {
-  winding(figure, @wall, middle_of(figure, piece)) else panic("the piece is clear of the wall")
-}
-
-// True if each piece that's clear of the wall both before and after has changed sides. Where the
-// contours share edges there may be no such piece, and then different pieces show the two sides.
-pub fn Neighbors.has_jumped(self, original: Figure, rounded: Figure) -> Bool {
-  pieces = original.spans[@contour].indexes()
+// True if each segment that's clear of the wall both before and after has changed sides. Where the
+// two share edges there may be no such segment, and then different segments show the two sides.
+pub fn changes_sides(before: Scene, after: Scene) -> Bool {
+  segments = List.filled_by(before.path.segment_count(), i => i)
   var has_changed = false
-  for piece in pieces {
-    if not @is_clear(rounded, piece) or not @is_clear(original, piece) { continue }
-    if @side(original, piece) == @side(rounded, piece) { return false }
+  for segment in segments {
+    if not after.is_clear(segment) or not before.is_clear(segment) { continue }
+    if before.side(segment) == after.side(segment) { return false }
     has_changed = true
   }
 
   if has_changed { return true }
-  before = pieces.first_where(piece => @is_clear(original, piece)) else return false
-  after = pieces.first_where(piece => @is_clear(rounded, piece)) else return false
-  @side(original, before) != @side(rounded, after)
+  was = segments.first_where(segment => before.is_clear(segment)) else return false
+  now = segments.first_where(segment => after.is_clear(segment)) else return false
+  before.side(was) != after.side(now)
+}
+
+fn Neighbors.scene(self, figure: Figure) -> Scene {
+  Scene {
+    figure,
+    path: Circuit.whole(figure.spans[@contour]),
+    wall: Circuit.whole(figure.spans[@wall]),
+  }
+}
+
+pub fn Neighbors.has_jumped(self, original: Figure, rounded: Figure) -> Bool {
+  changes_sides(@scene(original), @scene(rounded))
 }

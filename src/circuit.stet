@@ -1,0 +1,38 @@
+// A closed path along one contour of a figure: all of it, or a loop that's cut from it.
+import ./curve { Bounds, Curve }
+import ./figure { Figure, Span }
+import ./outline { Controls }
+
+pub data Circuit {
+  span: Span,
+  offset: Size = 0,           // Where in the span its whole pieces begin.
+  piece_count: Size,          // They may wrap round the end of the span.
+  seam: List<Controls> = [],  // The segments that lead from the last of them back to the first.
+}
+
+pub fn Circuit.whole(span: Span) -> Circuit { Circuit { span, piece_count: span.size } }
+
+pub fn Circuit.segment_count(self) -> Size { @piece_count + @seam.size }
+
+fn Circuit.piece(self, segment: Size) -> Size { @span.first + (@offset + segment) % @span.size }
+
+fn Circuit.has(self, piece: Size) -> Bool {
+  0 <= piece - @span.first < @span.size
+    and (piece - @span.first - @offset).floor_mod(@span.size) < @piece_count
+}
+
+pub fn Circuit.curve(self, figure: Figure, segment: Size) -> Curve {
+  if segment >= @piece_count { return Curve.of(@seam[segment - @piece_count]) }
+  figure.pieces[@piece(segment)].curve
+}
+
+// Returns the curves whose bounds are within `distance` of these.
+pub fn Circuit.curves_near(self, figure: Figure, bounds: Bounds, distance: F64) -> List<Curve> {
+  var curves = @seam.map(controls => Curve.of(controls))
+  curves.retain(curve => curve.bounds().is_near(bounds, distance))
+  for piece in figure.pieces_near(bounds, distance) {
+    if @has(piece) { curves.push(figure.pieces[piece].curve) }
+  }
+
+  curves
+}
