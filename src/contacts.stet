@@ -5,6 +5,7 @@
 // when each strand leaves on the side that it came from.
 import ./curve { Vector }
 import ./figure { Figure }
+import ./outline { Point }
 import ./polyline { Edge, Stretch, contact_distance }
 
 // Two pieces, and one point where they meet.
@@ -14,11 +15,16 @@ pub fn Meeting.mirrored(self) -> Meeting { Meeting { first: @second, second: @fi
 
 // `crossing` is 1 if the second strand crosses the first from right to left, -1 if from left to
 // right, and 0 if they only touch. There's a meeting for each pair of pieces that takes part.
-pub data Contact { crossing: Int, meetings: List<Meeting> } where meetings.size > 0
+pub data Contact {
+  crossing: Int,
+  meetings: List<Meeting>,
+  corners: List<Point> = [],   // The ends of pieces that lie within it.
+  doubles_back: Bool = false,  // Whether its two strands are one, which turns back along itself.
+} where meetings.size > 0
 
 // The same contact, with its strands in the other order.
 pub fn Contact.mirrored(self) -> Contact {
-  Contact { crossing: -@crossing, meetings: @meetings.map(meeting => meeting.mirrored()) }
+  Contact { ..self, crossing: -@crossing, meetings: @meetings.map(meeting => meeting.mirrored()) }
 }
 
 // Adds the steps of each pair of edges that meet.
@@ -35,7 +41,7 @@ fn find_meeting_steps(first: Stretch, second: Stretch, edit found: List<(Size, S
 }
 
 // A piece that's smaller than this, in font units, is part of the corner between its neighbors.
-const corner_size = 0.001
+pub const corner_size = 0.001
 
 fn is_part_of_corner(figure: Figure, piece: Size) -> Bool {
   bounds = figure.pieces[piece].bounds
@@ -46,7 +52,7 @@ fn is_part_of_corner(figure: Figure, piece: Size) -> Bool {
 // two pieces.
 fn trace_contact(figure: Figure, start: (Edge, Edge), edit seen: Set<(Edge, Edge)>) -> Contact? {
   var meetings = Map<(Size, Size), Meeting>(), crossing = 0, is_joint = false
-  var pending: List<(Edge, Edge)> = [start]
+  var pending: List<(Edge, Edge)> = [start], corners = Set<Point>()
   while pending.pop() is some((first, second)) {
     if first.piece == second.piece {
       is_joint = true
@@ -63,11 +69,15 @@ fn trace_contact(figure: Figure, start: (Edge, Edge), edit seen: Set<(Edge, Edge
 
     for (way, a_end, b_end) in [(-1, a.start, b.start), (1, a.end, b.end)] {
       if b.distance_to(a_end) <= contact_distance {
-        pending.push((first.neighbor(figure, way), second))
+        next = first.neighbor(figure, way)
+        if next.piece != first.piece { corners.add(a_end) }
+        pending.push((next, second))
       }
 
       if a.distance_to(b_end) <= contact_distance {
-        pending.push((first, second.neighbor(figure, way)))
+        next = second.neighbor(figure, way)
+        if next.piece != second.piece { corners.add(b_end) }
+        pending.push((first, next))
       }
     }
   }
@@ -79,7 +89,12 @@ fn trace_contact(figure: Figure, start: (Edge, Edge), edit seen: Set<(Edge, Edge
   if is_joint and pair_count <= 1 { return none }
 
   // A joint that reaches further is a contour that doubles back along itself, which is a touch.
-  Contact { crossing: if is_joint { 0 } else { crossing }, meetings: meetings.values() }
+  Contact {
+    crossing: if is_joint { 0 } else { crossing },
+    meetings: meetings.values(),
+    corners: corners.keys(),
+    doubles_back: is_joint,
+  }
 }
 
 // Finds each contact that any of these pieces takes part in. A piece that doesn't turn back can't
