@@ -13,26 +13,29 @@
   within that it excuses any touch. A gap that closes any farther from it is a new touch. So a
   hairline wedge of any length may close up if its sides already met at one end.
 - **Which way does a contour run if it crosses itself?** The way of its net signed area.
-- **May a contour's own loop change sides?** Yes, if it's joined to the rest at just one point and
-  is within the tolerance of it. Only the net direction is kept, so a sliver of a hole that's drawn
-  that way can come out as a sliver of ink. Refusing that would mean keeping the side of each touch.
 - **Is redirected input protected too?** No. `gridnorm - -o FILE < FILE` replaces FILE, since it
   wasn't named as the input.
 
 ## Rules that must always hold
 1. Every contour is still there, is closed, and runs the same way round, so ink stays ink and a
-   hole stays a hole.
+   hole stays a hole, whether I drew it as its own contour or as a loop that touches the rest at one
+   point.
 2. No contour crosses itself or a neighbor where it didn't before.
 3. No part of a curve strays farther than my tolerance, or farther than the report says.
 4. In a glyph that was normalized, every point is on whole units, and every extremum has a point.
 5. A glyph that can't be normalized is left exactly as I drew it, and I'm told where and why.
 6. The file that I name as the input is never overwritten.
-7. No contour that enclosed some area comes out enclosing none.
+7. No such loop, and no contour that enclosed some area, comes out enclosing none.
 
 ## Other rules
 - Handles are rounded as well as on-curve points. Halves round up, even below zero.
 - A segment that rounds to no length is dropped, so an extremum very near a point merges with it.
 - Lines stay lines, quadratics stay quadratics and cubics stay cubics. A contour keeps its start.
+- Where a contour as drawn touches itself at a single point, without crossing there, that *pinch*
+  divides it into two loops. Each keeps its direction, doesn't flatten or shrink to a point, and
+  stays on its side of the rest. A tiny loop that's made by a crossing may vanish.
+- A touch that takes in two drawn points, 0.001 units or more apart, is a shared edge and not a pinch.
+- A loop's fault is reported at its pinch, with the line of the loop's first segment.
 - A contour encloses some area unless it retraces all of its own path exactly.
 - No contour may double back along itself where it didn't, or hop to the other side of a neighbor,
   even one that it shares edges with. A contour that is or becomes a single point may land on a

@@ -16,6 +16,12 @@ pub fn Circuit.segment_count(self) -> Size { @piece_count + @seam.size }
 
 fn Circuit.piece(self, segment: Size) -> Size { @span.first + (@offset + segment) % @span.size }
 
+pub fn Circuit.pieces(self) -> List<Size> { List.filled_by(@piece_count, i => @piece(i)) }
+
+pub fn Circuit.all_controls(self, figure: Figure) -> List<Controls> {
+  @pieces().map(piece => figure.pieces[piece].controls()) + @seam
+}
+
 fn Circuit.has(self, piece: Size) -> Bool {
   0 <= piece - @span.first < @span.size
     and (piece - @span.first - @offset).floor_mod(@span.size) < @piece_count

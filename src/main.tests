@@ -79,6 +79,40 @@ test "--reach 0 turns the search off, and the report names both sides of a touch
   })
 }
 
+test "a spoiled loop or bow tie is left unchanged, and the report says where and why"
+    with scenarios {
+  (options, commands, complaint) = each(
+    (
+      "--reach 0",
+      "move 0 0.3;line 0 -50;line 100 -50;line 100 13.3;line 0 0.3;line 61 7.9;line 75 9.6",
+      "line 7, near (0, 0.3): contour 1 has a loop that would flip or flatten",
+    ),
+    (
+      "--reach 0",
+      "move 0 -0.3;line 0 -50;line 100 -50;line 100 9.7;line 0 -0.3;line 24 -3;line 32 -4",
+      "line 7, near (0, -0.3): contour 1 has a loop that would flip or flatten",
+    ),
+    (
+      "-t 0.5",
+      "move -20 0;line 50 0;line 30 0.3;line 0 0;line 0 30;line 100 30;line 100 -30;line -20 -30",
+      "line 3, near (0, 0): contour 1 has a loop that would flip or flatten",
+    ),
+    (
+      "-t 0.5",
+      "move 0 0;line 100 0.4;line 100 0;line 0 0.4",
+      "line 3, near (0, 0): contour 1 would flip or flatten",
+    ),
+  )
+  input = "glyph a;{commands};close;".replace(";", "\n")
+  with_tool(() => {
+    expect run_command("- {options}", input: input) == CommandResult {
+      exit_code: 1,
+      stdout: input,
+      stderr: "a: left unchanged\n  {complaint}\n0 glyphs normalized, 1 left unchanged\n",
+    }
+  })
+}
+
 test "--reach limits how far a handle may slide" with scenarios {
   // The only handle that fits is two units from the nearest grid point.
   curve = "glyph a\nmove 0 0\nquad 36.4 7.5 100 20\nline 0 20\nclose\n"

@@ -43,6 +43,16 @@ fn Scene.middle_of(self, segment: Size) -> Point {
   @path.curve(@figure, segment).at(0.5).to_point()
 }
 
+// If this is false, some of the path is more than `distance` from the wall.
+pub fn Scene.is_by_wall(self, distance: F64) -> Bool {
+  for segment in 0..@path.segment_count() {
+    middle = Vector.of(@middle_of(segment)).bounds()
+    if @wall.curves_near(@figure, middle, distance).is_empty() { return false }
+  }
+
+  true
+}
+
 // Whether a segment's middle is off the wall. Unlike `side`, it doesn't go all round the wall.
 fn Scene.is_clear(self, segment: Size) -> Bool {
   point = @middle_of(segment)

@@ -73,7 +73,7 @@ fn rules_for(contours: [Contour], tolerance: Distance) -> Rules {
   }
 
   original = Figure.of(contours.map(contour => extrema.split(contour).contour))
-  Rules(original, contours.map(contour => direction.of(contour)), tolerance)
+  Rules(original, contours, tolerance)
 }
 
 pub fn normalize(contours: [Contour], limits: Limits) -> Outcome {

@@ -244,13 +244,14 @@ fn from_each_start(commands: Str) -> List<Contour> {
 
 test "a loop may not flip or flatten, wherever its contour starts" {
   for contour in from_each_start(each(spoiled_loops)) {
-    expect reasons(normalize([contour], Limits { tolerance: 1, reach: 0 })) != []
+    expect reasons(normalize([contour], Limits { tolerance: 1, reach: 0 }))
+      .has(:loop_loses_direction)
     expect reasons(normalize([contour], Limits { tolerance: 1, reach: 2 })) == []
   }
 }
 
 test "a loop that has no answer within the tolerance is refused" {
-  expect reasons(searched(midway_loop, 0.5)) != []
+  expect reasons(searched(midway_loop, 0.5)) == [:loop_loses_direction]
 }
 
 test "a wide loop, a hairline wedge and a tiny crossed loop are just rounded" {

@@ -17,9 +17,10 @@ data Overlap { id: Size, crossing: Int, at: Vector }
 // Each meeting is listed under its two pieces, in both orders.
 pub type Overlaps { by_pieces: Map<(Size, Size), List<Overlap>> }
 
-pub fn Overlaps.of(original: Figure) -> Overlaps {
+// Takes all the contacts of the original.
+pub fn Overlaps.of(earlier: [Contact]) -> Overlaps {
   var by_pieces = Map<(Size, Size), List<Overlap>>()
-  for id, found in contacts.find(original, original.indexes()) {
+  for id, found in earlier {
     for contact in [found, found.mirrored()] {
       for meeting in contact.meetings {
         overlap = Overlap { id, crossing: contact.crossing, at: meeting.at }

@@ -9,7 +9,8 @@ fn over_slab(heights: [F64]) -> Figure {
 }
 
 fn count_new(original: Figure, rounded: Figure) -> Int {
-  Overlaps.of(original).new_among(original, contacts.find(rounded, rounded.indexes())).size
+  overlaps = Overlaps.of(contacts.find(original, original.indexes()))
+  overlaps.new_among(original, contacts.find(rounded, rounded.indexes())).size
 }
 
 fn new_contacts(before: [F64], after: [F64]) -> Int {

@@ -77,3 +77,17 @@ pub fn Pinch.circuit(self, figure: Figure) -> Circuit {
     seam: [last, [last[last.size - 1], first[0]], first],
   }
 }
+
+// Whether a piece of the pinch's own contour is part of the loop, or ends where the loop does.
+pub fn Pinch.spans(self, piece: Size) -> Bool {
+  (from, to) = (@from.piece, @to.piece)
+  if from < to { from <= piece <= to } else { from <= piece or piece <= to }
+}
+
+// The pieces that the loop runs along, in order.
+pub fn Pinch.pieces(self, figure: Figure) -> List<Size> {
+  var pieces = @circuit(figure).pieces()
+  if @from.t < 1.0 { pieces.insert(0, @from.piece) }
+  if @to.t > 0.0 { pieces.push(@to.piece) }
+  pieces
+}

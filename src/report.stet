@@ -29,6 +29,8 @@ fn other_text(glyph: Glyph, obstacle: Obstacle) -> Text {
 fn obstacle_line(glyph: Glyph, obstacle: Obstacle) -> Text {
   problem: Text = match obstacle.reason {
     :loses_direction => "would flip or flatten"
+    :loop_loses_direction => "has a loop that would flip or flatten"
+    :loop_jumps => "has a loop that would jump to the other side of the rest"
     :turns_back => "would have an extremum with no point on it"
     :too_far(distance) => "would exceed the tolerance, straying up to {distance}"
     :crosses => "would cross {other_text(glyph, obstacle)}"

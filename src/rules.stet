@@ -5,13 +5,24 @@ import ./deviation { Bound, Goal }
 import ./direction { Direction }
 import ./extrema
 import ./figure { Figure }
+import ./loops { Loop, Totals }
 import ./nesting { Neighbors }
+import ./outline { Contour }
 import ./overlaps { Overlaps }
+import ./pinches
 
 // Tolerances and reported deviations are in font units, to the thousandth.
 pub type Distance = Decimal(3)
 
-pub type Reason = loses_direction | turns_back | too_far(Distance) | crosses | touches | jumps
+pub type Reason =
+  | loses_direction
+  | turns_back
+  | too_far(Distance)
+  | crosses
+  | touches
+  | jumps
+  | loop_loses_direction
+  | loop_jumps
 
 pub data Fault {
   reason: Reason,
@@ -24,6 +35,7 @@ pub data Fault {
 pub type Rules {
   pub readonly original: Figure,
   directions: List<Direction>,
+  loops: List<List<Loop>>,  // For each contour.
   overlaps: Overlaps,
   neighbors: List<Neighbors>,
   pub readonly tolerance: Distance,
@@ -31,17 +43,23 @@ pub type Rules {
   claim @directions.size == @original.spans.size
   claim every pair in @neighbors { pair.contour < @original.spans.size }
 
-// `directions` come from the contours as they were read, and `original` has their extrema added.
-pub fn Rules.new(
-  take original: Figure,
-  take directions: List<Direction>,
-  tolerance: Distance,
-) -> Rules {
-  require directions.size == original.spans.size
+// `drawn` is the contours as they were read, and `original` has their extrema added.
+pub fn Rules.new(take original: Figure, drawn: [Contour], tolerance: Distance) -> Rules {
+  require drawn.size == original.spans.size
 
-  overlaps = Overlaps.of(original)
-  neighbors = nesting.neighbors(original, 2.0 * in_units(tolerance))
-  Rules { original, directions, overlaps, neighbors, tolerance }
+  directions = drawn.map(contour => direction.of(contour))
+  found = contacts.find(original, original.indexes())
+  hop = 2.0 * in_units(tolerance)
+  own_loops = loops.by_contour(original, pinches.among(found, original, drawn), directions, hop)
+  neighbors = nesting.neighbors(original, hop)
+  Rules {
+    original,
+    directions,
+    loops: own_loops,
+    overlaps: Overlaps.of(found),
+    neighbors,
+    tolerance,
+  }
 }
 
 // A bound that's above a thousandth by less than this is floating-point noise. Without it, a point
@@ -133,6 +151,48 @@ fn Rules.jump_fault(self, rounded: Figure, pair: Neighbors) -> Fault? {
   }
 }
 
+fn Rules.loop_fault(self, rounded: Figure, totals: Totals, own_loop: Loop) -> Fault? {
+  claim (result is none)
+    == (own_loop.keeps_direction(rounded, totals) and not own_loop.has_jumped(@original, rounded))
+
+  is_kept = own_loop.keeps_direction(rounded, totals)
+  if is_kept and not own_loop.has_jumped(@original, rounded) { return none }
+  reason: Reason = if is_kept { :loop_jumps } else { :loop_loses_direction }
+  pieces = own_loop.pinch.pieces(@original)
+  Fault { reason, piece: pieces[0], at: own_loop.pinch.from.at(@original), pieces }
+}
+
+// No loop that runs along this piece has a fault.
+pub spec fn Rules.keeps_loops_along(self, rounded: Figure, piece: Size) -> Bool {
+  rounded.pieces.get(piece) is some(found)
+    and @loops.get(found.contour) is some(own)
+    and every each in own {
+      if each.pinch.spans(piece) {
+        @loop_fault(rounded, Totals.of(rounded, found.contour), each) is none
+      }
+    }
+}
+
+// Lists the faults of a contour's loops that any of these pieces shape.
+fn Rules.loop_faults(self, rounded: Figure, contour: Size, pieces: [Size]) -> List<Fault> {
+  claim if result.is_empty() {
+    every piece in pieces {
+      if rounded.pieces.get(piece)?.contour == contour { @keeps_loops_along(rounded, piece) }
+    }
+  }
+
+  if @loops[contour].is_empty() { return [] }
+  own = pieces.filter(piece => rounded.pieces[piece].contour == contour)
+  totals = Totals.of(rounded, contour)
+  @loops[contour].filter_map(each => {
+    if own.any(piece => each.pinch.spans(piece)) {
+      @loop_fault(rounded, totals, each)
+    } else {
+      none
+    }
+  })
+}
+
 // Returns the contours that these pieces belong to, which are in rising order.
 fn contours_of(figure: Figure, pieces: [Size]) -> List<Size> {
   claim every piece in pieces { result.has(figure.pieces[piece].contour) }
@@ -171,8 +231,21 @@ pub fn Rules.faults_in(self, rounded: Figure, pieces: [Size]) -> List<Fault> {
     }
   }
 
+  claim if passes {
+    every piece in pieces { @keeps_loops_along(rounded, piece) }
+  }
+
   contours = contours_of(rounded, pieces)
   flips = contours.filter_map(contour => @direction_fault(rounded, contour))
+  spoiled = contours.flat_map(contour => @loop_faults(rounded, contour, pieces))
+  prove if spoiled.is_empty() {
+    every contour in contours { @loop_faults(rounded, contour, pieces).is_empty() }
+  }
+
+  prove if spoiled.is_empty() {
+    every piece in pieces { @keeps_loops_along(rounded, piece) }
+  }
+
   turns = pieces.filter_map(piece => extremum_fault(rounded, piece))
   strays = pieces.filter_map(piece => @tolerance_fault(rounded, piece))
   fresh = @overlaps.new_among(@original, contacts.find(rounded, pieces))
@@ -184,13 +257,13 @@ pub fn Rules.faults_in(self, rounded: Figure, pieces: [Size]) -> List<Fault> {
     }
   })
 
-  flips + turns + strays + fresh.map(contact => contact_fault(contact)) + jumps
+  flips + spoiled + turns + strays + fresh.map(contact => contact_fault(contact)) + jumps
 }
 
 pub fn Rules.faults(self, rounded: Figure) -> List<Fault> {
   require rounded.spans.size == @original.spans.size
 
-  // A figure only passes if each contour, piece and pair of neighbors has passed all its rules.
+  // A figure only passes if each contour, loop, piece and pair of neighbors has passed its rules.
   spec passes = result.is_empty()
   claim if passes {
     every piece in 0..rounded.pieces.size { extremum_fault(rounded, piece) is none }
@@ -210,6 +283,10 @@ pub fn Rules.faults(self, rounded: Figure) -> List<Fault> {
 
   claim if passes {
     every pair in @neighbors { @jump_fault(rounded, pair) is none }
+  }
+
+  claim if passes {
+    every piece in 0..rounded.pieces.size { @keeps_loops_along(rounded, piece) }
   }
 
   pieces = rounded.indexes()

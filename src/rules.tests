@@ -2,7 +2,7 @@ import ./drawing { draw }
 
 fn rules_of(commands: Str, tolerance: Distance) -> Rules {
   contours = draw(commands)
-  Rules(Figure.of(contours), contours.map(contour => direction.of(contour)), tolerance)
+  Rules(Figure.of(contours), contours, tolerance)
 }
 
 fn reasons(before: Str, after: Str, tolerance: Distance = 1) -> List<Reason> {
@@ -50,4 +50,43 @@ test "straying a hundred-thousandth over the tolerance is a fault" {
   (before, after) =
     ("move 0 0; line 9.30001 0; line 0 9; close", "move 0 0; line 9 0; line 0 9; close")
   expect reasons(before, after, 0.3).has(:too_far(0.301))
+}
+
+// A slab whose top is at y = 0, with a loop at its left corner.
+fn slab_with_loop(commands: Str) -> Text {
+  "move 0 0; line 0 -50; line 99 -50; line 99 0; line 0 0; {commands}; close"
+}
+
+test "a loop may not hop over the rest, even if it keeps its direction" {
+  before = slab_with_loop("line 40 -0.1; line 40 -0.3")
+  expect reasons(before, slab_with_loop("line 40 -0.5; line 40 -0.7")) == []
+  expect reasons(before, slab_with_loop("line 40 0.3; line 40 0.1")).has(:loop_jumps)
+
+  // Here one of its edges lands along the top, and doesn't show a side.
+  expect reasons(
+    slab_with_loop("line 40 -0.1; line 98.8 -0.3"),
+    slab_with_loop("line 40 0.3; line 99 0"),
+  ).has(:loop_jumps)
+}
+
+test "each of several loops at one point is kept" {
+  (first, second) = ("line 40 -9; line 40 -9.3", "line 40 -20; line 40 -20.3")
+  before = slab_with_loop("{first}; line 0 0; {second}")
+  after = each(
+    "{first}; line 0 0; line 40 -20; line 40 -20",
+    "line 40 -9; line 40 -9; line 0 0; {second}",
+  )
+  expect reasons(before, before) == []
+  expect reasons(before, slab_with_loop(after)).has(:loop_loses_direction)
+}
+
+test "a loop with no net area may come out running either way, but not flat" {
+  [before, rising, falling, flat] = [(0.3, -0.3), (0.4, -0.3), (0.3, -0.4), (0.0, 0.0)].map(
+    ((up, down)) => {
+      slab_with_loop("cubic 10 {up - 10.0} 20 {down - 20.0} 30 -30")
+    }
+  ) else panic("four drawings")
+
+  expect reasons(before, each(rising, falling)) == []
+  expect reasons(before, flat).has(:loop_loses_direction)
 }

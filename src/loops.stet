@@ -1,0 +1,98 @@
+// Remembers the loops that pinches divide a contour into, to keep each as a contour would be kept.
+import ./circuit { Circuit }
+import ./direction { Direction }
+import ./figure { Figure, Span }
+import ./nesting { Scene }
+import ./outline { Point }
+import ./pinches { Pinch }
+
+// The area that a path sweeps, as `swept_area` counts it, and how far it moves along the two axes.
+data Sweep { area: i128 = 0, length: i128 = 0 }
+
+// Adds a segment that has no extremum between its ends.
+fn Sweep.add(edit self, area: i128, start: Point, end: Point) {
+  @area += area
+  @length += (end.x - start.x).abs() + (end.y - start.y).abs()
+}
+
+// Running totals round one contour, so that measuring a loop doesn't take a walk along it.
+pub type Totals { sweeps: List<Sweep> }
+
+pub fn Totals.of(figure: Figure, contour: Size) -> Totals {
+  span = figure.spans[contour]
+  var sweep = Sweep {}, sweeps: List<Sweep> = [Sweep {}]
+  for piece in figure.pieces[span.first..span.first + span.size] {
+    sweep.add(piece.area, piece.segment.start, piece.end)
+    sweeps.push(sweep)
+  }
+
+  Totals { sweeps }
+}
+
+fn Totals.around(self, circuit: Circuit) -> Sweep {
+  (size, end) = (circuit.span.size, circuit.offset + circuit.piece_count)
+  (from, to, lap) = (@sweeps[circuit.offset], @sweeps[end % size], @sweeps[end - end % size])
+  var sweep = Sweep {
+    area: lap.area + to.area - from.area,
+    length: lap.length + to.length - from.length,
+  }
+
+  for controls in circuit.seam {
+    sweep.add(direction.swept_area(controls), controls[0], controls[controls.size - 1])
+  }
+
+  sweep
+}
+
+// Cutting a curve at its extrema and at a pinch moves it by less than this many millionths.
+const cutting_error = 2
+
+// A net area that the cuts could account for counts as zero.
+fn direction_of(circuit: Circuit, figure: Figure, totals: Totals) -> Direction {
+  sweep = totals.around(circuit)
+  area = if sweep.area.abs() > 60 * cutting_error * sweep.length { sweep.area } else { 0 }
+  direction.of_path(area, () => circuit.all_controls(figure))
+}
+
+// A loop's wall is the rest of its contour.
+fn scene_of(pinch: Pinch, figure: Figure) -> Scene {
+  placed = pinch.within(figure)
+  Scene { figure, path: placed.circuit(figure), wall: placed.mirrored().circuit(figure) }
+}
+
+pub type Loop { pub readonly pinch: Pinch, direction: Direction, can_jump: Bool }
+
+// Returns the loops of each contour. One that's within `distance` of the rest could hop over it.
+// Nothing that was drawn flat has a loop to keep.
+pub fn by_contour(
+  original: Figure,
+  found: [Pinch],
+  directions: [Direction],
+  distance: F64,
+) -> List<List<Loop>> {
+  var loops = List.filled(original.spans.size, List<Loop>())
+  for contour, own in found.group_by(pinch => original.pieces[pinch.from.piece].contour) {
+    if directions[contour] == :flat { continue }
+    totals = Totals.of(original, contour)
+    for pinch in own + own.map(each => each.mirrored()) {
+      scene = scene_of(pinch, original)
+      way = direction_of(scene.path, original, totals)
+      if way == :flat { continue }
+      loops[contour].push(Loop { pinch, direction: way, can_jump: scene.is_by_wall(distance) })
+    }
+  }
+
+  loops
+}
+
+// `totals` are those of the loop's contour in the rounded figure.
+pub fn Loop.keeps_direction(self, rounded: Figure, totals: Totals) -> Bool {
+  direction.is_kept(
+    @direction,
+    direction_of(@pinch.within(rounded).circuit(rounded), rounded, totals),
+  )
+}
+
+pub fn Loop.has_jumped(self, original: Figure, rounded: Figure) -> Bool {
+  @can_jump and nesting.changes_sides(scene_of(@pinch, original), scene_of(@pinch, rounded))
+}
