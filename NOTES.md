@@ -35,6 +35,7 @@
   divides it into two loops. Each keeps its direction, doesn't flatten or shrink to a point, and
   stays on its side of the rest. A tiny loop that's made by a crossing may vanish.
 - A touch that takes in two drawn points, 0.001 units or more apart, is a shared edge and not a pinch.
+- Once a loop has a fault, the search doesn't part its pinch.
 - A loop's fault is reported at its pinch, with the line of the loop's first segment.
 - A contour encloses some area unless it retraces all of its own path exactly.
 - No contour may double back along itself where it didn't, or hop to the other side of a neighbor,

@@ -1,4 +1,5 @@
 // A closed path along one contour of a figure: all of it, or a loop that's cut from it.
+import ./chord { Chord }
 import ./curve { Bounds, Curve }
 import ./figure { Figure, Span }
 import ./outline { Controls }
@@ -30,6 +31,16 @@ fn Circuit.has(self, piece: Size) -> Bool {
 pub fn Circuit.curve(self, figure: Figure, segment: Size) -> Curve {
   if segment >= @piece_count { return Curve.of(@seam[segment - @piece_count]) }
   figure.pieces[@piece(segment)].curve
+}
+
+pub fn Circuit.chord(self, figure: Figure, segment: Size) -> Chord {
+  if segment >= @piece_count {
+    controls = @seam[segment - @piece_count]
+    return Chord { start: controls[0], end: controls[controls.size - 1] }
+  }
+
+  piece = figure.pieces[@piece(segment)]
+  Chord { start: piece.segment.start, end: piece.end }
 }
 
 // Returns the curves whose bounds are within `distance` of these.

@@ -60,18 +60,46 @@ fn Neighborhood.index_of(edit self, id: PointId) -> Size {
   @points.size - 1
 }
 
-// Lists the moves of each control point of these pieces.
-pub fn around(original: Figure, pieces: [Size], freedom: Freedom) -> Neighborhood {
+// Returns a point's group, and the group of each point that's tied to those.
+fn moving_with(
+  start: PointId,
+  ties: [(PointId, PointId)],
+  group: fn(PointId) -> List<PointId>,
+) -> List<PointId> {
+  var ids = group(start)
+  while ties.first_where(((a, b)) => ids.has(a) != ids.has(b)) is some((first, second)) {
+    for id in group(first) + group(second) { ids.push_unique(id) }
+  }
+
+  ids
+}
+
+// Lists the moves of each control point of these pieces. The two points of a tie move together.
+pub fn around(
+  original: Figure,
+  pieces: [Size],
+  freedom: Freedom,
+  ties: [(PointId, PointId)],
+) -> Neighborhood {
   var ids = Set<PointId>()
   for piece in pieces {
     ids.extend(original.point_ids(piece))
     ids.add(PointId { piece: original.along(piece, 1), slot: 0 })
   }
 
+  // Following the ties any farther could drag a whole row of loops along.
+  near = ties.filter(((a, b)) => ids.has(a) or ids.has(b))
   var neighborhood = Neighborhood {}
   for id in ids {
-    neighborhood.add_moves(aligned_run(original, id, :x), aligned_run(original, id, :y))
-    if freedom == :loose { neighborhood.add_moves([id], [id]) }
+    neighborhood.add_moves(
+      moving_with(id, near, each => aligned_run(original, each, :x)),
+      moving_with(id, near, each => aligned_run(original, each, :y)),
+    )
+
+    if freedom == :loose {
+      alone = moving_with(id, near, each => [each])
+      neighborhood.add_moves(alone, alone)
+    }
   }
 
   neighborhood

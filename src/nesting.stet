@@ -1,7 +1,7 @@
 // Catches a tiny contour that hops right over another. No crossing is left to show for that, but a
 // hole may have become ink.
 import ./circuit { Circuit }
-import ./curve { Vector }
+import ./curve { Curve, Vector }
 import ./figure { Figure }
 import ./outline { Point }
 import ./polyline { Stretch, contact_distance }
@@ -53,20 +53,27 @@ pub fn Scene.is_by_wall(self, distance: F64) -> Bool {
   true
 }
 
+fn Scene.wall_near(self, point: Point) -> List<Curve> {
+  @wall.curves_near(@figure, Vector.of(point).bounds(), 2.0 * contact_distance)
+}
+
 // Whether a segment's middle is off the wall. Unlike `side`, it doesn't go all round the wall.
 fn Scene.is_clear(self, segment: Size) -> Bool {
   point = @middle_of(segment)
-  near = @wall.curves_near(@figure, Vector.of(point).bounds(), 2.0 * contact_distance)
-  near.all(curve => stretch_winding(Stretch.whole(curve), point) is not none)
+  @wall_near(point).all(curve => stretch_winding(Stretch.whole(curve), point) is not none)
 }
 
 // Counts the turns that the wall makes round a segment's middle.
 fn Scene.side(self, segment: Size) -> Int {
   point = @middle_of(segment)
   var turns = 0
-  for i in 0..@wall.segment_count() {
-    turns += stretch_winding(Stretch.whole(@wall.curve(@figure, i)), point)
-      else panic("the segment is clear of the wall")
+  for i in 0..@wall.segment_count() { turns += @wall.chord(@figure, i).winding(point) }
+
+  // Only a curve that's near the point can pass it on the other side from its chord.
+  for curve in @wall_near(point) {
+    stretch = Stretch.whole(curve)
+    turns -= stretch.chord.winding(point)
+    turns += stretch_winding(stretch, point) else panic("the segment is clear of the wall")
   }
 
   turns

@@ -250,6 +250,22 @@ test "a loop may not flip or flatten, wherever its contour starts" {
   }
 }
 
+test "a mended loop is still a hole, joined at one point" {
+  expect contours_of(searched(flipping_loop)) == draw(
+    "move 0 0; line 0 -50; line 100 -50; line 100 14; line 0 0; line 61 8; line 75 9; close"
+  )
+  expect contours_of(searched(flattening_loop)) == draw(
+    "move 0 -1; line 0 -50; line 100 -50; line 100 10; line 0 -1; line 24 -3; line 32 -4; close"
+  )
+  expect contours_of(searched(midway_loop)) == draw(midway_loop.replace("0.3", "1"))
+}
+
+test "a wall that moves to make room for a loop takes the loop's end with it" {
+  rest = "line 0 30; line 100 30; line 100 -30; line -20 -30; close"
+  expect contours_of(searched("move -20 -0.4; line 50 -0.4; line 30 -0.3; line 0 -0.4; {rest}"))
+    == draw("move -20 -1; line 50 -1; line 30 0; line 0 -1; {rest}")
+}
+
 test "a loop that has no answer within the tolerance is refused" {
   expect reasons(searched(midway_loop, 0.5)) == [:loop_loses_direction]
 }

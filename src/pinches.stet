@@ -3,7 +3,7 @@
 import ./circuit { Circuit }
 import ./contacts { Contact, corner_size }
 import ./curve { Vector }
-import ./figure { Figure }
+import ./figure { Figure, PointId }
 import ./outline { Contour, Controls, Point }
 import ./polyline { contact_distance }
 
@@ -19,6 +19,11 @@ fn Place.nearest(figure: Figure, piece: Size, target: Vector) -> Place {
 
 pub fn Place.at(self, figure: Figure) -> Vector { figure.pieces[@piece].curve.at(@t) }
 
+fn Place.point(self, figure: Figure) -> PointId? {
+  if 0.0 < @t < 1.0 { return none }
+  PointId { piece: if @t == 0.0 { @piece } else { figure.along(@piece, 1) }, slot: 0 }
+}
+
 // An end of a piece stays there, and any other place slides along its piece to face `other`.
 fn Place.facing(self, figure: Figure, other: Place) -> Place {
   if 0.0 < @t < 1.0 { Place.nearest(figure, @piece, other.at(figure)) } else { self }
@@ -29,6 +34,11 @@ pub data Pinch { from: Place, to: Place }
 
 // The same pinch, for its other loop.
 pub fn Pinch.mirrored(self) -> Pinch { Pinch { from: @to, to: @from } }
+
+// Returns the two points that meet, unless the pinch is in the middle of a piece.
+pub fn Pinch.points(self, figure: Figure) -> (PointId, PointId)? {
+  (try @from.point(figure), try @to.point(figure))
+}
 
 // Strands that part slowly are in contact for some way, even if they only meet at one point. What
 // marks a shared edge is that it runs from one drawn point to another.
@@ -63,6 +73,11 @@ pub fn among(found: [Contact], original: Figure, drawn: [Contour]) -> List<Pinch
 pub fn Pinch.within(self, figure: Figure) -> Pinch {
   from = @from.facing(figure, @to)
   Pinch { from, to: @to.facing(figure, from) }
+}
+
+pub fn Pinch.is_closed(self, figure: Figure) -> Bool {
+  placed = @within(figure)
+  placed.from.at(figure).distance(placed.to.at(figure)) <= contact_distance
 }
 
 // Returns the loop. If the pinch has parted, a line across the gap closes it.

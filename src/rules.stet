@@ -9,7 +9,7 @@ import ./loops { Loop, Totals }
 import ./nesting { Neighbors }
 import ./outline { Contour }
 import ./overlaps { Overlaps }
-import ./pinches
+import ./pinches { Pinch }
 
 // Tolerances and reported deviations are in font units, to the thousandth.
 pub type Distance = Decimal(3)
@@ -28,8 +28,9 @@ pub data Fault {
   reason: Reason,
   piece: Size,  // Where it is, for the report.
   at: Vector,
-  other: Size? = none,  // The piece that it runs into.
-  pieces: List<Size>,   // All the pieces that take part.
+  other: Size? = none,   // The piece that it runs into.
+  pieces: List<Size>,    // All the pieces that take part.
+  pinch: Pinch? = none,  // Where its loop is joined, if it's a loop's fault.
 }
 
 pub type Rules {
@@ -159,7 +160,13 @@ fn Rules.loop_fault(self, rounded: Figure, totals: Totals, own_loop: Loop) -> Fa
   if is_kept and not own_loop.has_jumped(@original, rounded) { return none }
   reason: Reason = if is_kept { :loop_jumps } else { :loop_loses_direction }
   pieces = own_loop.pinch.pieces(@original)
-  Fault { reason, piece: pieces[0], at: own_loop.pinch.from.at(@original), pieces }
+  Fault {
+    reason,
+    piece: pieces[0],
+    at: own_loop.pinch.from.at(@original),
+    pieces,
+    pinch: own_loop.pinch,
+  }
 }
 
 // No loop that runs along this piece has a fault.

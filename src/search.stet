@@ -7,6 +7,7 @@ import ./figure { Figure }
 import ./grid { is_in_reach, is_rounding }
 import ./moves { Freedom, Neighborhood, Shift }
 import ./outline { Coordinate, Point, unit }
+import ./pinches { Pinch }
 import ./rules { Fault, Rules }
 
 // The most arrangements to try for one fault, at each Freedom.
@@ -117,19 +118,21 @@ fn focus_of(fault: Fault, original: Figure) -> List<Size> {
 }
 
 // Keeps the first arrangement that's an improvement, trying small displacements first. If there's
-// none, it leaves the figure as it was.
+// none, it leaves the figure as it was. Nothing that parts one of the `held` pinches is kept.
 fn improve(
   edit rounded: Figure,
   rules: Rules,
   fault: Fault,
   freedom: Freedom,
   reach: Int,
+  held: [Pinch],
   edit dead_ends: Set<DeadEnd>,
 ) {
   proved require is_rounding(rounded, rules.original, reach)
   claim is_rounding(rounded, rules.original, reach)
 
-  neighborhood = moves.around(rules.original, focus_of(fault, rules.original), freedom)
+  ties = held.filter_map(pinch => pinch.points(rules.original))
+  neighborhood = moves.around(rules.original, focus_of(fault, rules.original), freedom, ties)
   pieces = neighborhood.affected_pieces(rounded)
   faults = rules.faults_in(rounded, pieces)
 
@@ -155,12 +158,16 @@ fn improve(
       points = shifted(from, shifts, ideal, reach) else continue
       if seen.has(points) { continue }
       arrange(edit rounded, neighborhood, points)
-      score = match remaining_excess(rounded, rules, fault) {
+      var score = match remaining_excess(rounded, rules, fault) {
         some(excess) => Score { ..to_beat, excess }
         none => score_of(rules.faults_in(rounded, pieces), rules)
       }
 
-      if score.improves_on(to_beat) { return }
+      if score.improves_on(to_beat) {
+        if held.all(pinch => pinch.is_closed(rounded)) { return }
+        score = to_beat
+      }
+
       seen.add(points)
       if seen.size > trials_per_fault { break }
       frontier.push(Trial { points, weight: score.weight() })
@@ -177,12 +184,15 @@ pub fn repair(edit rounded: Figure, rules: Rules, found: [Fault], reach: Int) {
   proved require is_rounding(rounded, rules.original, reach)
   claim is_rounding(rounded, rules.original, reach)
 
-  var faults = copy found, dead_ends = Set<DeadEnd>()
+  var faults = copy found, dead_ends = Set<DeadEnd>(), held = List<Pinch>()
   for freedom in Freedom.all {
     while not faults.is_empty() {
       before = score_of(faults, rules)
+
+      // Parting a loop's pinch can give it area, but it would turn a hole into a notch.
+      held.append(faults.filter_map(fault => fault.pinch).filter(pinch => pinch.is_closed(rounded)))
       for fault in faults {
-        improve(edit rounded, rules, fault, freedom, reach, edit dead_ends)
+        improve(edit rounded, rules, fault, freedom, reach, held, edit dead_ends)
       }
 
       faults = rules.faults(rounded)

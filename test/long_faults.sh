@@ -28,3 +28,16 @@ check hairline 'print "move -5 0.1"; edge(1000, 0.1, 1); edge(1000, 0.4, -1); pr
 
 # A contour that's drawn twice, so that no piece of it shows which side of the other it's on.
 check twice 'for (n = 0; n < 2; n++) { print "move 0 50"; edge(20000, 0.1, 1); print "close" }'
+
+# A row of holes of this height, each of which is a loop of the contour's lower edge.
+holes() {
+  check "$1" 'print "move 0 0.1"
+    for (x = 10; x <= 10 * '"$2"'; x += 10) {
+      print "line", x, 0.1; print "line", x - 3, '"$3"'
+      print "line", x + 3, '"$3"'; print "line", x, 0.1
+    }
+    print "line", x, 0.1; print "line", x, 50; print "line 0 50"; print "close"'
+}
+
+holes flattening 1000 0.4
+holes near_enough_to_hop 5000 0.8
