@@ -1,20 +1,12 @@
 # Notes
 
 ## Open questions about the spec
-- **Is touching a crossing?** The spec only forbids crossing. Contours that come to touch close up a
-  gap, so a new touch is refused too. A touch that was already there may stay, but may not become a
-  crossing.
-- **How far may an old crossing move and still be "where it was before"?** It may slide along a
-  stretch where the two original strands ran within 2 units of each other, by at most two segments.
-  If it ends up within 2 units of where it was, the strands only have to have been that close at its
-  new place. It may also disappear. So where segments are much shorter than a unit, a glyph can be
-  refused for an overlap that it always had. The limit could be a length in place of a count.
-- **May an old touch or crossing spread into a shared edge?** Only as far as it may slide, and
-  within that it excuses any touch. A gap that closes any farther from it is a new touch. So a
-  hairline wedge of any length may close up if its sides already met at one end.
-- **Which way does a contour run if it crosses itself?** The way of its net signed area.
-- **Is redirected input protected too?** No. `gridnorm - -o FILE < FILE` replaces FILE, since it
-  wasn't named as the input.
+- **May a loop's pinch come apart?** Yes, as any old touch may. One in the middle of a sloping or
+  curved segment seldom has a grid point to stay on, and the search may part one to mend some other
+  fault. The loop is then judged as if a line closed the gap, so a hole can come out as a notch with
+  a narrow mouth. Forbidding that would change glyphs whose loops neither flip nor flatten.
+- **Should a loop that's joined along an edge be kept too?** Only one that a single touch cuts off
+  is. A thin hole at the end of a slit, or between two touches, may still close up.
 
 ## Rules that must always hold
 1. Every contour is still there, is closed, and runs the same way round, so ink stays ink and a
@@ -31,6 +23,14 @@
 - Handles are rounded as well as on-curve points. Halves round up, even below zero.
 - A segment that rounds to no length is dropped, so an extremum very near a point merges with it.
 - Lines stay lines, quadratics stay quadratics and cubics stay cubics. A contour keeps its start.
+- A new touch is refused. An old one may stay or disappear, but may not become a crossing.
+- An old crossing may disappear, or slide by at most two segments along a stretch where the original
+  strands ran within 2 units of each other. If it ends up within 2 units of where it was, the strands
+  only have to have been that close at its new place.
+- An old touch or crossing may spread into a shared edge as far as it may slide. So a hairline wedge
+  whose sides already met at one end may close up, if that flattens no contour and no loop.
+- A contour or a loop that crosses itself runs the way of its net area. If that's zero, it may come
+  out running either way. A loop's counts as zero if it's under 0.000002 units times its length.
 - Where a contour as drawn touches itself at a single point, without crossing there, that *pinch*
   divides it into two loops. Each keeps its direction, doesn't flatten or shrink to a point, and
   stays on its side of the rest. A tiny loop that's made by a crossing may vanish.
@@ -46,6 +46,7 @@
   found nothing else.
 - The reasons given for an unchanged glyph are the faults that the search couldn't mend.
 - Comments and blank lines are kept. In a normalized glyph, those inside a contour move ahead of it.
+- Only the file that's named as the input is protected from being overwritten.
 - Input lines end with LF or CR LF. A line that goes on after a CR is a syntax error.
 - Output has LF line ends and no byte-order mark, even in an unchanged glyph.
 - A syntax error anywhere stops the run, and nothing is written. Glyph names may repeat.

@@ -26,6 +26,9 @@ With the default tolerance, `frame` is normalized too, by moving its left edge f
 It exits with 0 if every glyph was normalized, 1 if some were left unchanged, 2 for bad input or
 options, and 3 if the outlines couldn't be written.
 
+It refuses an `--out` that's the file named as the input. Redirection by the shell isn't protected:
+`gridnorm - -o FILE < FILE` replaces FILE, and `gridnorm FILE > FILE` empties it.
+
 ## The format
 One command to a line, as in [example.glyphs](example.glyphs). Coordinates are absolute.
 
@@ -47,9 +50,14 @@ Numbers run from -1000000 to 1000000, and are read to the nearest millionth.
   reported rounded up to a thousandth. Rounding error can add under 0.00001 units. A segment is only
   compared with its counterpart and the two beside that, so where several points crowd into one
   unit, the bound can be well above the true distance, and a tight tolerance can refuse a good glyph.
-- **Direction** is the sign of a contour's exact area.
+- **Direction** is the sign of a contour's exact area. A contour that encloses any area may not
+  flatten or shrink to a point, even if its net area is zero, as a symmetric bow tie's is.
+- **Loops.** Where a contour touches itself at a single point without crossing, it makes two loops.
+  Each keeps its direction, some area and its side of the other, as a contour of its own would.
 - **Crossings** are resolved to 0.0001 units. Outlines that come that close count as touching, and a
   crossing about that shallow can't be told from a touch, or from the sharp corner that it's next to.
+  An old crossing may slide by at most two segments, so an outline whose segments are much shorter
+  than a unit can be refused for an overlap that it always had.
 - **The search** mends one fault at a time, and tries up to 800 arrangements for each. It first moves
   level and upright runs of points together, and only then single points. On a long fault, it works
   on 32 segments at a time. It isn't exhaustive, so it can miss a solution.
@@ -83,16 +91,21 @@ The proofs are about runs that finish. That there's no panic or endless search i
 **Checked on every glyph,** with a proof that none is normalized without passing
 - The contours are all there, with their directions, on whole units, and with no extremum between
   points. This check is in exact arithmetic, and is proved to let nothing else through.
+- A contour that enclosed some area still does. Where the net area is zero, that rests on an exact
+  test of whether it retraces its own path. That this test is right is only tested.
 - Every segment's deviation bound is within the tolerance, the search for new crossings and touches
-  was given every segment and found none, and no contour hopped over a neighbor that was listed for
-  it. That these three checks are right is only tested.
+  was given every segment and found none, no contour hopped over a neighbor that was listed for it,
+  and no loop that was listed along a segment flipped, flattened or hopped. That these four checks
+  are right is only tested.
 
 **Only tested**
 - That a deviation bound is never below the true distance, that all crossings and touches are found
   and told from old ones, and that every neighbor within a hop is listed and judged correctly. There
   are examples on both sides of their limits. Plain models also judge random rings, clusters, shallow
-  crossings, specks, shared edges and degenerate glyphs, by their distances, their directions, where
-  they cross or touch, and which side of each neighbor a contour is on.
+  crossings, specks, shared edges, bow ties and degenerate glyphs, by their distances, directions and
+  ink, where they cross or touch, and which side of each neighbor a contour is on.
+- That every loop is found, and is cut from the rest at the right place. A plain model judges random
+  thin loops of lines and curves as contours of their own.
 - That splitting a curve keeps its shape. Deviation and crossings are measured from the split curve.
 - That the search finds a solution, and that a good glyph isn't refused.
 - Getting the input's text from its file, reading numbers and commands, which glyph a line or a

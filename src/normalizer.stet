@@ -21,7 +21,7 @@ pub type Outcome =
   | normalized(contours: List<Contour>, deviation: Distance)
   | refused(List<Obstacle>)
 
-// Rules 1 and 4 of NOTES.md: the contour runs the same way round and doesn't flatten, its points
+// Rules 1, 4 and 7 of NOTES.md: the contour runs the same way round and doesn't flatten, its points
 // are whole, and none of its segments has an extremum between its ends.
 pub spec fn is_normal_form_of(after: Contour, before: Contour) -> Bool {
   (if signed_area(before) > 0 { signed_area(after) > 0 })
