@@ -113,6 +113,14 @@ test "a spoiled loop or bow tie is left unchanged, and the report says where and
   })
 }
 
+test "the report says when a loop would hop over the rest" with scenarios {
+  input = "glyph a;move 0 -90;line 0.6 0.3;line 55.6 -5.05;line 27.95 -2.3;line 0.6 0.3;line 100 -8.8;line 100 -90;close"
+  with_tool(() => {
+    expect run_command("- --reach 0", input: input.replace(";", "\n")).stderr.lines()[1]
+      == "  line 4, near (0.6, 0.3): contour 1 has a loop that would jump to the other side of the rest"
+  })
+}
+
 test "--reach limits how far a handle may slide" with scenarios {
   // The only handle that fits is two units from the nearest grid point.
   curve = "glyph a\nmove 0 0\nquad 36.4 7.5 100 20\nline 0 20\nclose\n"
