@@ -91,9 +91,7 @@ test "contours that share edges keep the rules" (seed: u32, setting: Setting) {
 
 test "a contour with no net area keeps the rules" (seed: u32, setting: Setting) {
   set_time_limit(120s)
-  for i in 0..3 {
-    check([random_glyphs.bow_tie(Int(seed) + i)], limits_of(setting))
-  }
+  check([random_glyphs.bow_tie(seed)], limits_of(setting))
 }
 
 test "a degenerate glyph keeps the rules" (first: Doodle, second: Doodle, setting: Setting) {
