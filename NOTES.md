@@ -1,12 +1,7 @@
 # Notes
 
 ## Open questions about the spec
-- **May a loop's pinch come apart?** Yes, as any old touch may. One in the middle of a sloping or
-  curved segment seldom has a grid point to stay on, and the search may part one to mend some other
-  fault. The loop is then judged as if a line closed the gap, so a hole can come out as a notch with
-  a narrow mouth. Forbidding that would change glyphs whose loops neither flip nor flatten.
-- **Should a loop that's joined along an edge be kept too?** Only one that a single touch cuts off
-  is. A thin hole at the end of a slit, or between two touches, may still close up.
+None.
 
 ## Rules that must always hold
 1. Every contour is still there, is closed, and runs the same way round, so ink stays ink and a
@@ -18,6 +13,10 @@
 5. A glyph that can't be normalized is left exactly as I drew it, and I'm told where and why.
 6. The file that I name as the input is never overwritten.
 7. No such loop, and no contour that enclosed some area, comes out enclosing none.
+8. With `--kink`, no smooth join of a normalized glyph bends by more than the report says, or by more
+   than my limit unless I allowed kinks and that join is listed.
+9. Neither `--kink` nor `--allow-kinks` ever costs me another rule, and `--allow-kinks` never loses
+   me a glyph that's normalized without `--kink`.
 
 ## Other rules
 - Handles are rounded as well as on-curve points. Halves round up, even below zero.
@@ -35,15 +34,31 @@
   divides it into two loops. Each keeps its direction, doesn't flatten or shrink to a point, and
   stays on its side of the rest. A tiny loop that's made by a crossing may vanish.
 - A touch that takes in two drawn points, 0.001 units or more apart, is a shared edge and not a pinch.
-- Once a loop has a fault, the search doesn't part its pinch.
+- A loop's pinch may come apart, as any old touch may. The loop is then judged as if a line closed
+  the gap, so a hole can come out as a notch. But once a loop has a fault, the search doesn't part it.
+- A thin hole that's joined along an edge, or lies between two touches, may close up.
 - A loop's fault is reported at its pinch, with the line of the loop's first segment.
 - A contour encloses some area unless it retraces all of its own path exactly.
 - No contour may double back along itself where it didn't, or hop to the other side of a neighbor,
   even one that it shares edges with. A contour that is or becomes a single point may land on a
   neighbor.
 - A segment that's under 0.001 units long is part of its corner, and isn't an old touch.
-- A smooth join may get a slight kink. A level or upright line or handle only tilts if the search
-  found nothing else.
+- A level or upright line or handle only tilts if the search found nothing else.
+- Without `--kink`, a smooth join may get a kink, and the report doesn't say so.
+- A join's *bend* is the angle between the ways that the outline arrives and leaves. A handle that
+  lies on the join, or a segment of no length, is passed over. Bends are rounded up to a tenth.
+- With `--kink`, a join is *smooth* if, as drawn, it has a curve on at least one side and bends by no
+  more than the limit. Any `quad` or `cubic` is a curve, even a straight one. A segment that's drawn
+  with no length isn't a side, so the next one counts.
+- A point that's added at an extremum is smooth, except at a cusp. That's where the curve comes to a
+  stop, to within the millionths that it's read in. The tip of any wider hairpin is smooth.
+- Where a segment is dropped, the joins at its ends become one, which is smooth only if both were.
+- A smooth join that would bend by more than the limit is a fault. It's reported at the join as
+  drawn, with the line of the segment that leaves it or holds the added point. Of joins that became
+  one, that's the last.
+- A glyph that's normalized without `--kink`, and has no such fault, comes out the same with it.
+- `--allow-kinks` only affects a glyph that's refused with `--kink` and normalized without it. That's
+  normalized, with the joins mended that the search could mend, and the rest listed in outline order.
 - The reasons given for an unchanged glyph are the faults that the search couldn't mend.
 - Comments and blank lines are kept. In a normalized glyph, those inside a contour move ahead of it.
 - Only the file that's named as the input is protected from being overwritten.
