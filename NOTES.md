@@ -50,8 +50,8 @@ None.
 - With `--kink`, a join is *smooth* if, as drawn, it has a curve on at least one side and bends by no
   more than the limit. Any `quad` or `cubic` is a curve, even a straight one. A segment that's drawn
   with no length isn't a side, so the next one counts.
-- A point that's added at an extremum is smooth, except at a cusp. That's where the curve comes to a
-  stop, to within the millionths that it's read in. The tip of any wider hairpin is smooth.
+- A point that's added at an extremum is smooth, except at a cusp. That's where the curve turns
+  right round within about a millionth of a unit. The tip of any wider hairpin is smooth.
 - Where a segment is dropped, the joins at its ends become one, which is smooth only if both were.
 - A smooth join that would bend by more than the limit is a fault. It's reported at the join as
   drawn, with the line of the segment that leaves it or holds the added point. Of joins that became

@@ -9,7 +9,7 @@ import ./rules { Distance }
 
 fn check(before: [Contour], limits: Limits) {
   match normalize(before, limits) {
-    :normalized(after, deviation) => check_outline(before, after, deviation, limits)
+    :normalized(after, deviation, _) => check_outline(before, after, deviation, limits)
     :refused(obstacles) => for obstacle in obstacles { check_place(before, obstacle, limits) }
   }
 }
@@ -49,7 +49,7 @@ fn check_outline(before: [Contour], after: [Contour], deviation: Distance, limit
   // A slide is counted in segments that end at extrema. extrema.tests checks the split itself.
   split = before.map(contour => extrema.split(contour).contour)
   expect contact_model.violations(split, after, bound) == []
-  expect normalize(after, limits) == :normalized(after, 0)
+  expect normalize(after, limits) == :normalized(after, 0, none)
 }
 
 type Setting = tight | usual | loose | no_search

@@ -4,10 +4,13 @@ import cores
 import io
 import system
 import ./glyph_file { Glyph, GlyphFile }
+import ./joins { Angle }
 import ./normalizer { Limits, Outcome }
 import ./report
 import ./rules { Distance }
 import ./spelling
+
+type KinkLimit = Angle where 0.1 <= it <= 30, "has to be from 0.1 to 30"
 
 // Adds points at the extrema of glyph outlines, and rounds all points to whole units.
 data Options {
@@ -15,14 +18,18 @@ data Options {
   out: cli.File?,           // write the outlines here, and not to standard output
   tolerance: Distance = 1,  // how far an outline may stray, in font units
   reach: Int = 2,           // how far from the nearest grid point to look for a better one
+  kink: KinkLimit?,         // keep smooth joins from bending by more than this, from 0.1 to 30
 } where tolerance >= 0, "--tolerance can't be negative", reach >= 0, "--reach can't be negative"
 
 Options is cli.Cli {
   file as "FILE",
   out as "-o --out FILE",
   tolerance as "-t --tolerance UNITS",
-  reach as "--reach UNITS"
+  reach as "--reach UNITS",
+  kink as "--kink DEGREES"
 }
+
+fn Options.limits(self) -> Limits { Limits { tolerance: @tolerance, reach: @reach, kink: @kink } }
 
 // There's no other way to change a file, so the claims of `run` cover all that's saved.
 claim never uses files except [files.read, write_outlines]
@@ -54,7 +61,7 @@ fn overwrites_input(options: Options) -> Bool {
 spec fn are_outcomes_of(outcomes: [Outcome], glyphs: [Glyph], limits: Limits) -> Bool {
   outcomes.size == glyphs.size and every index, outcome in outcomes {
     identical(outcome, normalizer.normalize(glyphs[index].contours, limits))
-      and if outcome is :normalized(after, _) {
+      and if outcome is :normalized(after, _, _) {
         normalizer.are_normal_forms_of(after, glyphs[index].contours)
       }
   }
@@ -68,7 +75,7 @@ fn normalize_all(glyphs: [Glyph], limits: Limits) -> List<Outcome> {
 
 spec fn spelled_outcome(glyph: Glyph, outcome: Outcome) -> [u8] {
   match outcome {
-    :normalized(contours, _) => spelling.spelled_glyph(glyph, contours)
+    :normalized(contours, _, _) => spelling.spelled_glyph(glyph, contours)
     :refused(_) => glyph.source.bytes
   }
 }
@@ -80,7 +87,7 @@ spec fn spelled_file(file: GlyphFile, outcomes: [Outcome]) -> [u8] {
 }
 
 fn output_text(glyph: Glyph, outcome: Outcome) -> Text {
-  proved require if outcome is :normalized(contours, _) {
+  proved require if outcome is :normalized(contours, _, _) {
     every contour in contours { contour.is_whole() }
   }
 
@@ -88,7 +95,7 @@ fn output_text(glyph: Glyph, outcome: Outcome) -> Text {
   claim result == spelled_outcome(glyph, outcome)
 
   match outcome {
-    :normalized(contours, _) => glyph.text_with(contours)
+    :normalized(contours, _, _) => glyph.text_with(contours)
     :refused(_) => glyph.source
   }
 }
@@ -96,7 +103,7 @@ fn output_text(glyph: Glyph, outcome: Outcome) -> Text {
 fn file_text(file: GlyphFile, outcomes: [Outcome]) -> Text {
   require outcomes.size == file.glyphs.size
   proved require every outcome in outcomes {
-    if outcome is :normalized(contours, _) {
+    if outcome is :normalized(contours, _, _) {
       every contour in contours { contour.is_whole() }
     }
   }
@@ -126,10 +133,8 @@ fn run(options: Options) -> u8 {
   claim before write_outlines(out, text) {
     out == options.out?.path() and any read_glyphs(path) returned file {
       path == options.file.path() and any normalize_all(_, _) returned outcomes {
-        are_outcomes_of(outcomes, file.glyphs, Limits {
-          tolerance: options.tolerance,
-          reach: options.reach,
-        }) and text == spelled_file(file, outcomes)
+        are_outcomes_of(outcomes, file.glyphs, options.limits())
+          and text == spelled_file(file, outcomes)
       }
     }
   }
@@ -138,14 +143,13 @@ fn run(options: Options) -> u8 {
   claim if succeeds { write_outlines returned _ }
   claim if succeeds {
     any normalize_all(_, _) returned outcomes {
-      result == if outcomes.all(outcome => outcome is :normalized(_, _)) { 0 } else { 1 }
+      result == if outcomes.all(outcome => outcome is :normalized(_, _, _)) { 0 } else { 1 }
     }
   }
 
   if overwrites_input(options) { fail Failure.bad_input("--out would overwrite the input") }
   file = read_glyphs(options.file.path())
-  outcomes =
-    normalize_all(file.glyphs, Limits { tolerance: options.tolerance, reach: options.reach })
+  outcomes = normalize_all(file.glyphs, options.limits())
   write_outlines(options.out?.path(), file_text(file, outcomes))
   for index, glyph in file.glyphs {
     io.print_error(report.glyph_lines(glyph, outcomes[index]).join("\n"))

@@ -130,6 +130,69 @@ test "--reach limits how far a handle may slide" with scenarios {
   })
 }
 
+fn glyph_text(name: Str, commands: Str) -> Text {
+  "glyph {name}\n  {commands.replace("; ", "\n  ")}\n  close\n"
+}
+
+const ramp = glyph_text("ramp", "move 0 0; line 38 17; quad 45.6 20.4 49 42; line 0 42")
+
+test "--kink reports the largest bend of a smooth join, and leaves corners out" with scenarios {
+  corners = glyph_text("corners", "move 0 0; line 4 1.6; line 10 4; quad 14.4 8.6 15 20; line 0 20")
+  with_tool(() => {
+    expect run_command("- --kink 4", input: ramp + corners) == CommandResult {
+      exit_code: 0,
+      stdout: ramp.replace("45.6 20.4", "46 20")
+        + glyph_text("corners", "move 0 0; line 4 2; line 10 4; quad 14 9 15 20; line 0 20"),
+      stderr: """
+        ramp: strays at most 0.266, 4 segments (was 4), kinks at most 3.6 degrees
+        corners: strays at most 0.372, 5 segments (was 5), kinks at most 0.0 degrees
+        2 glyphs normalized, 0 left unchanged
+
+        """,
+    }
+  })
+}
+
+test "a glyph that would kink is left unchanged, and the report says where" with scenarios {
+  (commands, complaint) = each(
+    (
+      "move 0 0; line 38 17; quad 45.6 20.4 49 42; line 0 42",
+      "line 4, near (38, 17): contour 1 would kink by 3.6 degrees",
+    ),
+    (
+      "move 50 0; cubic 50.4 0 60 5 60 20; line 0 20; line 0 0",
+      "line 3, near (50, 0): contour 1 would kink by 26.6 degrees",
+    ),
+    (
+      "move 0 0; line 99.7 0; quad 100 0 100 0.3; line 100 50; line 0 50",
+      "line 5, near (100, 0.3): contour 1 would kink by 90.0 degrees",
+    ),
+    (
+      "move 0 0.6; quad 5.5 -1.4 20 16.6; line 0 30",
+      "line 3, near (1.2, 0.4): contour 1 would kink by 45.0 degrees",
+    ),
+  )
+  input = glyph_text("a", commands)
+  with_tool(() => {
+    expect run_command("- --reach 0", input: input).exit_code == 0
+    expect run_command("- --kink 2 --reach 0", input: input) == CommandResult {
+      exit_code: 1,
+      stdout: input,
+      stderr: "a: left unchanged\n  {complaint}\n0 glyphs normalized, 1 left unchanged\n",
+    }
+  })
+}
+
+test "--kink takes tenths from 0.1 to 30" with scenarios {
+  with_tool(() => {
+    for good in ["0.1", "2", "30.0"] { expect run_command("in --kink {good}").exit_code == 0 }
+    for bad in ["0", "0.09", "2.05", "30.1", "-2", "nan", ""] {
+      ran = run_command("in --kink={bad}")
+      expect ran.exit_code == 2 and ran.stdout == "" and ran.stderr.contains("--kink")
+    }
+  })
+}
+
 type Seeds = List<u16> where it.size <= 4
 
 // Names repeat, and comments stand inside contours and between glyphs.
@@ -163,7 +226,7 @@ test "the output reads back as each glyph's outcome, and the report agrees" (see
     for i, glyph in before {
       expect after[i].name == glyph.name
       match normalizer.normalize(glyph.contours, Limits { tolerance: 0.55, reach: 1 }) {
-        :normalized(contours, deviation) => {
+        :normalized(contours, deviation, _) => {
           expect after[i].contours == contours
           expect headings[i].starts_with("{glyph.name}: strays at most {deviation}, ")
         }

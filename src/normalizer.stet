@@ -4,12 +4,16 @@ import ./direction { encloses_area, signed_area }
 import ./extrema
 import ./figure { Figure }
 import ./grid
+import ./joins { Angle, Joins, Kink }
 import ./outline { Contour }
-import ./rules { Distance, Reason, Rules }
+import ./rules { Distance, Fault, Reason, Rules }
 import ./search
 
-// `reach` is how many units the search may move a point each way from its nearest grid point.
-pub data Limits { tolerance: Distance, reach: Int } where tolerance >= 0, reach >= 0
+pub data Limits {
+  tolerance: Distance,
+  reach: Int,           // How many units a point may move each way from its nearest grid point.
+  kink: Angle? = none,  // How far a smooth join may bend. Without it, joins aren't looked at.
+} where tolerance >= 0, reach >= 0
 
 // A segment of the glyph as it was read.
 pub data Origin { contour: Size, segment: Size }
@@ -17,8 +21,9 @@ pub data Origin { contour: Size, segment: Size }
 // A rule that the best attempt still broke.
 pub data Obstacle { reason: Reason, origin: Origin, at: Vector, other: Origin? }
 
+// `bend` is the largest at any smooth join, if there's a limit on that.
 pub type Outcome =
-  | normalized(contours: List<Contour>, deviation: Distance)
+  | normalized(contours: List<Contour>, deviation: Distance, bend: Angle?)
   | refused(List<Obstacle>)
 
 // Rules 1, 4 and 7 of NOTES.md: the contour runs the same way round and doesn't flatten, its points
@@ -77,12 +82,12 @@ fn rules_for(contours: [Contour], tolerance: Distance) -> Rules {
 }
 
 pub fn normalize(contours: [Contour], limits: Limits) -> Outcome {
-  claim if result is :normalized(after, deviation) {
+  claim if result is :normalized(after, deviation, _) {
     are_normal_forms_of(after, contours) and deviation <= limits.tolerance
   }
 
   // What's returned and reported on is the figure that passed, judged against this glyph.
-  claim if result is :normalized(after, deviation) {
+  claim if result is :normalized(after, deviation, _) {
     last Rules.faults(judge, checked) returned []
       and identical(judge, rules_for(contours, limits.tolerance))
       and grid.is_rounding(checked, judge.original, limits.reach)
@@ -100,17 +105,30 @@ pub fn normalize(contours: [Contour], limits: Limits) -> Outcome {
     faults = rules.faults(rounded)
   }
 
-  if not faults.is_empty() {
-    origins = origins_of(contours)
-    return :refused(faults.map(fault => {
-      other = fault.other.map(piece => origins[piece])
-      Obstacle { reason: fault.reason, origin: origins[fault.piece], at: fault.at, other }
-    }))
+  smooth = limits.kink.map(limit => Joins.of(contours, limit))
+  kinks = smooth?.kinks(rounded) else []
+  if not faults.is_empty() or not kinks.is_empty() {
+    return :refused(
+      obstacles_of(faults + kinks.map(kink => kink_fault(kink, rules.original)), contours)
+    )
   }
 
   after = rounded.contours()
   if not keeps_exact_rules(contours, after) { panic("a glyph with no faults broke a rule") }
-  :normalized(after, rules.deviation(rounded))
+  :normalized(after, rules.deviation(rounded), smooth?.largest_bend(rounded))
+}
+
+fn kink_fault(kink: Kink, original: Figure) -> Fault {
+  at = original.pieces[kink.piece].curve.a
+  Fault { reason: :kinks(kink.bend), piece: kink.piece, at, pieces: [kink.piece] }
+}
+
+fn obstacles_of(faults: [Fault], contours: [Contour]) -> List<Obstacle> {
+  origins = origins_of(contours)
+  faults.map(fault => {
+    other = fault.other.map(piece => origins[piece])
+    Obstacle { reason: fault.reason, origin: origins[fault.piece], at: fault.at, other }
+  })
 }
 
 // Returns the origin of each piece.

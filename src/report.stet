@@ -36,6 +36,7 @@ fn obstacle_line(glyph: Glyph, obstacle: Obstacle) -> Text {
     :crosses => "would cross {other_text(glyph, obstacle)}"
     :jumps => "would jump to the other side of {other_text(glyph, obstacle)}"
     :touches => "would touch {other_text(glyph, obstacle)}"
+    :kinks(bend) => "would kink by {bend} degrees"
   }
 
   place = "line {line_of(glyph, obstacle.origin)}, near {position_text(obstacle.at)}"
@@ -44,10 +45,11 @@ fn obstacle_line(glyph: Glyph, obstacle: Obstacle) -> Text {
 
 pub fn glyph_lines(glyph: Glyph, outcome: Outcome) -> List<Text> {
   match outcome {
-    :normalized(contours, deviation) => {
+    :normalized(contours, deviation, bend) => {
       segments = segment_count(contours).with_noun("segment", "segments")
       before = segment_count(glyph.contours).with_commas()
-      ["{glyph.name}: strays at most {deviation}, {segments} (was {before})"]
+      kinks = bend.map(largest => ", kinks at most {largest} degrees") else ""
+      ["{glyph.name}: strays at most {deviation}, {segments} (was {before}){kinks}"]
     }
     :refused(obstacles) => {
       var lines: List<Text> = ["{glyph.name}: left unchanged"]

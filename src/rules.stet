@@ -5,6 +5,7 @@ import ./deviation { Bound, Goal }
 import ./direction { Direction }
 import ./extrema
 import ./figure { Figure }
+import ./joins { Angle }
 import ./loops { Loop, Totals }
 import ./nesting { Neighbors }
 import ./outline { Contour }
@@ -23,6 +24,7 @@ pub type Reason =
   | jumps
   | loop_loses_direction
   | loop_jumps
+  | kinks(Angle)
 
 pub data Fault {
   reason: Reason,

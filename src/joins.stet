@@ -1,0 +1,128 @@
+// Measures how sharply an outline bends where its segments meet, and remembers which of those joins
+// were drawn smooth.
+import ./extrema
+import ./figure { Figure, PointId }
+import ./outline { Contour, Point }
+
+// In degrees, to the tenth.
+pub type Angle = Decimal(1)
+
+// Rounds up, so the result is within a limit just when the angle is. The products are exact, so
+// only a straight join gives 0.
+fn bend_between(from: Point, at: Point, to: Point) -> Angle {
+  (ax, ay) = (i128(at.x - from.x), i128(at.y - from.y))
+  (bx, by) = (i128(to.x - at.x), i128(to.y - at.y))
+  degrees = F64((ax * by - ay * bx).abs()).atan2(F64(ax * bx + ay * by)).to_degrees()
+  Angle.units((degrees * 10.0).ceil().to_int() else panic("an angle is finite"))
+}
+
+// Two pieces that have some length. Any between them have none.
+pub data Join { arriving: Size, leaving: Size }
+
+// Returns the join that a piece leaves, unless the piece has no length.
+pub fn Join.before(figure: Figure, piece: Size) -> Join? {
+  if figure.pieces[piece].is_point { return none }
+  var arriving = figure.along(piece, -1)
+  while figure.pieces[arriving].is_point { arriving = figure.along(arriving, -1) }
+  Join { arriving, leaving: piece }
+}
+
+// Returns the pieces that start at the join, in order.
+pub fn Join.pieces(self, figure: Figure) -> List<Size> {
+  size = figure.spans[figure.pieces[@leaving].contour].size
+  List.filled_by(
+    1 + (@leaving - @arriving - 1).floor_mod(size),
+    i => figure.along(@arriving, i + 1),
+  )
+}
+
+// Returns the nearest point on each side that doesn't lie on the join.
+pub fn Join.guides(self, figure: Figure) -> (PointId, PointId) {
+  at = figure.pieces[@leaving].segment.start
+  behind = figure.pieces[@arriving].segment.handles.find_last_where(handle => handle != at)
+  ahead = figure.pieces[@leaving].segment.handles.find_where(handle => handle != at)
+  from = PointId { piece: @arriving, slot: if behind is some(index) { index + 1 } else { 0 } }
+  to = match ahead {
+    some(index) => PointId { piece: @leaving, slot: index + 1 }
+    none => PointId { piece: figure.along(@leaving, 1), slot: 0 }
+  }
+
+  (from, to)
+}
+
+fn Join.bend(self, figure: Figure) -> Angle {
+  (from, to) = @guides(figure)
+  bend_between(figure.point(from), figure.pieces[@leaving].segment.start, figure.point(to))
+}
+
+fn Join.has_curve(self, figure: Figure) -> Bool {
+  [@arriving, @leaving].any(piece => not figure.pieces[piece].segment.handles.is_empty())
+}
+
+// Says, for each segment, whether it starts at a join that passes the test.
+fn starts_where(contour: Contour, passes: fn(Join, Figure) -> Bool) -> List<Bool> {
+  shape = Figure.of([contour])
+  var marks = List.filled(shape.pieces.size, false)
+  for leaving in 0..shape.pieces.size {
+    if Join.before(shape, leaving) is some(join) and passes(join, shape) {
+      for piece in join.pieces(shape) { marks[piece] = true }
+    }
+  }
+
+  marks
+}
+
+// The handles of an added point are level, so it doesn't bend at all, unless they lie on it. At a
+// cusp they do, and the outline turns right round, at one added point or two.
+const cusp_bend: Angle = 45
+
+// Says, for each piece of a contour that's split at its extrema, whether its start is smooth. Drawn
+// joins are measured before the split, which can leave a handle too short to show its way.
+fn smooth_starts(drawn: Contour, limit: Angle) -> List<Bool> {
+  split = extrema.split(drawn)
+  as_drawn =
+    starts_where(drawn, (join, shape) => join.has_curve(shape) and join.bend(shape) <= limit)
+  as_added = starts_where(split.contour, (join, shape) => join.bend(shape) < cusp_bend)
+  List.filled_by(split.origins.size, piece => {
+    is_added = piece > 0 and split.origins[piece - 1] == split.origins[piece]
+    if is_added { as_added[piece] } else { as_drawn[split.origins[piece]] }
+  })
+}
+
+// A glyph's smooth joins, and how far they may bend.
+pub type Joins {
+  pub readonly limit: Angle,
+  is_smooth: List<Bool>,  // For the start of each piece.
+}
+
+pub fn Joins.of(drawn: [Contour], limit: Angle) -> Joins {
+  Joins { limit, is_smooth: drawn.flat_map(contour => smooth_starts(contour, limit)) }
+}
+
+// Returns the bend of the join that a piece leaves, if that's a smooth one.
+pub fn Joins.bend_before(self, rounded: Figure, piece: Size) -> Angle? {
+  join = try Join.before(rounded, piece)
+  if not join.pieces(rounded).all(each => @is_smooth[each]) { return none }
+  join.bend(rounded)
+}
+
+// A smooth join that bends by more than the limit, and the piece that leaves it.
+pub data Kink { piece: Size, bend: Angle }
+
+pub fn Joins.kinks_in(self, rounded: Figure, pieces: [Size]) -> List<Kink> {
+  pieces.filter_map(piece => {
+    bend = try @bend_before(rounded, piece)
+    if bend > @limit { Kink { piece, bend } } else { none }
+  })
+}
+
+pub fn Joins.kinks(self, rounded: Figure) -> List<Kink> { @kinks_in(rounded, rounded.indexes()) }
+
+pub fn Joins.largest_bend(self, rounded: Figure) -> Angle {
+  var largest: Angle = 0
+  for piece in 0..rounded.pieces.size {
+    if @bend_before(rounded, piece) is some(bend) { largest = max(largest, bend) }
+  }
+
+  largest
+}
