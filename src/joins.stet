@@ -37,7 +37,7 @@ pub fn Join.pieces(self, figure: Figure) -> List<Size> {
 }
 
 // Returns the nearest point on each side that doesn't lie on the join.
-pub fn Join.guides(self, figure: Figure) -> (PointId, PointId) {
+fn Join.guides(self, figure: Figure) -> (PointId, PointId) {
   at = figure.pieces[@leaving].segment.start
   behind = figure.pieces[@arriving].segment.handles.find_last_where(handle => handle != at)
   ahead = figure.pieces[@leaving].segment.handles.find_where(handle => handle != at)
@@ -48,6 +48,29 @@ pub fn Join.guides(self, figure: Figure) -> (PointId, PointId) {
   }
 
   (from, to)
+}
+
+// Returns the points that shape the bend.
+pub fn Join.points(self, figure: Figure) -> List<PointId> {
+  at = figure.pieces[@leaving].segment.start
+  (from, to) = @guides(figure)
+  near = figure.point_ids(@arriving) + @pieces(figure).flat_map(piece => figure.point_ids(piece))
+  near.filter(id => figure.point(id) == at) + [from, to]
+}
+
+// Follows each piece that has no length on to the one that leaves its join. Returns all of them,
+// along with the given pieces, in rising order.
+pub fn with_next_joins(figure: Figure, pieces: [Size]) -> List<Size> {
+  var found = Set.of(pieces)
+  for piece in pieces {
+    var last = piece
+    while figure.pieces[last].is_point and not found.has(figure.along(last, 1)) {
+      last = figure.along(last, 1)
+      found.add(last)
+    }
+  }
+
+  found.keys().sorted()
 }
 
 fn Join.bend(self, figure: Figure) -> Angle {

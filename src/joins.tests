@@ -74,3 +74,9 @@ test "an extremum that's a hair from a smooth join doesn't make it a corner" {
   expect bends("move -50 0; line 0 0; cubic 0 0 5 -0.000001 10 50; close") == "- 0.0 -"
   expect bends("move -50 1; line 0 0; quad 50 -0.000001 100 100; close") == "- 1.2 -"
 }
+
+test "a join is found beyond any number of pieces with no length" {
+  shape =
+    Figure.of(draw("move 0 0; line 9 0; line 9 0; line 9 0; line 0 9; close; move 1 1; close"))
+  expect with_next_joins(shape, [0, 1, 5]) == [0, 1, 2, 3, 5]
+}

@@ -74,6 +74,17 @@ fn moving_with(
   ids
 }
 
+// Returns the control points of these pieces, including both their ends.
+pub fn points_of(figure: Figure, pieces: [Size]) -> Set<PointId> {
+  var ids = Set<PointId>()
+  for piece in pieces {
+    ids.extend(figure.point_ids(piece))
+    ids.add(PointId { piece: figure.along(piece, 1), slot: 0 })
+  }
+
+  ids
+}
+
 // Lists the moves of each control point of these pieces. The two points of a tie move together.
 pub fn around(
   original: Figure,
@@ -81,11 +92,7 @@ pub fn around(
   freedom: Freedom,
   ties: [(PointId, PointId)],
 ) -> Neighborhood {
-  var ids = Set<PointId>()
-  for piece in pieces {
-    ids.extend(original.point_ids(piece))
-    ids.add(PointId { piece: original.along(piece, 1), slot: 0 })
-  }
+  ids = points_of(original, pieces)
 
   // Following the ties any farther could drag a whole row of loops along.
   near = ties.filter(((a, b)) => ids.has(a) or ids.has(b))
@@ -103,6 +110,11 @@ pub fn around(
   }
 
   neighborhood
+}
+
+// Returns the moves that shift any of these points.
+pub fn Neighborhood.moves_of(self, ids: [PointId]) -> List<List<Shift>> {
+  @moves.filter(shifts => shifts.any(shift => ids.has(@points[shift.point])))
 }
 
 // Returns the pieces whose faults these moves can change, in rising order. A point shapes its own

@@ -6,8 +6,10 @@ import ./figure { Figure }
 import ./grid
 import ./joins { Angle, Joins, Kink }
 import ./outline { Contour }
+import ./pinches { Pinch }
 import ./rules { Distance, Fault, Reason, Rules }
 import ./search
+import ./smoothing { Terms }
 
 pub data Limits {
   tolerance: Distance,
@@ -99,13 +101,18 @@ pub fn normalize(contours: [Contour], limits: Limits) -> Outcome {
 
   rules = rules_for(contours, limits.tolerance)
   var rounded = grid.nearest_figure(rules.original)
-  var faults = rules.faults(rounded)
+  var faults = rules.faults(rounded), held = List<Pinch>()
   if not faults.is_empty() {
-    search.repair(edit rounded, rules, faults, limits.reach)
+    held = search.repair(edit rounded, rules, faults, limits.reach)
     faults = rules.faults(rounded)
   }
 
   smooth = limits.kink.map(limit => Joins.of(contours, limit))
+  if smooth is some(found) and not found.kinks(rounded).is_empty() {
+    smoothing.repair(edit rounded, Terms { rules, joins: found, reach: limits.reach, held })
+    faults = rules.faults(rounded)
+  }
+
   kinks = smooth?.kinks(rounded) else []
   if not faults.is_empty() or not kinks.is_empty() {
     return :refused(

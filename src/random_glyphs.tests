@@ -165,3 +165,50 @@ pub fn bow_tie(seed: Int) -> Contour {
     }),
   }
 }
+
+// Returns a lumpy contour whose joins are all smooth: curves round the corners of a polygon, with
+// lines between some of them.
+fn pebble(edit rng: random.Rng, corners: [Vector]) -> Contour {
+  cuts = corners.map(_ => {
+    share = between(edit rng, 0.2, 0.6)
+    (share, if rng.below(3) == 0 { share + 0.2 } else { share })
+  })
+
+  var segments = List<Segment>()
+  for i, from in corners {
+    next = (i + 1) % corners.size
+    (corner, to) = (corners[next], corners[(next + 1) % corners.size])
+    (start, end) = (from.mix(corner, cuts[i].1), corner.mix(to, cuts[next].0))
+    if cuts[i].0 < cuts[i].1 {
+      segments.push(Segment { start: from.mix(corner, cuts[i].0).to_point() })
+    }
+
+    handles: List<Vector> = if rng.below(2) == 0 {
+      [corner]
+    } else {
+      [start.mix(corner, 0.6), end.mix(corner, 0.6)]
+    }
+
+    segments.push(Segment {
+      start: start.to_point(),
+      handles: handles.map(each => each.to_point()),
+    })
+  }
+
+  Contour { segments }
+}
+
+// Returns two small, smooth contours that run close together, and may cross.
+pub fn pebbles(seed: Int) -> List<Contour> {
+  var rng = random.new(seed)
+  count = 3 + rng.below(3)
+  corners = List.filled_by(count, i => {
+    (angle, reach) =
+      (tau * (F64(i) + 0.6 * rng.float()) / F64(count), between(edit rng, 10.0, 20.0))
+    Vector { x: reach * angle.cos(), y: reach * angle.sin() }
+  })
+
+  shrink = between(edit rng, 0.03, 0.3)
+  inner = corners.reversed().map(corner => corner.mix(Vector { x: 0.0, y: 0.0 }, shrink))
+  [pebble(edit rng, corners), pebble(edit rng, inner)]
+}

@@ -42,19 +42,19 @@ fn Score.improves_on(self, other: Score) -> Bool {
 fn Score.weight(self) -> Int { 200 * (@strays + @others) + @excess }
 
 // Positions for a Neighborhood's points.
-type Arrangement = List<Point>
+pub type Arrangement = List<Point>
 
 data Trial { points: Arrangement, weight: Int }
 
 // A search that found nothing, which isn't worth repeating until something near it changes.
 data DeadEnd { freedom: Freedom, pieces: List<Size>, start: Arrangement, score: Score }
 
-spec fn are_in_reach(points: [Point], ideal: [Point], reach: Int) -> Bool {
+pub spec fn are_in_reach(points: [Point], ideal: [Point], reach: Int) -> Bool {
   points.size == ideal.size and every i, point in points { is_in_reach(point, ideal[i], reach) }
 }
 
 // Returns none if that would take a point more than `reach` from its nearest grid point.
-fn shifted(points: [Point], shifts: [Shift], ideal: [Point], reach: Int) -> Arrangement? {
+pub fn shifted(points: [Point], shifts: [Shift], ideal: [Point], reach: Int) -> Arrangement? {
   proved require are_in_reach(points, ideal, reach)
   claim if result is some(after) { are_in_reach(after, ideal, reach) }
 
@@ -72,14 +72,19 @@ fn shifted(points: [Point], shifts: [Shift], ideal: [Point], reach: Int) -> Arra
 }
 
 // How much a move adds to the sum of the points' squared distances from where they belong.
-fn added_displacement(points: [Point], shifts: [Shift], ideal: [Point]) -> Int {
+pub fn added_displacement(points: [Point], shifts: [Shift], ideal: [Point]) -> Int {
   shifts.sum(shift => {
     offset = points[shift.point].on(shift.axis) - ideal[shift.point].on(shift.axis)
     2 * offset * shift.way + unit
   })
 }
 
-spec fn fits(neighborhood: Neighborhood, points: [Point], original: Figure, reach: Int) -> Bool {
+pub spec fn fits(
+  neighborhood: Neighborhood,
+  points: [Point],
+  original: Figure,
+  reach: Int,
+) -> Bool {
   points.size == neighborhood.points.size and every index, id in neighborhood.points {
     original.pieces.get(id.piece) is some(piece)
       and id.slot <= piece.segment.handles.size
@@ -87,7 +92,7 @@ spec fn fits(neighborhood: Neighborhood, points: [Point], original: Figure, reac
   }
 }
 
-fn arrange(edit rounded: Figure, neighborhood: Neighborhood, points: [Point]) {
+pub fn arrange(edit rounded: Figure, neighborhood: Neighborhood, points: [Point]) {
   claim every original: Figure, reach: Int {
     if is_rounding(old rounded, original, reach) and fits(neighborhood, points, original, reach) {
       is_rounding(rounded, original, reach)
@@ -179,8 +184,8 @@ fn improve(
 }
 
 // Moves points by up to `reach` units each way from their nearest grid points, until there are no
-// faults or nothing helps.
-pub fn repair(edit rounded: Figure, rules: Rules, found: [Fault], reach: Int) {
+// faults or nothing helps. Returns the pinches that it kept joined.
+pub fn repair(edit rounded: Figure, rules: Rules, found: [Fault], reach: Int) -> List<Pinch> {
   proved require is_rounding(rounded, rules.original, reach)
   claim is_rounding(rounded, rules.original, reach)
 
@@ -199,4 +204,6 @@ pub fn repair(edit rounded: Figure, rules: Rules, found: [Fault], reach: Int) {
       if not score_of(faults, rules).improves_on(before) { break }
     }
   }
+
+  held
 }

@@ -1,0 +1,60 @@
+import ./drawing { draw }
+import ./extrema
+import ./joins { Angle }
+import ./normalizer { Limits, normalize }
+import ./outline { Contour }
+import ./random_glyphs
+import ./rules { Distance }
+
+fn smoothed(commands: Str, kink: Angle, tolerance: Distance = 1, reach: Int = 2) -> List<Contour> {
+  outcome = normalize(draw(commands), Limits { tolerance, reach, kink })
+  :normalized(contours, _, _) = outcome else panic("refused: {outcome}")
+  contours
+}
+
+test "a handle moves to mend a kink" {
+  expect smoothed("move 0 0; line 38 17; quad 45.6 20.4 49 42; line 0 42; close", 2, 0.4, 1)
+    == draw("move 0 0; line 38 17; quad 45 20 49 42; line 0 42; close")
+}
+
+test "a level handle only tilts if nothing else works" {
+  drawing = "move 0 0; line 27.9 18.2; quad 39.1 25.5 76 25.5; line 76 0; close"
+  expect smoothed(drawing, 1) == draw("move 0 0; line 28 18; quad 39 25 76 25; line 76 0; close")
+  expect smoothed(drawing, 1, 0.5)
+    == draw("move 0 0; line 28 18; quad 39 25 76 26; line 76 0; close")
+}
+
+test "a loop that the search mended stays joined" {
+  (x, y) = (F64(each(11..30)) / 10.0, F64(each(2..5)))
+  drawing = "move -20 0; line 50 0; line 30 0.3; line 0 0; line {x} {y}; quad {4.0 * x} {4.0 * y} 20 30; line 100 30; line 100 -30; line -20 -30; close"
+  if normalize(draw(drawing), Limits { tolerance: 1, reach: 2, kink: 2 })
+      is :normalized([after], _, _) {
+    [left, right, _, pinch, ..] = after.segments else panic("it has a wall and a loop")
+    expect left.start.y == pinch.start.y and right.start.y == pinch.start.y
+  }
+}
+
+test "a repair that causes a fault elsewhere is done again" {
+  drawn = each(random_glyphs.pebbles(3287), random_glyphs.cluster(1345))
+  judge = Rules(Figure.of(drawn.map(contour => extrema.split(contour).contour)), drawn, 2.5)
+  smooth = Joins.of(drawn, 5)
+  terms = Terms { rules: judge, joins: smooth, reach: 3, held: [] }
+  nearest = grid.nearest_figure(judge.original)
+
+  var hasty = copy nearest, careful = copy nearest
+  mend_all(edit hasty, terms, :nearby)
+  repair(edit careful, terms)
+  expect judge.faults(hasty).any(fault => fault.reason == :crosses)
+  expect judge.faults(careful) == [] and smooth.kinks(careful).size < smooth.kinks(nearest).size
+}
+
+// These are far harder than a font's glyphs, since many of their pieces are a unit or two long.
+test "most tiny, smooth glyphs are saved, though the nearest points kink them" {
+  set_time_limit(120s)
+  glyphs = List.filled_by(40, seed => random_glyphs.pebbles(seed))
+  refused = [0, 2].map(reach => glyphs.count(drawn => {
+    normalize(drawn, Limits { tolerance: 1, reach, kink: 5 }) is :refused(_)
+  }))
+
+  expect refused[0] == 40 and 3 * refused[1] <= 40
+}
