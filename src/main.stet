@@ -19,7 +19,11 @@ data Options {
   tolerance: Distance = 1,  // how far an outline may stray, in font units
   reach: Int = 2,           // how far from the nearest grid point to look for a better one
   kink: KinkLimit?,         // keep smooth joins from bending by more than this, from 0.1 to 30
-} where tolerance >= 0, "--tolerance can't be negative", reach >= 0, "--reach can't be negative"
+  allow_kinks: Bool,        // list the kinks that can't be mended, and normalize the glyph anyway
+}
+  where tolerance >= 0, "--tolerance can't be negative",
+    reach >= 0, "--reach can't be negative",
+    kink is not none or not allow_kinks, "--allow-kinks needs --kink"
 
 Options is cli.Cli {
   file as "FILE",
@@ -29,7 +33,9 @@ Options is cli.Cli {
   kink as "--kink DEGREES"
 }
 
-fn Options.limits(self) -> Limits { Limits { tolerance: @tolerance, reach: @reach, kink: @kink } }
+fn Options.limits(self) -> Limits {
+  Limits { tolerance: @tolerance, reach: @reach, kink: @kink, allows_kinks: @allow_kinks }
+}
 
 // There's no other way to change a file, so the claims of `run` cover all that's saved.
 claim never uses files except [files.read, write_outlines]
@@ -155,7 +161,7 @@ fn run(options: Options) -> u8 {
     io.print_error(report.glyph_lines(glyph, outcomes[index]).join("\n"))
   }
 
-  io.print_error(report.summary(outcomes))
+  io.print_error(report.summary(outcomes, options.allow_kinks))
   if outcomes.any(outcome => outcome is :refused(_)) { 1 } else { 0 }
 }
 

@@ -183,6 +183,63 @@ test "a glyph that would kink is left unchanged, and the report says where" with
   })
 }
 
+test "a mended glyph is the same with --allow-kinks, and the summary counts no kinks"
+    with scenarios {
+  (option, aside) = each(("", ""), (" --allow-kinks", " (0 with kinks)"))
+  with_tool(() => {
+    ran = run_command("- --kink 2 -t 0.4 --reach 1{option}", input: ramp)
+    expect ran.exit_code == 0 and ran.stdout == ramp.replace("45.6 20.4", "45 20")
+    expect ran.stderr.ends_with(
+      ", kinks at most 1.0 degrees\n1 glyph normalized{aside}, 0 left unchanged\n"
+    )
+  })
+}
+
+test "--allow-kinks normalizes a glyph that kinks, and lists the kink" with scenarios {
+  with_tool(() => {
+    ran = run_command("- --kink 2 --reach 0 --allow-kinks", input: ramp)
+    expect ran.exit_code == 0 and ran.stdout == ramp.replace("45.6 20.4", "46 20")
+    expect ran.stderr.ends_with("""
+      4 segments (was 4), kinks at most 3.6 degrees
+        line 4, near (38, 17): contour 1 kinks by 3.6 degrees
+      1 glyph normalized (1 with kinks), 0 left unchanged
+
+      """)
+  })
+}
+
+test "--allow-kinks keeps what was mended, and lists the rest in order" with scenarios {
+  nicks = "move 0 100;line 99.9 100;quad 100 100 100 100.1;line 100 149.9;quad 100 150 99.9 150;line 0 150;close"
+  with_tool(() => {
+    ran = run_command("- --kink 2 -t 0.24 --allow-kinks", input: ramp + nicks.replace(";", "\n"))
+    expect ran.exit_code == 0 and ran.stdout.contains("quad 45 20 49 42")
+    expect ran.stderr.lines()[1..] == [
+      "  line 10, near (100, 100.1): contour 2 kinks by 90.0 degrees",
+      "  line 12, near (99.9, 150): contour 2 kinks by 90.0 degrees",
+      "1 glyph normalized (1 with kinks), 0 left unchanged",
+    ]
+  })
+}
+
+test "--allow-kinks doesn't excuse another fault" with scenarios {
+  with_tool(() => {
+    strict = run_command("- --kink 2 -t 0.01", input: ramp)
+    expect strict.exit_code == 1 and strict.stdout == ramp
+    expect strict.stderr.contains("would exceed") and strict.stderr.contains("would kink")
+    expect run_command("- --kink 2 -t 0.01 --allow-kinks", input: ramp) == CommandResult {
+      ..strict,
+      stderr: strict.stderr.replace("normalized", "normalized (0 with kinks)"),
+    }
+  })
+}
+
+test "--allow-kinks needs --kink" with scenarios {
+  with_tool(() => {
+    expect run_command("- --allow-kinks", input: ramp)
+      == refusal(2, "--allow-kinks needs --kink (see --help)")
+  })
+}
+
 test "--kink takes tenths from 0.1 to 30" with scenarios {
   with_tool(() => {
     for good in ["0.1", "2", "30.0"] { expect run_command("in --kink {good}").exit_code == 0 }

@@ -15,6 +15,7 @@ pub data Limits {
   tolerance: Distance,
   reach: Int,           // How many units a point may move each way from its nearest grid point.
   kink: Angle? = none,  // How far a smooth join may bend. Without it, joins aren't looked at.
+  allows_kinks: Bool = false,
 } where tolerance >= 0, reach >= 0
 
 // A segment of the glyph as it was read.
@@ -23,9 +24,15 @@ pub data Origin { contour: Size, segment: Size }
 // A rule that the best attempt still broke.
 pub data Obstacle { reason: Reason, origin: Origin, at: Vector, other: Origin? }
 
-// `bend` is the largest at any smooth join, if there's a limit on that.
+// A smooth join that bends by more than the limit, in a glyph that was normalized anyway.
+pub data KeptKink { origin: Origin, at: Vector, bend: Angle }
+
+// How a normalized glyph's smooth joins came out.
+pub data Bends { largest: Angle, kinks: List<KeptKink> }
+
+// There are only `bends` if there's a limit on them.
 pub type Outcome =
-  | normalized(contours: List<Contour>, deviation: Distance, bend: Angle?)
+  | normalized(contours: List<Contour>, deviation: Distance, bends: Bends?)
   | refused(List<Obstacle>)
 
 // Rules 1, 4 and 7 of NOTES.md: the contour runs the same way round and doesn't flatten, its points
@@ -107,6 +114,9 @@ pub fn normalize(contours: [Contour], limits: Limits) -> Outcome {
     faults = rules.faults(rounded)
   }
 
+  // Up to here, nothing depends on joins. So this is just what's normalized without a limit on
+  // them.
+  may_keep_kinks = limits.allows_kinks and faults.is_empty()
   smooth = limits.kink.map(limit => Joins.of(contours, limit))
   if smooth is some(found) and not found.kinks(rounded).is_empty() {
     smoothing.repair(edit rounded, Terms { rules, joins: found, reach: limits.reach, held })
@@ -114,7 +124,7 @@ pub fn normalize(contours: [Contour], limits: Limits) -> Outcome {
   }
 
   kinks = smooth?.kinks(rounded) else []
-  if not faults.is_empty() or not kinks.is_empty() {
+  if not faults.is_empty() or not (kinks.is_empty() or may_keep_kinks) {
     return :refused(
       obstacles_of(faults + kinks.map(kink => kink_fault(kink, rules.original)), contours)
     )
@@ -122,7 +132,23 @@ pub fn normalize(contours: [Contour], limits: Limits) -> Outcome {
 
   after = rounded.contours()
   if not keeps_exact_rules(contours, after) { panic("a glyph with no faults broke a rule") }
-  :normalized(after, rules.deviation(rounded), smooth?.largest_bend(rounded))
+  bends = smooth.map(found => Bends {
+    largest: found.largest_bend(rounded),
+    kinks: kept_kinks(kinks, rules.original, contours),
+  })
+
+  :normalized(after, rules.deviation(rounded), bends)
+}
+
+fn kept_kinks(kinks: [Kink], original: Figure, contours: [Contour]) -> List<KeptKink> {
+  origins = origins_of(contours)
+  kinks.map(kink => {
+    KeptKink {
+      origin: origins[kink.piece],
+      at: original.pieces[kink.piece].curve.a,
+      bend: kink.bend,
+    }
+  })
 }
 
 fn kink_fault(kink: Kink, original: Figure) -> Fault {

@@ -26,6 +26,11 @@ fn other_text(glyph: Glyph, obstacle: Obstacle) -> Text {
   "{name} (line {line_of(glyph, other)})"
 }
 
+fn place_line(glyph: Glyph, origin: Origin, at: Vector, problem: Str) -> Text {
+  place = "line {line_of(glyph, origin)}, near {position_text(at)}"
+  "  {place}: contour {origin.contour + 1} {problem}"
+}
+
 fn obstacle_line(glyph: Glyph, obstacle: Obstacle) -> Text {
   problem: Text = match obstacle.reason {
     :loses_direction => "would flip or flatten"
@@ -39,17 +44,19 @@ fn obstacle_line(glyph: Glyph, obstacle: Obstacle) -> Text {
     :kinks(bend) => "would kink by {bend} degrees"
   }
 
-  place = "line {line_of(glyph, obstacle.origin)}, near {position_text(obstacle.at)}"
-  "  {place}: contour {obstacle.origin.contour + 1} {problem}"
+  place_line(glyph, obstacle.origin, obstacle.at, problem)
 }
 
 pub fn glyph_lines(glyph: Glyph, outcome: Outcome) -> List<Text> {
   match outcome {
-    :normalized(contours, deviation, bend) => {
+    :normalized(contours, deviation, bends) => {
       segments = segment_count(contours).with_noun("segment", "segments")
       before = segment_count(glyph.contours).with_commas()
-      kinks = bend.map(largest => ", kinks at most {largest} degrees") else ""
-      ["{glyph.name}: strays at most {deviation}, {segments} (was {before}){kinks}"]
+      heading = "{glyph.name}: strays at most {deviation}, {segments} (was {before})"
+      found = bends else return [heading]
+      ["{heading}, kinks at most {found.largest} degrees"] + found.kinks.map(kink => {
+        place_line(glyph, kink.origin, kink.at, "kinks by {kink.bend} degrees")
+      })
     }
     :refused(obstacles) => {
       var lines: List<Text> = ["{glyph.name}: left unchanged"]
@@ -61,8 +68,14 @@ pub fn glyph_lines(glyph: Glyph, outcome: Outcome) -> List<Text> {
   }
 }
 
-pub fn summary(outcomes: [Outcome]) -> Text {
+fn has_kinks(outcome: Outcome) -> Bool {
+  outcome is :normalized(_, _, some(bends)) and not bends.kinks.is_empty()
+}
+
+pub fn summary(outcomes: [Outcome], counts_kinks: Bool = false) -> Text {
   refused = outcomes.count(outcome => outcome is :refused(_))
   glyphs = (outcomes.size - refused).with_noun("glyph", "glyphs")
-  "{glyphs} normalized, {refused.with_commas()} left unchanged"
+  kinked = outcomes.count(outcome => has_kinks(outcome))
+  aside: Text = if counts_kinks { " ({kinked.with_commas()} with kinks)" } else { "" }
+  "{glyphs} normalized{aside}, {refused.with_commas()} left unchanged"
 }
