@@ -2,13 +2,17 @@
 import ./contact_model
 import ./extrema
 import ./model { sampling_error }
-import ./normalizer { Limits, Obstacle, Origin, normalize }
+import ./normalizer { Limits, Obstacle, Origin, Outcome, normalize }
 import ./outline { Contour }
 import ./random_glyphs { Doodle, contour_of }
 import ./rules { Distance }
 
 fn check(before: [Contour], limits: Limits) {
-  match normalize(before, limits) {
+  check_outcome(before, normalize(before, limits), limits)
+}
+
+pub fn check_outcome(before: [Contour], outcome: Outcome, limits: Limits) {
+  match outcome {
     :normalized(after, deviation, _) => check_outline(before, after, deviation, limits)
     :refused(obstacles) => for obstacle in obstacles { check_place(before, obstacle, limits) }
   }
