@@ -13,7 +13,11 @@ import ./rules { Fault, Rules }
 import ./search { Arrangement, added_displacement, are_in_reach, arrange, shifted }
 
 // When to give up on one kink, at each Freedom.
-const trials_per_kink = 1000
+const trials_per_kink = 3000
+
+// A long level edge moves as one, which makes each trial slow and large. So the search also gives
+// up once its trials hold this many points.
+const points_per_kink = 1_000_000
 
 // How many pieces a repair may move on each side of its join.
 const ripple = 3
@@ -118,6 +122,7 @@ fn mend(
   var seen = Set.of([start])
   var frontier: List<Trial> = [Trial { points: start, displacement: 0, flaw: first_flaw }]
   while seen.size <= trials_per_kink
+      and seen.size * start.size <= points_per_kink
       and frontier.find_min_by(trial => trial.displacement + trial.flaw.weight) is some(best) {
     invariant is_rounding(rounded, original, terms.reach)
     invariant every trial in frontier { are_in_reach(trial.points, ideal, terms.reach) }
