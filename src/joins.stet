@@ -119,6 +119,8 @@ pub type Joins {
 }
 
 pub fn Joins.of(drawn: [Contour], limit: Angle) -> Joins {
+  claim result.limit == limit
+
   Joins { limit, is_smooth: drawn.flat_map(contour => smooth_starts(contour, limit)) }
 }
 
@@ -139,9 +141,31 @@ pub fn Joins.kinks_in(self, rounded: Figure, pieces: [Size]) -> List<Kink> {
   })
 }
 
-pub fn Joins.kinks(self, rounded: Figure) -> List<Kink> { @kinks_in(rounded, rounded.indexes()) }
+pub fn Joins.kinks(self, rounded: Figure) -> List<Kink> {
+  // It misses no join that's over the limit, and lists no other.
+  claim every piece in 0..rounded.pieces.size {
+    if @bend_before(rounded, piece) is some(bend) and bend > @limit {
+      result.has(Kink { piece, bend })
+    }
+  }
+
+  claim every kink in result {
+    @bend_before(rounded, kink.piece) == kink.bend and kink.bend > @limit
+  }
+
+  pieces = rounded.indexes()
+  prove every piece in 0..rounded.pieces.size { pieces[piece] == piece }
+  @kinks_in(rounded, pieces)
+}
 
 pub fn Joins.largest_bend(self, rounded: Figure) -> Angle {
+  claim every piece in 0..rounded.pieces.size {
+    if @bend_before(rounded, piece) is some(bend) { bend <= result }
+  }
+
+  claim result == 0
+    or any piece in 0..rounded.pieces.size { @bend_before(rounded, piece) == result }
+
   var largest: Angle = 0
   for piece in 0..rounded.pieces.size {
     if @bend_before(rounded, piece) is some(bend) { largest = max(largest, bend) }

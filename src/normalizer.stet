@@ -90,65 +90,138 @@ fn rules_for(contours: [Contour], tolerance: Distance) -> Rules {
   Rules(original, contours, tolerance)
 }
 
-pub fn normalize(contours: [Contour], limits: Limits) -> Outcome {
-  claim if result is :normalized(after, deviation, _) {
-    are_normal_forms_of(after, contours) and deviation <= limits.tolerance
-  }
+// Grid points for a glyph, with their faults other than kinks, and the pinches that have to stay
+// joined.
+data Draft { rounded: Figure, faults: List<Fault>, held: List<Pinch> = [] }
 
-  // What's returned and reported on is the figure that passed, judged against this glyph.
-  claim if result is :normalized(after, deviation, _) {
-    last Rules.faults(judge, checked) returned []
-      and identical(judge, rules_for(contours, limits.tolerance))
-      and grid.is_rounding(checked, judge.original, limits.reach)
-      and after == checked.contours()
-      and deviation == judge.deviation(checked)
-  }
-
-  claim if result is :refused(obstacles) { obstacles.size > 0 }
-
-  rules = rules_for(contours, limits.tolerance)
-  var rounded = grid.nearest_figure(rules.original)
-  var faults = rules.faults(rounded), held = List<Pinch>()
-  if not faults.is_empty() {
-    held = search.repair(edit rounded, rules, faults, limits.reach)
-    faults = rules.faults(rounded)
-  }
-
-  // Up to here, nothing depends on joins. So this is just what's normalized without a limit on
-  // them.
-  may_keep_kinks = limits.allows_kinks and faults.is_empty()
-  smooth = limits.kink.map(limit => Joins.of(contours, limit))
-  if smooth is some(found) and not found.kinks(rounded).is_empty() {
-    smoothing.repair(edit rounded, Terms { rules, joins: found, reach: limits.reach, held })
-    faults = rules.faults(rounded)
-  }
-
-  kinks = smooth?.kinks(rounded) else []
-  if not faults.is_empty() or not (kinks.is_empty() or may_keep_kinks) {
-    return :refused(
-      obstacles_of(faults + kinks.map(kink => kink_fault(kink, rules.original)), contours)
-    )
-  }
-
-  after = rounded.contours()
-  if not keeps_exact_rules(contours, after) { panic("a glyph with no faults broke a rule") }
-  bends = smooth.map(found => Bends {
-    largest: found.largest_bend(rounded),
-    kinks: kept_kinks(kinks, rules.original, contours),
-  })
-
-  :normalized(after, rules.deviation(rounded), bends)
+spec fn Draft.is_judged_by(self, rules: Rules, reach: Int) -> Bool {
+  grid.is_rounding(@rounded, rules.original, reach)
+    and if @faults.is_empty() { rules.faults(@rounded).is_empty() }
 }
 
-fn kept_kinks(kinks: [Kink], original: Figure, contours: [Contour]) -> List<KeptKink> {
-  origins = origins_of(contours)
-  kinks.map(kink => {
+// This doesn't look at joins, so it's all that's done if there's no limit on them.
+fn first_draft(rules: Rules, reach: Int) -> Draft {
+  require reach >= 0
+  claim result.is_judged_by(rules, reach)
+
+  var rounded = grid.nearest_figure(rules.original)
+  faults = rules.faults(rounded)
+  if faults.is_empty() { return Draft { rounded, faults } }
+  held = search.repair(edit rounded, rules, faults, reach)
+  left = rules.faults(rounded)
+  Draft { rounded, faults: left, held }
+}
+
+fn kinks_of(rounded: Figure, smooth: Joins?) -> List<Kink> { smooth?.kinks(rounded) else [] }
+
+fn smoothed(take draft: Draft, rules: Rules, smooth: Joins?, reach: Int) -> Draft {
+  proved require draft.is_judged_by(rules, reach)
+  claim result.is_judged_by(rules, reach)
+  claim if draft.faults.is_empty() { result.faults.is_empty() }
+  claim if kinks_of(draft.rounded, smooth).is_empty() { identical(result, draft) }
+
+  found = smooth else return draft
+  if found.kinks(draft.rounded).is_empty() { return draft }
+  var rounded = draft.rounded
+  smoothing.repair(edit rounded, Terms { rules, joins: found, reach, held: draft.held })
+  faults = rules.faults(rounded)
+  Draft { rounded, faults, held: draft.held }
+}
+
+fn joins_for(contours: [Contour], kink: Angle?) -> Joins? {
+  claim result?.limit == kink
+
+  Joins.of(contours, try kink)
+}
+
+// Rule 8 of NOTES.md: no smooth join bends by more than the largest, and any that's over the limit
+// is listed with its place.
+spec fn Bends.account_for(self, smooth: Joins, rounded: Figure, original: Figure) -> Bool {
+  every piece in 0..rounded.pieces.size {
+    if smooth.bend_before(rounded, piece) is some(bend) {
+      bend <= @largest
+        and (bend <= smooth.limit or any kink in @kinks {
+          kink.bend == bend
+            and original.pieces.get(piece) is some(drawn)
+            and identical(kink.at, drawn.curve.a)
+        })
+    }
+  }
+}
+
+fn Bends.of(smooth: Joins, rounded: Figure, original: Figure, origins: [Origin]) -> Bends {
+  claim result.account_for(smooth, rounded, original)
+  claim result.kinks.size == smooth.kinks(rounded).size
+
+  kinks = smooth.kinks(rounded).map(kink => {
     KeptKink {
       origin: origins[kink.piece],
       at: original.pieces[kink.piece].curve.a,
       bend: kink.bend,
     }
   })
+
+  Bends { largest: smooth.largest_bend(rounded), kinks }
+}
+
+pub fn normalize(contours: [Contour], limits: Limits) -> Outcome {
+  spec judge = rules_for(contours, limits.tolerance)
+  spec drawn_smooth = joins_for(contours, limits.kink)
+  spec first = first_draft(judge, limits.reach)
+  spec checked = smoothed(first, judge, drawn_smooth, limits.reach).rounded
+
+  claim if result is :normalized(after, deviation, _) {
+    are_normal_forms_of(after, contours) and deviation <= limits.tolerance
+  }
+
+  // What's returned and reported on is the figure that passed, judged against this glyph.
+  claim if result is :normalized(after, deviation, _) {
+    judge.faults(checked).is_empty()
+      and grid.is_rounding(checked, judge.original, limits.reach)
+      and after == checked.contours()
+      and deviation == judge.deviation(checked)
+  }
+
+  claim if result is :normalized(_, _, reported) and drawn_smooth is some(found) {
+    reported is some(bends)
+      and bends.account_for(found, checked, judge.original)
+      and (limits.allows_kinks or bends.kinks.is_empty())
+  }
+
+  // A first draft with no faults is only refused for a kink, and only changed to mend one.
+  claim if limits.kink is none and not first.faults.is_empty() { result is :refused(_) }
+  claim if limits.allows_kinks and first.faults.is_empty() { result is :normalized(_, _, _) }
+  claim if first.faults.is_empty() and kinks_of(first.rounded, drawn_smooth).is_empty() {
+    result is :normalized(after, _, _) and after == first.rounded.contours()
+  }
+
+  claim if result is :refused(obstacles) { obstacles.size > 0 }
+
+  rules = rules_for(contours, limits.tolerance)
+  smooth = joins_for(contours, limits.kink)
+  var draft = first_draft(rules, limits.reach)
+  may_keep_kinks = limits.allows_kinks and draft.faults.is_empty()
+  draft = smoothed(draft, rules, smooth, limits.reach)
+
+  kinks = kinks_of(draft.rounded, smooth).map(kink => kink_fault(kink, rules.original))
+  if not draft.faults.is_empty() or not (kinks.is_empty() or may_keep_kinks) {
+    return :refused(obstacles_of(draft.faults + kinks, contours))
+  }
+
+  after = draft.rounded.contours()
+  if not keeps_exact_rules(contours, after) { panic("a glyph with no faults broke a rule") }
+  bends = smooth.map(found => Bends.of(found, draft.rounded, rules.original, origins_of(contours)))
+  :normalized(after, rules.deviation(draft.rounded), bends)
+}
+
+// Rule 9 of NOTES.md.
+pub proof fn allowing_kinks_loses_no_glyph(contours: [Contour], limits: Limits, kink: Angle) {
+  require limits.kink is none
+  claim if normalize(contours, limits) returns plain {
+    if normalize(contours, Limits { ..limits, kink, allows_kinks: true }) returns allowed {
+      plain is :refused(_) or allowed is :normalized(_, _, _)
+    }
+  }
 }
 
 fn kink_fault(kink: Kink, original: Figure) -> Fault {
