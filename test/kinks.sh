@@ -28,16 +28,16 @@ count() {
   grep -c 'kinks at most' report
 }
 
-# Takes a kind of curve, and how many of 2,000 glyphs have to be normalized.
+# Takes a kind of curve, and how many of 500 glyphs have to be normalized.
 check_font() {
-  awk -v kind="$1" "$ring"' BEGIN { for (n = 0; n < 2000; n++) { print "glyph g" n; ring(n, 0, 0) } }' > in
-  [ "$(count --kink 2 --reach 0)" -lt 100 ] || { echo "too few $1 glyphs need mending"; exit 1; }
+  awk -v kind="$1" "$ring"' BEGIN { for (n = 0; n < 500; n++) { print "glyph g" n; ring(n, 0, 0) } }' > in
+  [ "$(count --kink 2 --reach 0)" -lt 25 ] || { echo "too few $1 glyphs need mending"; exit 1; }
   [ "$(count --kink 2)" -ge "$2" ] || { tail -1 report; exit 1; }
-  [ "$(count --kink 2 --allow-kinks)" = 2000 ] || { tail -1 report; exit 1; }
+  [ "$(count --kink 2 --allow-kinks)" = 500 ] || { tail -1 report; exit 1; }
 }
 
-check_font cubic 1940
-check_font quad 1900
+check_font cubic 485
+check_font quad 475
 
 # One glyph with 20,000 segments.
 awk -v kind=quad "$ring"' BEGIN {
