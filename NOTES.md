@@ -56,6 +56,8 @@ None.
 - A smooth join that would bend by more than the limit is a fault. It's reported at the join as
   drawn, with the line of the segment that leaves it or holds the added point. Of joins that became
   one, that's the last.
+- With `--kink`, a glyph that's refused for another fault has its unmended kinks listed after that.
+- Zeros at the end of an option's number don't count as decimal places, so `--kink 2.00` is 2.
 - A glyph that's normalized without `--kink`, and has no such fault, comes out the same with it.
 - `--allow-kinks` only affects a glyph that's refused with `--kink` and normalized without it. That's
   normalized, with the joins mended that the search could mend, and the rest listed in outline order.

@@ -22,12 +22,29 @@ With the default tolerance, `frame` is normalized too, by moving its left edge f
 | `-o`, `--out FILE` | where to write the outlines, in place of standard output |
 | `-t`, `--tolerance UNITS` | how far an outline may stray, to three decimal places (1 by default) |
 | `--reach UNITS` | how far the search may go from a nearest grid point along each axis (2 by default, and 0 for no search) |
+| `--kink DEGREES` | how far a smooth join may bend, from 0.1 to 30 in tenths (no limit by default) |
+| `--allow-kinks` | with `--kink`, normalize a glyph even if some kinks can't be mended, and list them |
 
 It exits with 0 if every glyph was normalized, 1 if some were left unchanged, 2 for bad input or
 options, and 3 if the outlines couldn't be written.
 
 It refuses an `--out` that's the file named as the input. Redirection by the shell isn't protected:
 `gridnorm - -o FILE < FILE` replaces FILE, and `gridnorm FILE > FILE` empties it.
+
+## Smooth joins
+Rounding can put a kink in a join that was drawn smooth. With `--kink 2`, a join is smooth if it has a
+curve on at least one side and was drawn with a bend of 2 degrees or less. So is a point that's added
+at an extremum, except at a cusp. None may come out bending by more than that, so nearby grid points
+are tried, and if none work the glyph is left unchanged. The report gives each glyph's largest bend:
+
+    ramp: strays at most 0.207, 4 segments (was 4), kinks at most 1.0 degrees
+
+With `--allow-kinks` too, every glyph that's normalized without `--kink` still is, with as many joins
+mended as the search managed. The rest are listed under the glyph, which counts as normalized for the
+exit code:
+
+      line 4, near (38, 17): contour 1 kinks by 3.6 degrees
+    1 glyph normalized (1 with kinks), 0 left unchanged
 
 ## The format
 One command to a line, as in [example.glyphs](example.glyphs). Coordinates are absolute.
@@ -61,10 +78,16 @@ Numbers run from -1000000 to 1000000, and are read to the nearest millionth.
 - **The search** mends one fault at a time, and tries up to 800 arrangements for each. It first moves
   level and upright runs of points together, and only then single points. On a long fault, it works
   on 32 segments at a time. It isn't exhaustive, so it can miss a solution.
+- **Kinks** are mended last, in the same two stages, with some 3,000 arrangements for each kink at each
+  stage. A repair may move three segments on each side of the join, along with points that are level
+  with theirs. It's only kept if it makes no other join kink, and breaks no other rule.
 
 A font of 6,000 glyphs takes under a second. A tolerance so tight that thousands of glyphs fail
 takes about half a minute, and so can one fault that runs along a thousand segments and can't be
 mended.
+
+With `--kink 2`, DejaVu Serif at 1000 units and slanted by 12 degrees takes about half a second. Of its
+2,061 glyphs, 2 are refused as cubics and 3 as quadratics. A limit of 0.1 takes about half a minute.
 
 ## What's proved, checked and tested
 The proofs are about runs that finish. That there's no panic or endless search is only tested.
@@ -87,6 +110,9 @@ The proofs are about runs that finish. That there's no panic or endless search i
   out of date, and the index of bounds hides no nearby segment.
 - **The deviation** that's worked out for a normalized glyph covers the bound that was found for each
   segment, to within 0.000002 units, and is within the tolerance.
+- **The kink options.** `--allow-kinks` refuses no glyph that's normalized without `--kink`. If no kink
+  is found in such a glyph, its outline is the same with `--kink`. All else on this page holds with
+  either option.
 
 **Checked on every glyph,** with a proof that none is normalized without passing
 - The contours are all there, with their directions, on whole units, and with no extremum between
@@ -97,6 +123,9 @@ The proofs are about runs that finish. That there's no panic or endless search i
   was given every segment and found none, no contour hopped over a neighbor that was listed for it,
   and no loop that was listed along a segment flipped, flattened or hopped. That these four checks
   are right is only tested.
+- With `--kink`, the bend that's measured at each smooth join is at most the glyph's largest. It's
+  also within the limit, unless kinks are allowed and it's in the glyph's list, with its place.
+  Telling which joins are smooth, and measuring them, is only tested.
 
 **Only tested**
 - That a deviation bound is never below the true distance, that all crossings and touches are found
@@ -106,6 +135,9 @@ The proofs are about runs that finish. That there's no panic or endless search i
   ink, where they cross or touch, and which side of each neighbor a contour is on.
 - That every loop is found, and is cut from the rest at the right place. A plain model judges random
   thin loops of lines and curves as contours of their own.
+- That smooth joins, corners and cusps are told apart, by examples, and that bends are measured
+  correctly. A plain model measures every join that comes out of random smooth glyphs, and the other
+  models judge random glyphs whose kinks were mended.
 - That splitting a curve keeps its shape. Deviation and crossings are measured from the split curve.
 - That the search finds a solution, and that a good glyph isn't refused.
 - Getting the input's text from its file, reading numbers and commands, which glyph a line or a
