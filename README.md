@@ -124,7 +124,7 @@ The proofs are about runs that finish. That there's no panic or endless search i
   and no loop that was listed along a segment flipped, flattened or hopped. That these four checks
   are right is only tested.
 - With `--kink`, the bend that's measured at each smooth join is at most the glyph's largest. It's
-  also within the limit, unless kinks are allowed and it's in the glyph's list, with its place.
+  also within the limit, unless kinks are allowed and it's in the glyph's list, with its coordinates.
   Telling which joins are smooth, and measuring them, is only tested.
 
 **Only tested**

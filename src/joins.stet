@@ -153,9 +153,7 @@ pub fn Joins.kinks(self, rounded: Figure) -> List<Kink> {
     @bend_before(rounded, kink.piece) == kink.bend and kink.bend > @limit
   }
 
-  pieces = rounded.indexes()
-  prove every piece in 0..rounded.pieces.size { pieces[piece] == piece }
-  @kinks_in(rounded, pieces)
+  @kinks_in(rounded, rounded.indexes())
 }
 
 pub fn Joins.largest_bend(self, rounded: Figure) -> Angle {

@@ -34,6 +34,9 @@ Options is cli.Cli {
 }
 
 fn Options.limits(self) -> Limits {
+  claim result.tolerance == @tolerance and result.reach == @reach
+  claim result.kink == @kink and result.allows_kinks == @allow_kinks
+
   Limits { tolerance: @tolerance, reach: @reach, kink: @kink, allows_kinks: @allow_kinks }
 }
 
