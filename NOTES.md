@@ -1,7 +1,9 @@
 # Notes
 
 ## Open questions about the spec
-None.
+- With `--gap` and `--allow-kinks`, which is worse, a stub or a kink? For now it's the kink, since
+  `--allow-kinks` has never changed a glyph that's normalized with `--kink` alone. So a glyph that
+  only kinks with the gap is normalized without it. One that kinks either way keeps the gap.
 
 ## Rules that must always hold
 1. Every contour is still there, is closed, and runs the same way round, so ink stays ink and a
@@ -17,6 +19,8 @@ None.
    than my limit unless I allowed kinks and that join is listed.
 9. Neither `--kink` nor `--allow-kinks` ever costs me another rule, and `--allow-kinks` never loses
    me a glyph that's normalized without `--kink`.
+10. With `--gap`, a glyph with no near extremum has the same outline and report as without it.
+11. `--gap` never loses me a glyph that's normalized without it.
 
 ## Other rules
 - Handles are rounded as well as on-curve points. Halves round up, even below zero.
@@ -61,6 +65,16 @@ None.
 - A glyph that's normalized without `--kink`, and has no such fault, comes out the same with it.
 - `--allow-kinks` only affects a glyph that's refused with `--kink` and normalized without it. That's
   normalized, with the joins mended that the search could mend, and the rest listed in outline order.
+- With `--gap`, an extremum is *near* if, on the curve as drawn, it's less than the gap in a straight
+  line from either end of its own segment. Added points don't count as ends. One that's within
+  0.00000001 units of the gap counts as exactly that far, and isn't near.
+- A curve isn't split at a near extremum. Rule 4 still holds, so the piece has to come out with no
+  extremum between its ends, on its nearest grid points or on others within the tolerance and reach.
+- If any part of a glyph can't be normalized that way, the whole glyph comes out as it does without
+  `--gap`, with the same report. If it's normalized then, `  normalized without --gap` is the second
+  line of its report, ahead of any kinks, and it counts as normalized.
+- That also goes for a glyph with a loop that lies within one unsplit piece, which couldn't be kept.
+- With `--gap`, the two segments that an old crossing may slide by are counted without near extrema.
 - The reasons given for an unchanged glyph are the faults that the search couldn't mend.
 - Comments and blank lines are kept. In a normalized glyph, those inside a contour move ahead of it.
 - Only the file that's named as the input is protected from being overwritten.
