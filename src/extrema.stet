@@ -1,6 +1,7 @@
 // Finds where curves turn back horizontally or vertically, and splits them there.
-import ./curve
+import ./curve { Curve }
 import ./outline { Axis, Contour, Controls, Point, Segment }
+import ./rules { Distance, in_units }
 
 // The difference between two coordinates, or the sum of two such differences.
 type Slope = Int where -(1 << 44) <= it <= 1 << 44
@@ -87,28 +88,50 @@ fn Speed.turning_points(self) -> List<F64> {
   ratios.filter(((t, u)) => t * u > 0.0).map(((t, u)) => t / (t + u))
 }
 
+// More than the floating-point error in an extremum's place, in font units. Without it, one that's
+// exactly the gap away could count as near.
+const noise = 1e-8
+
+// Whether the segment's point at this parameter is less than `gap` from either of its ends.
+fn is_near_an_end(controls: Controls, t: F64, gap: Distance) -> Bool {
+  if gap == 0 { return false }
+  drawn = Curve.of(controls)
+  point = drawn.at(t)
+  min(point.distance(drawn.a), point.distance(drawn.d)) < in_units(gap) - noise
+}
+
+pub fn has_near_extremum(contour: Contour, gap: Distance) -> Bool {
+  gap != 0 and contour.all_controls().any(controls => {
+    Axis.all.any(axis => {
+      speed_along(controls, axis).turning_points().any(t => is_near_an_end(controls, t, gap))
+    })
+  })
+}
+
 // A place to cut a segment. The two ends of the segment have no axis.
 data Cut { t: F64, axis: Axis? = none }
 
-fn cuts_of(controls: Controls) -> List<Cut> {
+fn cuts_of(controls: Controls, gap: Distance) -> List<Cut> {
   var cuts: List<Cut> = [Cut { t: 0.0 }]
   for axis in Axis.all {
-    for t in speed_along(controls, axis).turning_points() { cuts.push(Cut { t, axis }) }
+    for t in speed_along(controls, axis).turning_points() {
+      if not is_near_an_end(controls, t, gap) { cuts.push(Cut { t, axis }) }
+    }
   }
 
   cuts.push(Cut { t: 1.0 })
   cuts.sorted_by(cut => cut.t)
 }
 
-// A contour that has a point at each extremum, and for each of its segments, the index of the
-// original segment that it's part of.
+// A contour that has a point at each extremum that isn't near, and for each of its segments, the
+// index of the original segment that it's part of.
 pub data Split { contour: Contour, origins: List<Size> }
 
-pub fn split(contour: Contour) -> Split {
+pub fn split(contour: Contour, gap: Distance = 0) -> Split {
   var segments = List<Segment>(), origins = List<Size>()
   for index in 0..contour.segments.size {
     controls = contour.controls(index)
-    cuts = cuts_of(controls)
+    cuts = cuts_of(controls, gap)
     var start = controls[0]
     for i in 1..cuts.size {
       part = curve.controls_between(controls, cuts[i - 1].t, cuts[i].t)

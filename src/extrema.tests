@@ -1,6 +1,7 @@
 import ./drawing { draw }
 import ./model
 import ./outline { unit }
+import ./random_glyphs { Doodle, contour_of }
 
 fn split_drawing(commands: Str) -> Contour { split(draw(commands)[0]).contour }
 
@@ -15,8 +16,8 @@ test "a cubic arch is split at its top" {
     == draw("move 0 0; cubic 0 40 20 60 40 60; cubic 60 60 80 40 80 0; close")
 }
 
-fn part_count(command: Str) -> Int {
-  split(draw("move 0 0; {command}; close")[0]).origins.count(origin => origin == 0)
+fn part_count(command: Str, gap: Distance = 0) -> Int {
+  split(draw("move 0 0; {command}; close")[0], gap).origins.count(origin => origin == 0)
 }
 
 test part_count {
@@ -28,6 +29,40 @@ test part_count {
   "cubic 200 100 -100 100 100 0"  => 4  // A loop.
   "cubic 300 100 -200 -90 100 10" => 5
   "quad 20 0 10 0"                => 2  // It runs past its end and comes back.
+}
+
+test "a curve isn't split at an extremum that's near either end" {
+  // The extremum is 4 units from the end along one axis, and 3 along the other.
+  command = each("quad 6 -12 28 24", "quad -22 -36 -28 -24", "cubic 4 -8 13.333333 0 28 24")
+  expect part_count(command, 4.999) == 2 and part_count(command, 5.001) == 1
+}
+
+test "an extremum that's exactly the gap away isn't near, wherever the curve stands" {
+  (x, y) = each((0.0, 0.0), (0.1, 0.7), (999_000.3, -999_000.9))
+  (gap, handle, end): (Distance, (F64, F64), (F64, F64)) = each(
+    (5, (6.0, -12.0), (28.0, 24.0)),
+    (0.5, (0.6, -1.2), (2.8, 2.4)),
+    (1, (2.0, -12.0), (17.0, 132.0)),  // It's at (5/13, -12/13), which has no exact decimal.
+  )
+  drawn = draw("move {x} {y}; quad {x + handle.0} {y + handle.1} {x + end.0} {y + end.1}; close")[0]
+  expect not has_near_extremum(drawn, gap) and has_near_extremum(drawn, gap + 0.001)
+}
+
+test "an extremum that's a millionth inside the gap is near" {
+  expect part_count("quad 6 -12 27.99998 24", 5) == 1
+}
+
+test "a point that's added doesn't make another extremum near" {
+  // Its two extrema are under a unit apart, and 100 units from each end.
+  expect part_count("quad 150 151 1 0", 50) == 3
+}
+
+test "a contour is split differently just when it has a near extremum" (
+  doodle: Doodle,
+  hundredths: u8,
+) {
+  (contour, gap) = (contour_of(doodle), Distance.units(10 * Int(hundredths)))
+  expect has_near_extremum(contour, gap) == (split(contour, gap) != split(contour))
 }
 
 test "no part turns back by more than rounding error" (contour: Contour) {
@@ -54,10 +89,11 @@ test "a segment is split exactly when it turns back" (contour: Contour) {
 
 // Deviation is measured from the split outline, so any error here would be missing from the report.
 test "the parts follow the original curve to within 0.00001 units" (contour: Contour) {
-  result = split(contour)
+  gap: Distance = each(0, 50)
+  result = split(contour, gap)
   var part = 0
   for index in 0..contour.segments.size {
-    cuts = cuts_of(contour.controls(index))
+    cuts = cuts_of(contour.controls(index), gap)
     expect cuts[0].t == 0.0 and cuts[cuts.size - 1].t == 1.0
     for i in 1..cuts.size {
       expect result.origins[part] == index

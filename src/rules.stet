@@ -69,7 +69,7 @@ pub fn Rules.new(take original: Figure, drawn: [Contour], tolerance: Distance) -
 // that moves by exactly the tolerance could be refused.
 const noise = 1e-6
 
-fn in_units(distance: Distance) -> F64 { F64(distance.units) / 1000.0 }
+pub fn in_units(distance: Distance) -> F64 { F64(distance.units) / 1000.0 }
 
 fn round_up(distance: F64) -> Distance {
   // No two points of a glyph are anywhere near this far apart.
