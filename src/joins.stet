@@ -3,6 +3,7 @@
 import ./extrema
 import ./figure { Figure, PointId }
 import ./outline { Contour, Point }
+import ./rules { Distance }
 
 // In degrees, to the tenth.
 pub type Angle = Decimal(1)
@@ -101,8 +102,8 @@ const cusp_bend: Angle = 45
 
 // Says, for each piece of a contour that's split at its extrema, whether its start is smooth. Drawn
 // joins are measured before the split, which can leave a handle too short to show its way.
-fn smooth_starts(drawn: Contour, limit: Angle) -> List<Bool> {
-  split = extrema.split(drawn)
+fn smooth_starts(drawn: Contour, limit: Angle, gap: Distance) -> List<Bool> {
+  split = extrema.split(drawn, gap)
   as_drawn =
     starts_where(drawn, (join, shape) => join.has_curve(shape) and join.bend(shape) <= limit)
   as_added = starts_where(split.contour, (join, shape) => join.bend(shape) < cusp_bend)
@@ -118,10 +119,10 @@ pub type Joins {
   is_smooth: List<Bool>,  // For the start of each piece.
 }
 
-pub fn Joins.of(drawn: [Contour], limit: Angle) -> Joins {
+pub fn Joins.of(drawn: [Contour], limit: Angle, gap: Distance = 0) -> Joins {
   claim result.limit == limit
 
-  Joins { limit, is_smooth: drawn.flat_map(contour => smooth_starts(contour, limit)) }
+  Joins { limit, is_smooth: drawn.flat_map(contour => smooth_starts(contour, limit, gap)) }
 }
 
 // Returns the bend of the join that a piece leaves, if that's a smooth one.

@@ -41,7 +41,7 @@ test "the report gives the largest bend, and lists just the kinks" (
   kink = Angle.units(tenths)
   outcome =
     normalize(random_glyphs.pebbles(seed), Limits { tolerance: 1, reach, kink, allows_kinks: true })
-  :normalized(after, _, reported) = outcome else return
+  :normalized(after, _, reported, _) = outcome else return
   bends = reported else panic("there's a limit")
   turns = after.flat_map(contour => turns_of(contour))
   expect is_rounded_up(bends.largest, turns.map(((_, turn)) => turn).max_by(turn => turn) else 0.0)
@@ -63,13 +63,13 @@ fn check_options(drawn: [Contour], tenths: Tenths) {
   lenient = Limits { ..strict, allows_kinks: true }
   (plain, limited, allowed) =
     (normalize(drawn, without), normalize(drawn, strict), normalize(drawn, lenient))
-  if plain is :normalized(_, _, _) and limited is :refused(_) {
-    expect allowed is :normalized(_, _, some(bends)) and not bends.kinks.is_empty()
+  if plain is :normalized(_, _, _, _) and limited is :refused(_) {
+    expect allowed is :normalized(_, _, some(bends), _) and not bends.kinks.is_empty()
   } else {
     expect allowed == limited
   }
 
-  if limited is :normalized(_, _, reported) {
+  if limited is :normalized(_, _, reported, _) {
     expect reported is some(bends) and bends.largest.units <= tenths and bends.kinks.is_empty()
   }
 

@@ -94,7 +94,7 @@ fn check(seed: Int, reach: Int) -> Bool {
   drawn = started_at(contour, rng.below(contour.segments.size))
   outcome =
     normalize([if is_reversed { reversed(drawn) } else { drawn }], Limits { tolerance: 1, reach })
-  :normalized([after], _, _) = outcome else return false
+  :normalized([after], _, _, _) = outcome else return false
 
   (old_loop, old_rest) = divided(drawn, is_midway)
   (new_loop, new_rest) = divided(if is_reversed { reversed(after) } else { after }, is_midway)

@@ -11,6 +11,7 @@ import ./rules { Distance }
 import ./spelling
 
 type KinkLimit = Angle where 0.1 <= it <= 30, "has to be from 0.1 to 30"
+type Gap = Distance where 0 <= it <= 50, "has to be from 0 to 50"
 
 // Adds points at the extrema of glyph outlines, and rounds all points to whole units.
 data Options {
@@ -20,6 +21,7 @@ data Options {
   reach: Int = 2,           // how far from the nearest grid point to look for a better one
   kink: KinkLimit?,         // keep smooth joins from bending by more than this, from 0.1 to 30
   allow_kinks: Bool,        // list the kinks that can't be mended, and normalize the glyph anyway
+  gap: Gap = 0,             // add no point nearer than this to a segment's ends, from 0 to 50
 }
   where tolerance >= 0, "--tolerance can't be negative",
     reach >= 0, "--reach can't be negative",
@@ -30,14 +32,21 @@ Options is cli.Cli {
   out as "-o --out FILE",
   tolerance as "-t --tolerance UNITS",
   reach as "--reach UNITS",
-  kink as "--kink DEGREES"
+  kink as "--kink DEGREES",
+  gap as "--gap UNITS"
 }
 
 fn Options.limits(self) -> Limits {
-  claim result.tolerance == @tolerance and result.reach == @reach
+  claim result.tolerance == @tolerance and result.reach == @reach and result.gap == @gap
   claim result.kink == @kink and result.allows_kinks == @allow_kinks
 
-  Limits { tolerance: @tolerance, reach: @reach, kink: @kink, allows_kinks: @allow_kinks }
+  Limits {
+    tolerance: @tolerance,
+    reach: @reach,
+    kink: @kink,
+    allows_kinks: @allow_kinks,
+    gap: @gap,
+  }
 }
 
 // There's no other way to change a file, so the claims of `run` cover all that's saved.
@@ -70,7 +79,7 @@ fn overwrites_input(options: Options) -> Bool {
 spec fn are_outcomes_of(outcomes: [Outcome], glyphs: [Glyph], limits: Limits) -> Bool {
   outcomes.size == glyphs.size and every index, outcome in outcomes {
     identical(outcome, normalizer.normalize(glyphs[index].contours, limits))
-      and if outcome is :normalized(after, _, _) {
+      and if outcome is :normalized(after, _, _, _) {
         normalizer.are_normal_forms_of(after, glyphs[index].contours)
       }
   }
@@ -84,7 +93,7 @@ fn normalize_all(glyphs: [Glyph], limits: Limits) -> List<Outcome> {
 
 spec fn spelled_outcome(glyph: Glyph, outcome: Outcome) -> [u8] {
   match outcome {
-    :normalized(contours, _, _) => spelling.spelled_glyph(glyph, contours)
+    :normalized(contours, _, _, _) => spelling.spelled_glyph(glyph, contours)
     :refused(_) => glyph.source.bytes
   }
 }
@@ -96,7 +105,7 @@ spec fn spelled_file(file: GlyphFile, outcomes: [Outcome]) -> [u8] {
 }
 
 fn output_text(glyph: Glyph, outcome: Outcome) -> Text {
-  proved require if outcome is :normalized(contours, _, _) {
+  proved require if outcome is :normalized(contours, _, _, _) {
     every contour in contours { contour.is_whole() }
   }
 
@@ -104,7 +113,7 @@ fn output_text(glyph: Glyph, outcome: Outcome) -> Text {
   claim result == spelled_outcome(glyph, outcome)
 
   match outcome {
-    :normalized(contours, _, _) => glyph.text_with(contours)
+    :normalized(contours, _, _, _) => glyph.text_with(contours)
     :refused(_) => glyph.source
   }
 }
@@ -112,7 +121,7 @@ fn output_text(glyph: Glyph, outcome: Outcome) -> Text {
 fn file_text(file: GlyphFile, outcomes: [Outcome]) -> Text {
   require outcomes.size == file.glyphs.size
   proved require every outcome in outcomes {
-    if outcome is :normalized(contours, _, _) {
+    if outcome is :normalized(contours, _, _, _) {
       every contour in contours { contour.is_whole() }
     }
   }
@@ -152,7 +161,7 @@ fn run(options: Options) -> u8 {
   claim if succeeds { write_outlines returned _ }
   claim if succeeds {
     any normalize_all(_, _) returned outcomes {
-      result == if outcomes.all(outcome => outcome is :normalized(_, _, _)) { 0 } else { 1 }
+      result == if outcomes.all(outcome => outcome is :normalized(_, _, _, _)) { 0 } else { 1 }
     }
   }
 

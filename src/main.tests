@@ -250,6 +250,87 @@ test "--kink takes tenths from 0.1 to 30" with scenarios {
   })
 }
 
+const bowl = glyph_text("bowl", "move 0 0; cubic 60 -0.4 100 20 100 60; line 0 60")
+const tip = glyph_text("tip", "move 0 0; line 40 0; quad 80.4 50 80 100; line 0 100")
+const lip = glyph_text("lip", "move 0 0; cubic 35.2 -0.4 47.4 2.6 60 40; line 0 40")
+
+test "--gap leaves a curve whole at a near extremum, and splits it at the others" with scenarios {
+  (options, input, output, heading) = each(
+    (
+      "--gap 3",
+      bowl + tip,
+      bowl.replace("-0.4", "0") + tip.replace("80.4", "80"),
+      "3 segments (was 3)",
+    ),
+    (
+      "--gap 1.5",
+      bowl + tip,
+      bowl.replace("60 -0.4", "1 0 1 0 2 0\n  cubic 61 0") + tip.replace("80.4", "80"),
+      "4 segments (was 3)",
+    ),
+    (
+      "--gap 3",
+      glyph_text("hook", "move 0 0; cubic 30 -40 100.4 -20 100 80; line 0 80"),
+      glyph_text(
+        "hook",
+        "move 0 0; cubic 9 -13 23 -19 37 -19; cubic 67 -19 100 12 100 80; line 0 80",
+      ),
+      "4 segments (was 3)",
+    ),
+    (
+      "--gap 5",
+      glyph_text("edge", "move 0 0; quad 6 -12 28 24; line 0 24"),
+      glyph_text("edge", "move 0 0; quad 2 -3 4 -3; quad 12 -3 28 24; line 0 24"),
+      "edge: strays at most 0.191, 4 segments (was 3)",
+    ),
+    (
+      "--gap 3 --kink 2",
+      glyph_text("foot", "move -50 0; line 0 0; cubic 60 -0.4 100 20 100 60; line -50 60"),
+      glyph_text("foot", "move -50 0; line 0 0; cubic 60 0 100 20 100 60; line -50 60"),
+      "4 segments (was 4), kinks at most 0.0 degrees",
+    ),
+  )
+  with_tool(() => {
+    ran = run_command("- {options}", input: input)
+    expect ran.exit_code == 0 and ran.stdout == output
+    expect ran.stderr.lines()[0].ends_with(heading) and not ran.stderr.contains("--gap")
+  })
+}
+
+test "a glyph that needs its stub is normalized without --gap, and the report says so"
+    with scenarios {
+  with_tool(() => {
+    plain = run_command("- -t 0.1 --reach 0", input: lip)
+    expect plain.exit_code == 0
+    expect plain.stdout
+      == glyph_text("lip", "move 0 0; cubic 2 0 3 0 5 0; cubic 36 0 48 4 60 40; line 0 40")
+    expect run_command("- --gap 10 -t 0.1 --reach 0", input: lip) == CommandResult {
+      ..plain,
+      stderr: plain.stderr.replace("(was 3)\n", "(was 3)\n  normalized without --gap\n"),
+    }
+  })
+}
+
+test "a glyph that's refused either way has the report that it has without --gap" with scenarios {
+  with_tool(() => {
+    plain = run_command("- -t 0.01", input: lip)
+    expect plain.exit_code == 1 and run_command("- --gap 10 -t 0.01", input: lip) == plain
+  })
+}
+
+test "--gap takes thousandths from 0 to 50" with scenarios {
+  with_tool(() => {
+    for good in ["0", "0.001", "3", "50.000"] {
+      expect run_command("in --gap {good}") == run_command("in")
+    }
+
+    for bad in ["-0.001", "0.0001", "50.001", "nan", "wide", ""] {
+      ran = run_command("- --gap={bad}", input: bowl)
+      expect ran.exit_code == 2 and ran.stdout == "" and ran.stderr.contains("--gap")
+    }
+  })
+}
+
 type Seeds = List<u16> where it.size <= 4
 
 // Names repeat, and comments stand inside contours and between glyphs.
@@ -283,7 +364,7 @@ test "the output reads back as each glyph's outcome, and the report agrees" (see
     for i, glyph in before {
       expect after[i].name == glyph.name
       match normalizer.normalize(glyph.contours, Limits { tolerance: 0.55, reach: 1 }) {
-        :normalized(contours, deviation, _) => {
+        :normalized(contours, deviation, _, _) => {
           expect after[i].contours == contours
           expect headings[i].starts_with("{glyph.name}: strays at most {deviation}, ")
         }

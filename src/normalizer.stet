@@ -16,6 +16,7 @@ pub data Limits {
   reach: Int,           // How many units a point may move each way from its nearest grid point.
   kink: Angle? = none,  // How far a smooth join may bend. Without it, joins aren't looked at.
   allows_kinks: Bool = false,
+  gap: Distance = 0,  // An extremum that's nearer than this to an end of its segment gets no point.
 } where tolerance >= 0, reach >= 0
 
 // A segment of the glyph as it was read.
@@ -30,9 +31,10 @@ pub data KeptKink { origin: Origin, at: Vector, bend: Angle }
 // How a normalized glyph's smooth joins came out.
 pub data Bends { largest: Angle, kinks: List<KeptKink> }
 
-// There are only `bends` if there's a limit on them.
+// There are only `bends` if there's a limit on them. `ignores_gap` means that the glyph has a near
+// extremum, and had to be split there after all.
 pub type Outcome =
-  | normalized(contours: List<Contour>, deviation: Distance, bends: Bends?)
+  | normalized(contours: List<Contour>, deviation: Distance, bends: Bends?, ignores_gap: Bool)
   | refused(List<Obstacle>)
 
 // Rules 1, 4 and 7 of NOTES.md: the contour runs the same way round and doesn't flatten, its points
@@ -80,13 +82,13 @@ pub fn keeps_exact_rules(before: [Contour], after: [Contour]) -> Bool {
   after.all(contour => is_normal(contour))
 }
 
-fn rules_for(contours: [Contour], tolerance: Distance) -> Rules {
+fn rules_for(contours: [Contour], tolerance: Distance, gap: Distance) -> Rules {
   claim result.tolerance == tolerance and result.original.spans.size == contours.size
   claim every index, span in result.original.spans {
-    figure.holds_contour(result.original.pieces, span, extrema.split(contours[index]).contour)
+    figure.holds_contour(result.original.pieces, span, extrema.split(contours[index], gap).contour)
   }
 
-  original = Figure.of(contours.map(contour => extrema.split(contour).contour))
+  original = Figure.of(contours.map(contour => extrema.split(contour, gap).contour))
   Rules(original, contours, tolerance)
 }
 
@@ -128,10 +130,10 @@ fn smoothed(take draft: Draft, rules: Rules, smooth: Joins?, reach: Int) -> Draf
   Draft { rounded, faults, held: draft.held }
 }
 
-fn joins_for(contours: [Contour], kink: Angle?) -> Joins? {
+fn joins_for(contours: [Contour], kink: Angle?, gap: Distance) -> Joins? {
   claim result?.limit == kink
 
-  Joins.of(contours, try kink)
+  Joins.of(contours, try kink, gap)
 }
 
 // Rule 8 of NOTES.md: no smooth join bends by more than the largest, and any that's over the limit
@@ -164,25 +166,26 @@ fn Bends.of(smooth: Joins, rounded: Figure, original: Figure, origins: [Origin])
   Bends { largest: smooth.largest_bend(rounded), kinks }
 }
 
-pub fn normalize(contours: [Contour], limits: Limits) -> Outcome {
-  spec judge = rules_for(contours, limits.tolerance)
-  spec drawn_smooth = joins_for(contours, limits.kink)
+// Splits the glyph at the extrema that aren't near, and has no other way to fall back on.
+fn attempt(contours: [Contour], limits: Limits) -> Outcome {
+  spec judge = rules_for(contours, limits.tolerance, limits.gap)
+  spec drawn_smooth = joins_for(contours, limits.kink, limits.gap)
   spec first = first_draft(judge, limits.reach)
   spec checked = smoothed(first, judge, drawn_smooth, limits.reach).rounded
 
-  claim if result is :normalized(after, deviation, _) {
+  claim if result is :normalized(after, deviation, _, _) {
     are_normal_forms_of(after, contours) and deviation <= limits.tolerance
   }
 
   // What's returned and reported on is the figure that passed, judged against this glyph.
-  claim if result is :normalized(after, deviation, _) {
+  claim if result is :normalized(after, deviation, _, _) {
     judge.faults(checked).is_empty()
       and grid.is_rounding(checked, judge.original, limits.reach)
       and after == checked.contours()
       and deviation == judge.deviation(checked)
   }
 
-  claim if result is :normalized(_, _, reported) and drawn_smooth is some(found) {
+  claim if result is :normalized(_, _, reported, _) and drawn_smooth is some(found) {
     reported is some(bends)
       and bends.account_for(found, checked, judge.original)
       and (limits.allows_kinks or bends.kinks.is_empty())
@@ -190,28 +193,44 @@ pub fn normalize(contours: [Contour], limits: Limits) -> Outcome {
 
   // A first draft with no faults is only refused for a kink, and only changed to mend one.
   claim if limits.kink is none and not first.faults.is_empty() { result is :refused(_) }
-  claim if limits.allows_kinks and first.faults.is_empty() { result is :normalized(_, _, _) }
+  claim if limits.allows_kinks and first.faults.is_empty() { result is :normalized(_, _, _, _) }
   claim if first.faults.is_empty() and kinks_of(first.rounded, drawn_smooth).is_empty() {
-    result is :normalized(after, _, _) and after == first.rounded.contours()
+    result is :normalized(after, _, _, _) and after == first.rounded.contours()
   }
 
   claim if result is :refused(obstacles) { obstacles.size > 0 }
 
-  rules = rules_for(contours, limits.tolerance)
-  smooth = joins_for(contours, limits.kink)
+  rules = rules_for(contours, limits.tolerance, limits.gap)
+  smooth = joins_for(contours, limits.kink, limits.gap)
   var draft = first_draft(rules, limits.reach)
   may_keep_kinks = limits.allows_kinks and draft.faults.is_empty()
   draft = smoothed(draft, rules, smooth, limits.reach)
 
   kinks = kinks_of(draft.rounded, smooth).map(kink => kink_fault(kink, rules.original))
   if not draft.faults.is_empty() or not (kinks.is_empty() or may_keep_kinks) {
-    return :refused(obstacles_of(draft.faults + kinks, contours))
+    return :refused(obstacles_of(draft.faults + kinks, origins_of(contours, limits.gap)))
   }
 
   after = draft.rounded.contours()
   if not keeps_exact_rules(contours, after) { panic("a glyph with no faults broke a rule") }
-  bends = smooth.map(found => Bends.of(found, draft.rounded, rules.original, origins_of(contours)))
-  :normalized(after, rules.deviation(draft.rounded), bends)
+  bends = smooth.map(
+    found => Bends.of(found, draft.rounded, rules.original, origins_of(contours, limits.gap))
+  )
+  :normalized(after, rules.deviation(draft.rounded), bends, false)
+}
+
+pub fn normalize(contours: [Contour], limits: Limits) -> Outcome {
+  no_gap = Limits { ..limits, gap: 0 }
+  if not contours.any(contour => extrema.has_near_extremum(contour, limits.gap)) {
+    return attempt(contours, no_gap)
+  }
+
+  spaced = attempt(contours, limits)
+  if spaced is :normalized(_, _, _, _) { return spaced }
+  match take attempt(contours, no_gap) {
+    :normalized(after, deviation, bends, _) => :normalized(after, deviation, bends, true)
+    :refused(obstacles) => :refused(obstacles)
+  }
 }
 
 // Rule 9 of NOTES.md.
@@ -219,7 +238,7 @@ pub proof fn allowing_kinks_loses_no_glyph(contours: [Contour], limits: Limits, 
   require limits.kink is none
   claim if normalize(contours, limits) returns plain {
     if normalize(contours, Limits { ..limits, kink, allows_kinks: true }) returns allowed {
-      plain is :refused(_) or allowed is :normalized(_, _, _)
+      plain is :refused(_) or allowed is :normalized(_, _, _, _)
     }
   }
 }
@@ -229,8 +248,7 @@ fn kink_fault(kink: Kink, original: Figure) -> Fault {
   Fault { reason: :kinks(kink.bend), piece: kink.piece, at, pieces: [kink.piece] }
 }
 
-fn obstacles_of(faults: [Fault], contours: [Contour]) -> List<Obstacle> {
-  origins = origins_of(contours)
+fn obstacles_of(faults: [Fault], origins: [Origin]) -> List<Obstacle> {
   faults.map(fault => {
     other = fault.other.map(piece => origins[piece])
     Obstacle { reason: fault.reason, origin: origins[fault.piece], at: fault.at, other }
@@ -238,10 +256,10 @@ fn obstacles_of(faults: [Fault], contours: [Contour]) -> List<Obstacle> {
 }
 
 // Returns the origin of each piece.
-fn origins_of(contours: [Contour]) -> List<Origin> {
+fn origins_of(contours: [Contour], gap: Distance) -> List<Origin> {
   var origins = List<Origin>()
   for index, contour in contours {
-    for segment in extrema.split(contour).origins {
+    for segment in extrema.split(contour, gap).origins {
       origins.push(Origin { contour: index, segment })
     }
   }

@@ -15,13 +15,13 @@ fn reasons(outcome: Outcome) -> List<Reason> {
 }
 
 fn contours_of(outcome: Outcome) -> List<Contour> {
-  :normalized(contours, _, _) = outcome else panic("refused: {outcome}")
+  :normalized(contours, _, _, _) = outcome else panic("refused: {outcome}")
   contours
 }
 
 test "rounds each point, and reports the farthest" {
   expect nearest_only("move 0.3 0.4; line 100 0; line 100 99.9; line 0 100; close")
-    == :normalized(draw("move 0 0; line 100 0; line 100 100; line 0 100; close"), 0.5, none)
+    == :normalized(draw("move 0 0; line 100 0; line 100 100; line 0 100; close"), 0.5, none, false)
 }
 
 test "adds a point at an extremum" {
@@ -36,8 +36,8 @@ test "an extremum that rounds onto a point is merged with it" {
 
 test "a glyph that's already normal is kept, even with no tolerance" {
   drawing = "move 0 0; cubic 55 0 100 45 100 100; line 0 100; close; move 7 50; close"
-  expect nearest_only(drawing, 0) == :normalized(draw(drawing), 0, none)
-  expect nearest_only("", 0) == :normalized([], 0, none)
+  expect nearest_only(drawing, 0) == :normalized(draw(drawing), 0, none, false)
+  expect nearest_only("", 0) == :normalized([], 0, none, false)
 }
 
 test "straying by exactly the tolerance is allowed" {
@@ -150,7 +150,7 @@ test "the search saves most of the rings that the nearest points spoil" {
   rings = List.filled_by(40, seed => random_glyphs.ring(seed))
   spoiled = rings.filter(ring => normalize(ring, Limits { tolerance: 1, reach: 0 }) is :refused(_))
   saved = spoiled.count(
-    ring => normalize(ring, Limits { tolerance: 1, reach: 2 }) is :normalized(_, _, _)
+    ring => normalize(ring, Limits { tolerance: 1, reach: 2 }) is :normalized(_, _, _, _)
   )
   expect spoiled.size >= 10 and 10 * saved >= 9 * spoiled.size
 }

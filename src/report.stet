@@ -49,12 +49,13 @@ fn obstacle_line(glyph: Glyph, obstacle: Obstacle) -> Text {
 
 pub fn glyph_lines(glyph: Glyph, outcome: Outcome) -> List<Text> {
   match outcome {
-    :normalized(contours, deviation, bends) => {
+    :normalized(contours, deviation, bends, ignores_gap) => {
       segments = segment_count(contours).with_noun("segment", "segments")
       before = segment_count(glyph.contours).with_commas()
       heading = "{glyph.name}: strays at most {deviation}, {segments} (was {before})"
-      found = bends else return [heading]
-      ["{heading}, kinks at most {found.largest} degrees"] + found.kinks.map(kink => {
+      notes: List<Text> = if ignores_gap { ["  normalized without --gap"] } else { [] }
+      found = bends else return [heading] + notes
+      ["{heading}, kinks at most {found.largest} degrees"] + notes + found.kinks.map(kink => {
         place_line(glyph, kink.origin, kink.at, "kinks by {kink.bend} degrees")
       })
     }
@@ -69,7 +70,7 @@ pub fn glyph_lines(glyph: Glyph, outcome: Outcome) -> List<Text> {
 }
 
 fn has_kinks(outcome: Outcome) -> Bool {
-  outcome is :normalized(_, _, some(bends)) and not bends.kinks.is_empty()
+  outcome is :normalized(_, _, some(bends), _) and not bends.kinks.is_empty()
 }
 
 pub fn summary(outcomes: [Outcome], counts_kinks: Bool = false) -> Text {

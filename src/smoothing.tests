@@ -8,7 +8,7 @@ import ./rules { Distance }
 
 fn smoothed(commands: Str, kink: Angle, tolerance: Distance = 1, reach: Int = 2) -> List<Contour> {
   outcome = normalize(draw(commands), Limits { tolerance, reach, kink })
-  :normalized(contours, _, _) = outcome else panic("refused: {outcome}")
+  :normalized(contours, _, _, _) = outcome else panic("refused: {outcome}")
   contours
 }
 
@@ -28,7 +28,7 @@ test "a loop that the search mended stays joined" {
   (x, y) = (F64(each(11..30)) / 10.0, F64(each(2..5)))
   drawing = "move -20 0; line 50 0; line 30 0.3; line 0 0; line {x} {y}; quad {4.0 * x} {4.0 * y} 20 30; line 100 30; line 100 -30; line -20 -30; close"
   if normalize(draw(drawing), Limits { tolerance: 1, reach: 2, kink: 2 })
-      is :normalized([after], _, _) {
+      is :normalized([after], _, _, _) {
     [left, right, _, pinch, ..] = after.segments else panic("it has a wall and a loop")
     expect left.start.y == pinch.start.y and right.start.y == pinch.start.y
   }
