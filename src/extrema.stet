@@ -33,6 +33,16 @@ pub fn turns_back(controls: Controls) -> Bool {
   Axis.all.any(axis => speed_along(controls, axis).changes_sign())
 }
 
+// How far a segment's handles stick out of the box between its ends, added up.
+pub fn overhang(controls: Controls) -> Int {
+  Axis.all.sum(axis => {
+    (start, end) = (controls[0].on(axis), controls[controls.size - 1].on(axis))
+    controls.sum(
+      point => max(max(min(start, end) - point.on(axis), point.on(axis) - max(start, end)), 0)
+    )
+  })
+}
+
 // The textbook derivative of a Bézier curve at the parameter t / (u + t), up to a positive factor.
 pub spec fn derivative(controls: Controls, axis: Axis, u: Int, t: Int) -> Int {
   first = controls[1].on(axis) - controls[0].on(axis)

@@ -89,7 +89,7 @@ fn rules_for(contours: [Contour], tolerance: Distance, gap: Distance) -> Rules {
   }
 
   original = Figure.of(contours.map(contour => extrema.split(contour, gap).contour))
-  Rules(original, contours, tolerance)
+  Rules(original, contours, tolerance, gap)
 }
 
 // Grid points for a glyph, with their faults other than kinks, and the pinches that have to stay

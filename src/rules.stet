@@ -42,12 +42,18 @@ pub type Rules {
   overlaps: Overlaps,
   neighbors: List<Neighbors>,
   pub readonly tolerance: Distance,
+  pub readonly gap: Distance,  // Unless it's 0, an original piece may hold a near extremum.
 }
   claim @directions.size == @original.spans.size
   claim every pair in @neighbors { pair.contour < @original.spans.size }
 
 // `drawn` is the contours as they were read, and `original` has their extrema added.
-pub fn Rules.new(take original: Figure, drawn: [Contour], tolerance: Distance) -> Rules {
+pub fn Rules.new(
+  take original: Figure,
+  drawn: [Contour],
+  tolerance: Distance,
+  gap: Distance = 0,
+) -> Rules {
   require drawn.size == original.spans.size
 
   directions = drawn.map(contour => direction.of(contour))
@@ -62,6 +68,7 @@ pub fn Rules.new(take original: Figure, drawn: [Contour], tolerance: Distance) -
     overlaps: Overlaps.of(found),
     neighbors,
     tolerance,
+    gap,
   }
 }
 

@@ -3,6 +3,7 @@
 // It takes one fault at a time, and searches best-first over moves of the points that shape it.
 // It's proved to stay within reach. Nothing else here has to be right for the rules to hold, since
 // they're checked again afterward.
+import ./extrema
 import ./figure { Figure }
 import ./grid { is_in_reach, is_rounding }
 import ./moves { Freedom, Neighborhood, Shift }
@@ -105,8 +106,17 @@ pub fn arrange(edit rounded: Figure, neighborhood: Neighborhood, points: [Point]
 }
 
 // If the fault is that a piece strays, and it still does, returns by how much. Most trials end
-// here, which spares them the slower rules.
+// here, which spares them the slower rules. A near extremum can take several moves to round away,
+// so with a gap, that also goes for a piece that turns back.
 fn remaining_excess(rounded: Figure, rules: Rules, fault: Fault) -> Int? {
+  if fault.reason is :turns_back and rules.gap > 0 {
+    controls = rounded.pieces[fault.piece].controls()
+    if not extrema.turns_back(controls) { return none }
+
+    // A unit weighs as much as a fault. Any more would spend the trials on pieces that stray.
+    return extrema.overhang(controls) * 200 / unit
+  }
+
   if fault.reason is not :too_far(_) { return none }
   score_of([try rules.tolerance_fault(rounded, fault.piece)], rules).excess
 }
