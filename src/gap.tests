@@ -39,3 +39,18 @@ test "a near extremum that can't be rounded away gets its point, as do the glyph
   shallow = "move 0 100; cubic 60 99.6 100 120 100 160; line 0 160; close"
   expect falls_back("{shallow}; move 0 0; quad 10 -20 90 80; line 0 80; close")
 }
+
+test "a loop that would lie within one piece isn't lost" {
+  // One is a whole curve, and the other ends midway along its curve. Each is small enough to
+  // straighten out within the tolerance.
+  drawing = each(
+    "move 0 0; line 0 -50; line 100 -50; line 100 10; line 0 0; cubic 1.8 -0.4 0.4 -1.8 0 0; close",
+    "move -20 0; line -0.7 0; cubic 1.4 0 0.42 -0.84 0.36 -0.12; line -20 -30; close",
+  )
+  expect falls_back(drawing, Limits { ..wide, tolerance: 2 })
+}
+
+test "a loop of several pieces is kept along with the gap" {
+  drawing = "move 0 0; line 0 -50; line 100 -50; line 100 10; line 0 0; line 40 -9; quad 40.4 -20 20 -30; close"
+  expect spaced(drawing) == draw(drawing.replace("40.4", "40"))
+}

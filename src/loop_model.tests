@@ -7,6 +7,7 @@ import ./drawing { draw }
 import ./model { sampled_area }
 import ./normalizer { Limits, normalize }
 import ./outline { Contour, Segment, unit }
+import ./rules { Distance }
 
 // All of a loop is within this many units of the origin along each axis, and no other point is.
 const loop_radius = 12
@@ -87,13 +88,17 @@ fn divided(contour: Contour, is_midway: Bool) -> (Contour, Contour) {
 }
 
 // Returns whether the glyph was normalized.
-fn check(seed: Int, reach: Int) -> Bool {
+fn check(seed: Int, reach: Int, gap: Distance = 0) -> Bool {
   var rng = random.new(seed)
   (is_midway, is_reversed) = (rng.below(3) == 0, rng.below(2) == 0)
   contour = looped(edit rng, is_midway)
   drawn = started_at(contour, rng.below(contour.segments.size))
-  outcome =
-    normalize([if is_reversed { reversed(drawn) } else { drawn }], Limits { tolerance: 1, reach })
+  outcome = normalize([if is_reversed { reversed(drawn) } else { drawn }], Limits {
+    tolerance: 1,
+    reach,
+    gap,
+  })
+
   :normalized([after], _, _, _) = outcome else return false
 
   (old_loop, old_rest) = divided(drawn, is_midway)
@@ -111,6 +116,11 @@ test "a thin loop keeps its direction, its area and its side" (seed: u32, is_sea
   for i in 0..5 {
     _ = check(Int(seed) + i, if is_searched { 2 } else { 0 })
   }
+}
+
+test "a thin loop is kept with a gap too" (seed: u32, gap: u8) {
+  set_time_limit(120s)
+  for i in 0..3 { _ = check(Int(seed) + i, 2, Distance.units(40 * Int(gap))) }
 }
 
 test "the search saves nearly all thin loops" {

@@ -219,18 +219,31 @@ fn attempt(contours: [Contour], limits: Limits) -> Outcome {
   :normalized(after, rules.deviation(draft.rounded), bends, false)
 }
 
+// A piece isn't searched for touches with itself, so the rules can't see a loop that lies within
+// one. Nor could the piece keep it, since it has to come out with no extremum.
+fn gap_hides_a_loop(contours: [Contour], limits: Limits) -> Bool {
+  rules_for(contours, limits.tolerance, limits.gap).loop_count()
+    < rules_for(contours, limits.tolerance, 0).loop_count()
+}
+
+// Marks the outcome of a glyph that's split at its near extrema after all.
+fn as_fallback(take outcome: Outcome) -> Outcome {
+  match take outcome {
+    :normalized(after, deviation, bends, _) => :normalized(after, deviation, bends, true)
+    :refused(obstacles) => :refused(obstacles)
+  }
+}
+
 pub fn normalize(contours: [Contour], limits: Limits) -> Outcome {
   no_gap = Limits { ..limits, gap: 0 }
   if not contours.any(contour => extrema.has_near_extremum(contour, limits.gap)) {
     return attempt(contours, no_gap)
   }
 
+  if gap_hides_a_loop(contours, limits) { return as_fallback(attempt(contours, no_gap)) }
   spaced = attempt(contours, limits)
   if spaced is :normalized(_, _, _, _) { return spaced }
-  match take attempt(contours, no_gap) {
-    :normalized(after, deviation, bends, _) => :normalized(after, deviation, bends, true)
-    :refused(obstacles) => :refused(obstacles)
-  }
+  as_fallback(attempt(contours, no_gap))
 }
 
 // Rule 9 of NOTES.md.

@@ -72,6 +72,8 @@ pub fn Rules.new(
   }
 }
 
+pub fn Rules.loop_count(self) -> Int { @loops.sum(own => own.size) }
+
 // A bound that's above a thousandth by less than this is floating-point noise. Without it, a point
 // that moves by exactly the tolerance could be refused.
 const noise = 1e-6
