@@ -318,6 +318,50 @@ test "a glyph that's refused either way has the report that it has without --gap
   })
 }
 
+test "a glyph that only kinks with --gap gets its stub, even if kinks are allowed" with scenarios {
+  input = glyph_text("a", "move -27 2; line 0 0; quad 27 -2 90 40; line -27 60")
+  options = each("--kink 2", "--kink 2 --allow-kinks")
+  with_tool(() => {
+    expect not run_command("- --gap 20", input: input).stderr.contains("--gap")
+    plain = run_command("- {options}", input: input)
+    expect plain.exit_code == 0
+      and run_command("- {options} --gap 20", input: input) == CommandResult {
+        ..plain,
+        stderr: plain.stderr.replace("degrees\n", "degrees\n  normalized without --gap\n"),
+      }
+  })
+}
+
+test "a glyph that kinks either way keeps its gap, if kinks are allowed" with scenarios {
+  // The first curve is split without the gap, so the kink is at another piece then.
+  raised = "move 0 100; line 38 117; quad 45.6 120.4 49 142; line 0 142; close;"
+  input = bowl + "  " + raised.replace("; ", "\n  ").replace(";", "\n")
+  with_tool(() => {
+    ran = run_command("- --gap 3 --kink 2 --reach 0 --allow-kinks", input: input)
+    expect ran.exit_code == 0
+      and ran.stdout == input.replace("-0.4", "0").replace("45.6 120.4", "46 120")
+    expect ran.stderr.lines()[1..] == [
+      "  line 8, near (38, 117): contour 2 kinks by 3.6 degrees",
+      "1 glyph normalized (1 with kinks), 0 left unchanged",
+    ]
+    expect run_command("- --gap 3 --kink 2 --reach 0", input: input)
+      == run_command("- --kink 2 --reach 0", input: input)
+  })
+}
+
+test "the note on --gap comes ahead of a glyph's kinks" with scenarios {
+  input = ramp + "move 0 100;quad 10 80 90 180;line 0 180;close".replace(";", "\n")
+  with_tool(() => {
+    ran = run_command("- --gap 10 --kink 2 --reach 0 --allow-kinks", input: input)
+    expect ran.exit_code == 0
+      and ran.stderr.lines()[1..] == [
+        "  normalized without --gap",
+        "  line 4, near (38, 17): contour 1 kinks by 3.6 degrees",
+        "1 glyph normalized (1 with kinks), 0 left unchanged",
+      ]
+  })
+}
+
 test "--gap takes thousandths from 0 to 50" with scenarios {
   with_tool(() => {
     for good in ["0", "0.001", "3", "50.000"] {

@@ -37,6 +37,12 @@ pub type Outcome =
   | normalized(contours: List<Contour>, deviation: Distance, bends: Bends?, ignores_gap: Bool)
   | refused(List<Obstacle>)
 
+pub fn Outcome.has_kinks(self) -> Bool {
+  self is :normalized(_, _, some(bends), _) and not bends.kinks.is_empty()
+}
+
+fn Outcome.is_flawless(self) -> Bool { self is :normalized(_, _, _, _) and not @has_kinks() }
+
 // Rules 1, 4 and 7 of NOTES.md: the contour runs the same way round and doesn't flatten, its points
 // are whole, and none of its segments has an extremum between its ends.
 pub spec fn is_normal_form_of(after: Contour, before: Contour) -> Bool {
@@ -203,6 +209,12 @@ fn attempt(contours: [Contour], limits: Limits) -> Outcome {
   rules = rules_for(contours, limits.tolerance, limits.gap)
   smooth = joins_for(contours, limits.kink, limits.gap)
   var draft = first_draft(rules, limits.reach)
+
+  // The glyph will fall back on having no gap, so there's no use in mending these kinks.
+  if limits.gap > 0 and not draft.faults.is_empty() {
+    return :refused(obstacles_of(draft.faults, origins_of(contours, limits.gap)))
+  }
+
   may_keep_kinks = limits.allows_kinks and draft.faults.is_empty()
   draft = smoothed(draft, rules, smooth, limits.reach)
 
@@ -242,8 +254,11 @@ pub fn normalize(contours: [Contour], limits: Limits) -> Outcome {
 
   if gap_hides_a_loop(contours, limits) { return as_fallback(attempt(contours, no_gap)) }
   spaced = attempt(contours, limits)
-  if spaced is :normalized(_, _, _, _) { return spaced }
-  as_fallback(attempt(contours, no_gap))
+  if spaced.is_flawless() { return spaced }
+
+  // Kinks are only allowed in a glyph that would otherwise be refused, so a stub comes first.
+  plain = attempt(contours, no_gap)
+  if spaced.has_kinks() and not plain.is_flawless() { spaced } else { as_fallback(plain) }
 }
 
 // Rule 9 of NOTES.md.

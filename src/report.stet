@@ -69,14 +69,10 @@ pub fn glyph_lines(glyph: Glyph, outcome: Outcome) -> List<Text> {
   }
 }
 
-fn has_kinks(outcome: Outcome) -> Bool {
-  outcome is :normalized(_, _, some(bends), _) and not bends.kinks.is_empty()
-}
-
 pub fn summary(outcomes: [Outcome], counts_kinks: Bool = false) -> Text {
   refused = outcomes.count(outcome => outcome is :refused(_))
   glyphs = (outcomes.size - refused).with_noun("glyph", "glyphs")
-  kinked = outcomes.count(outcome => has_kinks(outcome))
+  kinked = outcomes.count(outcome => outcome.has_kinks())
   aside: Text = if counts_kinks { " ({kinked.with_commas()} with kinks)" } else { "" }
   "{glyphs} normalized{aside}, {refused.with_commas()} left unchanged"
 }
