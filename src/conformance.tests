@@ -13,7 +13,10 @@ fn check(before: [Contour], limits: Limits) {
 
 pub fn check_outcome(before: [Contour], outcome: Outcome, limits: Limits) {
   match outcome {
-    :normalized(after, deviation, _, _) => check_outline(before, after, deviation, limits)
+    :normalized(after, deviation, _, ignores_gap) => {
+      used = if ignores_gap { Limits { ..limits, gap: 0 } } else { limits }
+      check_outline(before, after, deviation, used)
+    }
     :refused(obstacles) => for obstacle in obstacles { check_place(before, obstacle, limits) }
   }
 }
@@ -51,7 +54,7 @@ fn check_outline(before: [Contour], after: [Contour], deviation: Distance, limit
   }
 
   // A slide is counted in segments that end at extrema. extrema.tests checks the split itself.
-  split = before.map(contour => extrema.split(contour).contour)
+  split = before.map(contour => extrema.split(contour, limits.gap).contour)
   expect contact_model.violations(split, after, bound) == []
   expect normalize(after, limits) == :normalized(after, 0, none, false)
 }

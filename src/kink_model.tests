@@ -6,6 +6,7 @@ import ./joins { Angle }
 import ./normalizer { Limits, normalize }
 import ./outline { Contour, Point, unit }
 import ./random_glyphs { Doodle, contour_of }
+import ./rules { Distance }
 
 fn heading(from: Point, to: Point) -> F64 {
   F64(to.y - from.y).atan2(F64(to.x - from.x)) * 180.0 / pi
@@ -32,15 +33,16 @@ type Tenths = Int where 1 <= it <= 300
 type Reach = Int where 0 <= it <= 2
 
 // Every join of these glyphs is smooth, so every join that comes out has to be accounted for.
-test "the report gives the largest bend, and lists just the kinks" (
-  seed: u32,
-  tenths: Tenths,
-  reach: Reach,
-) {
-  set_time_limit(120s)
+fn check_bends(seed: u32, tenths: Tenths, reach: Reach, gap: Distance) {
   kink = Angle.units(tenths)
-  outcome =
-    normalize(random_glyphs.pebbles(seed), Limits { tolerance: 1, reach, kink, allows_kinks: true })
+  outcome = normalize(random_glyphs.pebbles(seed), Limits {
+    tolerance: 1,
+    reach,
+    kink,
+    allows_kinks: true,
+    gap,
+  })
+
   :normalized(after, _, reported, _) = outcome else return
   bends = reported else panic("there's a limit")
   turns = after.flat_map(contour => turns_of(contour))
@@ -56,9 +58,27 @@ test "the report gives the largest bend, and lists just the kinks" (
   }
 }
 
+test "the report gives the largest bend, and lists just the kinks" (
+  seed: u32,
+  tenths: Tenths,
+  reach: Reach,
+) {
+  set_time_limit(120s)
+  check_bends(seed, tenths, reach, 0)
+}
+
+test "the report gives the bends of curves that are left whole" (
+  seed: u32,
+  tenths: Tenths,
+  reach: Reach,
+) {
+  set_time_limit(120s)
+  check_bends(seed, tenths, reach, 2)
+}
+
 // Compares a glyph's outcomes with neither option, with a limit, and with kinks allowed.
-fn check_options(drawn: [Contour], tenths: Tenths) {
-  without = Limits { tolerance: 1, reach: 1 }
+fn check_options(drawn: [Contour], tenths: Tenths, gap: Distance = 0) {
+  without = Limits { tolerance: 1, reach: 1, gap }
   strict = Limits { ..without, kink: Angle.units(tenths) }
   lenient = Limits { ..strict, allows_kinks: true }
   (plain, limited, allowed) =
@@ -85,6 +105,11 @@ test "mending kinks costs no other rule" (seed: u32, tenths: Tenths) {
   }
 
   check_options(drawn, tenths)
+}
+
+test "the kink options keep their rules with a gap" (seed: u32, tenths: Tenths) {
+  set_time_limit(120s)
+  check_options(random_glyphs.pebbles(seed), tenths, 2)
 }
 
 test "mending a degenerate glyph's kinks costs no other rule" (doodle: Doodle, tenths: Tenths) {
