@@ -19,6 +19,8 @@ pub data Limits {
   gap: Distance = 0,  // An extremum that's nearer than this to an end of its segment gets no point.
 } where tolerance >= 0, reach >= 0
 
+fn Limits.without_gap(self) -> Limits { Limits { ..self, gap: 0 } }
+
 // A segment of the glyph as it was read.
 pub data Origin { contour: Size, segment: Size }
 
@@ -198,13 +200,17 @@ fn attempt(contours: [Contour], limits: Limits) -> Outcome {
   }
 
   // A first draft with no faults is only refused for a kink, and only changed to mend one.
-  claim if limits.kink is none and not first.faults.is_empty() { result is :refused(_) }
+  claim if (limits.kink is none or limits.gap > 0) and not first.faults.is_empty() {
+    result is :refused(_)
+  }
+
   claim if limits.allows_kinks and first.faults.is_empty() { result is :normalized(_, _, _, _) }
   claim if first.faults.is_empty() and kinks_of(first.rounded, drawn_smooth).is_empty() {
     result is :normalized(after, _, _, _) and after == first.rounded.contours()
   }
 
   claim if result is :refused(obstacles) { obstacles.size > 0 }
+  claim result is not :normalized(_, _, _, true)
 
   rules = rules_for(contours, limits.tolerance, limits.gap)
   smooth = joins_for(contours, limits.kink, limits.gap)
@@ -246,12 +252,36 @@ fn as_fallback(take outcome: Outcome) -> Outcome {
   }
 }
 
+fn has_near_extremum(contours: [Contour], gap: Distance) -> Bool {
+  claim if gap == 0 { not result }
+
+  contours.any(contour => extrema.has_near_extremum(contour, gap))
+}
+
 pub fn normalize(contours: [Contour], limits: Limits) -> Outcome {
-  no_gap = Limits { ..limits, gap: 0 }
-  if not contours.any(contour => extrema.has_near_extremum(contour, limits.gap)) {
-    return attempt(contours, no_gap)
+  claim if result is :normalized(after, deviation, _, _) {
+    are_normal_forms_of(after, contours) and deviation <= limits.tolerance
   }
 
+  claim if result is :refused(obstacles) { obstacles.size > 0 }
+
+  // It's the outcome of one attempt, so all that's claimed of those holds.
+  claim if has_near_extremum(contours, limits.gap) {
+    (result is :normalized(_, _, _, false) and identical(result, attempt(contours, limits)))
+      or identical(result, as_fallback(attempt(contours, limits.without_gap())))
+  } else {
+    identical(result, attempt(contours, limits.without_gap()))
+  }
+
+  // The gap isn't given up if it works.
+  claim if has_near_extremum(contours, limits.gap)
+      and not gap_hides_a_loop(contours, limits)
+      and attempt(contours, limits).is_flawless() {
+    identical(result, attempt(contours, limits))
+  }
+
+  no_gap = limits.without_gap()
+  if not has_near_extremum(contours, limits.gap) { return attempt(contours, no_gap) }
   if gap_hides_a_loop(contours, limits) { return as_fallback(attempt(contours, no_gap)) }
   spaced = attempt(contours, limits)
   if spaced.is_flawless() { return spaced }
@@ -267,6 +297,32 @@ pub proof fn allowing_kinks_loses_no_glyph(contours: [Contour], limits: Limits, 
   claim if normalize(contours, limits) returns plain {
     if normalize(contours, Limits { ..limits, kink, allows_kinks: true }) returns allowed {
       plain is :refused(_) or allowed is :normalized(_, _, _, _)
+    }
+  }
+}
+
+// With or without a gap, allowing kinks only affects a glyph that would be refused.
+pub proof fn allowing_kinks_changes_no_normalized_glyph(contours: [Contour], limits: Limits) {
+  require not limits.allows_kinks
+  claim if normalize(contours, limits) returns strict {
+    if normalize(contours, Limits { ..limits, allows_kinks: true }) returns allowed {
+      strict is :refused(_) or identical(allowed, strict)
+    }
+  }
+}
+
+// Rules 10 and 11 of NOTES.md. Unless a glyph is normalized with its gap, all that can differ from
+// having none is the mark that says so.
+pub proof fn a_gap_loses_no_glyph(contours: [Contour], limits: Limits, gap: Distance) {
+  require limits.gap == 0
+  claim if normalize(contours, limits) returns plain {
+    if normalize(contours, Limits { ..limits, gap }) returns spaced {
+      (plain is :refused(_) or spaced is :normalized(_, _, _, _))
+        and (has_near_extremum(contours, gap) or identical(spaced, plain))
+        and (if spaced is :refused(_) { identical(spaced, plain) })
+        and if spaced is :normalized(after, deviation, bends, true) {
+          identical(plain, Outcome.normalized(after, deviation, bends, false))
+        }
     }
   }
 }
