@@ -273,7 +273,11 @@ pub fn normalize(contours: [Contour], limits: Limits) -> Outcome {
     identical(result, attempt(contours, limits.without_gap()))
   }
 
-  // The gap isn't given up if it works.
+  claim if gap_hides_a_loop(contours, limits) and has_near_extremum(contours, limits.gap) {
+    result is not :normalized(_, _, _, false)
+  }
+
+  // Otherwise the gap isn't given up if it works.
   claim if has_near_extremum(contours, limits.gap)
       and not gap_hides_a_loop(contours, limits)
       and attempt(contours, limits).is_flawless() {
