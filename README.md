@@ -24,6 +24,7 @@ With the default tolerance, `frame` is normalized too, by moving its left edge f
 | `--reach UNITS` | how far the search may go from a nearest grid point along each axis (2 by default, and 0 for no search) |
 | `--kink DEGREES` | how far a smooth join may bend, from 0.1 to 30 in tenths (no limit by default) |
 | `--allow-kinks` | with `--kink`, normalize a glyph even if some kinks can't be mended, and list them |
+| `--gap UNITS` | add no point that's nearer than this to an end of its segment, from 0 to 50 in thousandths (0 by default) |
 
 It exits with 0 if every glyph was normalized, 1 if some were left unchanged, 2 for bad input or
 options, and 3 if the outlines couldn't be written.
@@ -45,6 +46,23 @@ exit code:
 
       line 4, near (38, 17): contour 1 kinks by 3.6 degrees
     1 glyph normalized (1 with kinks), 0 left unchanged
+
+## Stubs
+An extremum that's a unit or two from a drawn point leaves a stub of a curve between them. With
+`--gap 3`, an extremum is near if it's less than 3 units from either end of its own segment, and the
+curve isn't split there. Its points are rounded, or moved nearby, so that it no longer turns back.
+If that can't be done everywhere in a glyph, the glyph comes out as it does without `--gap`. If it's
+normalized then, the report says so, since it may have stubs:
+
+    lip: strays at most 0.041, 4 segments (was 3)
+      normalized without --gap
+
+So a wider gap isn't always better. In DejaVu Serif at 1000 units and slanted by 12 degrees, 105 glyphs
+gain a curve under 3 units long. With `--gap 3`, 104 lose them as cubics and 100 as quadratics, in
+under half a second. With `--gap 50` fewer than 20 do, since most have a deep extremum that's near too.
+
+`--allow-kinks` still only affects a glyph that would be refused. So one that only kinks with the gap
+is normalized without it, and one that kinks either way keeps the gap.
 
 ## The format
 One command to a line, as in [example.glyphs](example.glyphs). Coordinates are absolute.
@@ -111,8 +129,13 @@ The proofs are about runs that finish. That there's no panic or endless search i
 - **The deviation** that's worked out for a normalized glyph covers the bound that was found for each
   segment, to within 0.000002 units, and is within the tolerance.
 - **The kink options.** `--allow-kinks` refuses no glyph that's normalized without `--kink`. If no kink
-  is found in such a glyph, its outline is the same with `--kink`. All else on this page holds with
-  either option.
+  is found in such a glyph, its outline is the same with `--kink`. `--allow-kinks` changes no glyph
+  that's normalized without it. All else on this page holds with either option.
+- **The gap.** `--gap` refuses no glyph that's normalized without it. If no near extremum is found in a
+  glyph, or it's refused, its outcome is the same as without `--gap`. So is that of a glyph that's
+  marked as normalized without it, apart from the mark. The gap is kept whenever the search succeeds
+  with it and leaves no kink, unless it hides a loop. All else on this page holds with a gap, so no
+  extremum is left between points. Telling which extrema are near is only tested.
 
 **Checked on every glyph,** with a proof that none is normalized without passing
 - The contours are all there, with their directions, on whole units, and with no extremum between
@@ -138,6 +161,9 @@ The proofs are about runs that finish. That there's no panic or endless search i
 - That smooth joins, corners and cusps are told apart, by examples, and that bends are measured
   correctly. A plain model measures every join that comes out of random smooth glyphs, and the other
   models judge random glyphs whose kinks were mended.
+- That just the near extrema are passed over, by examples at the limit and a plain model on random
+  glyphs, and that a loop within an unsplit piece is noticed. The other models judge random glyphs
+  with a gap too.
 - That splitting a curve keeps its shape. Deviation and crossings are measured from the split curve.
 - That the search finds a solution, and that a good glyph isn't refused.
 - Getting the input's text from its file, reading numbers and commands, which glyph a line or a
