@@ -4,6 +4,9 @@
 - With `--gap` and `--allow-kinks`, which is worse, a stub or a kink? For now it's the kink, since
   `--allow-kinks` has never changed a glyph that's normalized with `--kink` alone. So a glyph that
   only kinks with the gap is normalized without it. One that kinks either way keeps the gap.
+- May a loop that mostly keeps its side leave a spike of no width on the other side of the rest? The
+  rule below says no, but one thin loop does, and no ink changes. Mending it would change a glyph with
+  no near extremum, which the `--gap` ticket forbids. It's `check(65543, 2)` in src/loop_model.tests.
 
 ## Rules that must always hold
 1. Every contour is still there, is closed, and runs the same way round, so ink stays ink and a
