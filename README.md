@@ -108,34 +108,35 @@ With `--kink 2`, DejaVu Serif at 1000 units and slanted by 12 degrees takes abou
 2,061 glyphs, 2 are refused as cubics and 3 as quadratics. A limit of 0.1 takes about half a minute.
 
 ## What's proved, checked and tested
-The proofs are about runs that finish. That there's no panic or endless search is only tested.
+The proofs hold with any options. They're about runs that finish, and about the contours that were
+read. That commands and numbers are read correctly, and that there's no panic or endless search, is
+only tested.
 
 **Proved**
-- **Reading.** Every line is kept once, in order, as it was read, apart from its line end and a
-  byte-order mark.
-- **Writing.** The text that's written has each glyph once, in order, with its own outcome. A refused
-  glyph has at least one reason, and is the text that was kept for it. A normalized one has each of
-  its contours in whole numbers, as commands that describe just that closed contour.
+- **Writing.** Each glyph is written once, in order. A normalized one has each of its contours, closed
+  and in whole numbers. That it keeps its `glyph` line and its comments is only tested.
+- **Unchanged glyphs.** Every line of the input is stored once, in order, as it was read, apart from its
+  line end and a byte-order mark. A refused glyph is written from its stored lines, and has at least
+  one reason. That each line is stored with the right glyph is only tested.
 - **The exit code** of a run that wrote its outlines is 0 if every glyph was normalized, and 1 if not.
 - **The input.** Nothing is written until the system has said that `--out` isn't the file that was
   named as the input, and no other code changes a file.
 - **Rounding.** The nearest grid value is whole, and at most half a unit away. The search keeps each
-  point whole and within `--reach` of that, and keeps each segment's kind.
-- **Direction and extrema.** The area formulas give the exact integral for each kind of segment. The
-  test for extrema misses none: a segment that passes never moves both ways along an axis.
-- **What's checked is what's written.** The outline that's returned is the one that passed the checks
-  below, less its segments of no length. The curves, areas and bounds that the checks read are never
-  out of date, and the index of bounds hides no nearby segment.
-- **The deviation** that's worked out for a normalized glyph covers the bound that was found for each
-  segment, to within 0.000002 units, and is within the tolerance.
-- **The kink options.** `--allow-kinks` refuses no glyph that's normalized without `--kink`. If no kink
-  is found in such a glyph, its outline is the same with `--kink`. `--allow-kinks` changes no glyph
-  that's normalized without it. All else on this page holds with either option.
-- **The gap.** `--gap` refuses no glyph that's normalized without it. If no near extremum is found in a
-  glyph, or it's refused, its outcome is the same as without `--gap`. So is that of a glyph that's
-  marked as normalized without it, apart from the mark. The gap is kept whenever the search succeeds
-  with it and leaves no kink, unless it hides a loop. All else on this page holds with a gap, so no
-  extremum is left between points. Telling which extrema are near is only tested.
+  point whole and within `--reach` of that. It never changes a line, a quadratic or a cubic to another
+  kind.
+- **Direction and extrema.** The areas that give a contour's direction are exact. The test for extrema
+  misses none: a segment that passes never moves both ways along an axis.
+- **What's checked is what's written.** A normalized outline is the one that passed the checks below,
+  less its segments of no length. The checks never see an earlier position of a point.
+- **The deviation** of a normalized glyph is within the tolerance, and is at least the bound that was
+  found for each segment, to within 0.000002 units. That those bounds are right is only tested.
+- **The kink options.** A glyph that's normalized without `--kink` still is with `--kink` and
+  `--allow-kinks`. If no kink is found in it, `--kink` doesn't change its outline. `--allow-kinks` only
+  changes a glyph that would otherwise be refused.
+- **The gap.** A glyph that's normalized without `--gap` still is with it. The option changes no outline
+  if no near extremum is found in the glyph, or it's refused, or it's marked `normalized without --gap`.
+  A glyph only gets that mark if the gap would hide a loop, leave a kink or make the search fail. That
+  the option finds the near extrema and puts no point at them is only tested.
 
 **Checked on every glyph,** with a proof that none is normalized without passing
 - The contours are all there, with their directions, on whole units, and with no extremum between
@@ -145,7 +146,7 @@ The proofs are about runs that finish. That there's no panic or endless search i
 - Every segment's deviation bound is within the tolerance, the search for new crossings and touches
   was given every segment and found none, no contour hopped over a neighbor that was listed for it,
   and no loop that was listed along a segment flipped, flattened or hopped. That these four checks
-  are right is only tested.
+  are right is only tested, and [REVIEWS.md](REVIEWS.md) has two hops that they miss.
 - With `--kink`, the bend that's measured at each smooth join is at most the glyph's largest. It's
   also within the limit, unless kinks are allowed and it's in the glyph's list, with its coordinates.
   Telling which joins are smooth, and measuring them, is only tested.
@@ -166,7 +167,7 @@ The proofs are about runs that finish. That there's no panic or endless search i
   with a gap too.
 - That splitting a curve keeps its shape. Deviation and crossings are measured from the split curve.
 - That the search finds a solution, and that a good glyph isn't refused.
-- Getting the input's text from its file, reading numbers and commands, which glyph a line or a
-  comment is kept with, and that the program reads its own output back as the same contours.
+- Getting the input's text from its file, and that the program reads its own output back as the same
+  contours.
 - That the text reaches the `--out` file whole. For standard output, it's proved to be what's printed.
 - The report's words and numbers, including where and why a glyph was refused.
