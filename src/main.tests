@@ -375,6 +375,29 @@ test "--gap takes thousandths from 0 to 50" with scenarios {
   })
 }
 
+test "a finished glyph is kept, however many of its edges cross at one point" with scenarios {
+  pinwheel = glyph_text(
+    "pinwheel",
+    "move 300 0; line -300 0; line -200 -200; line 200 200; line 0 300; line 0 -300; line 200 -200; line -200 200",
+  )
+  star = glyph_text(
+    "star",
+    "move 400 100; line 200 400; line 100 400; line 400 200; line 100 100; line 400 400",
+  )
+  with_tool(() => {
+    expect run_command("-", input: pinwheel + star) == CommandResult {
+      exit_code: 0,
+      stdout: pinwheel + star,
+      stderr: """
+        pinwheel: strays at most 0.000, 8 segments (was 8)
+        star: strays at most 0.000, 6 segments (was 6)
+        2 glyphs normalized, 0 left unchanged
+
+        """,
+    }
+  })
+}
+
 type Seeds = List<u16> where it.size <= 4
 
 // Names repeat, and comments stand inside contours and between glyphs.
