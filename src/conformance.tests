@@ -105,3 +105,15 @@ test "a degenerate glyph keeps the rules" (first: Doodle, second: Doodle, settin
   set_time_limit(120s)
   check([contour_of(first), contour_of(second)], limits_of(setting))
 }
+
+// Only some pinwheels in a hundred are hard, so each run tries several.
+test "a glyph that's whole and lacks no extremum keeps its outline" (seed: u32, setting: Setting) {
+  set_time_limit(120s)
+  for i in 0..10 {
+    drawn = List.filled_by(1 + i % 2, k => random_glyphs.pinwheel(Int(seed) + i + 10 * k))
+    expect normalize(drawn, limits_of(setting)) == :normalized(drawn, 0, none, false)
+    expect normalize(drawn, Limits { tolerance: 0, reach: 0, kink: 2, gap: 3 })
+        is :normalized(after, 0, _, false)
+      and after == drawn
+  }
+}

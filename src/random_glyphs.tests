@@ -212,3 +212,25 @@ pub fn pebbles(seed: Int) -> List<Contour> {
   inner = corners.reversed().map(corner => corner.mix(Vector { x: 0.0, y: 0.0 }, shrink))
   [pebble(edit rng, corners), pebble(edit rng, inner)]
 }
+
+// Returns a contour on whole units with no extremum between its points. Its long edges all cross at
+// the origin, and its points are so few that other edges often meet there too, or coincide.
+pub fn pinwheel(seed: Int) -> Contour {
+  var rng = random.new(seed)
+  scale = unit * [1, 3, 100, 250_000][rng.below(4)]
+  var corners = List<Point>()
+  for _ in 0..3 + rng.below(3) {
+    (x, y) = (scale * (rng.below(9) - 4), scale * (rng.below(9) - 4))
+    corners.extend([Point { x, y }, Point { x: -x, y: -y }])
+  }
+
+  corners.dedup()
+  if corners.size > 1 and corners.last() == corners[0] { corners.truncate(corners.size - 1) }
+  segments = List.filled_by(corners.size, i => {
+    (start, end) = (corners[i], corners[(i + 1) % corners.size])
+    is_curved = i % 2 == 1 and scale <= 100 * unit and rng.below(3) == 0
+    Segment { start, handles: if is_curved { [Point { x: start.x, y: end.y }] } else { [] } }
+  })
+
+  Contour { segments }
+}
