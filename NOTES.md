@@ -24,6 +24,7 @@
    me a glyph that's normalized without `--kink`.
 10. With `--gap`, a glyph with no near extremum has the same outline and report as without it.
 11. `--gap` never loses me a glyph that's normalized without it.
+12. A glyph that's already on whole units, with a point at every extremum, keeps its outline.
 
 ## Other rules
 - Handles are rounded as well as on-curve points. Halves round up, even below zero.
@@ -33,6 +34,8 @@
 - An old crossing may disappear, or slide by at most two segments along a stretch where the original
   strands ran within 2 units of each other. If it ends up within 2 units of where it was, the strands
   only have to have been that close at its new place.
+- Any number of edges may cross at one point, and each pair's crossing there is an old one. Crossings
+  within 0.01 units of each other are at one point.
 - An old touch or crossing may spread into a shared edge as far as it may slide. So a hairline wedge
   whose sides already met at one end may close up, if that flattens no contour and no loop.
 - A contour or a loop that crosses itself runs the way of its net area. If that's zero, it may come

@@ -11,6 +11,9 @@ const corridor = 2.0
 // A contact may also slide this many pieces along each strand.
 const max_slide = 2
 
+// Crossings that were drawn within this many units of each other are at one point.
+const crowding = 0.01
+
 // An original contact, at one of its meetings.
 data Overlap { id: Size, crossing: Int, at: Vector }
 
@@ -103,6 +106,22 @@ fn Overlaps.accounts_for(self, original: Figure, meeting: Meeting) -> Bool {
   @candidates(original, [meeting]).any(candidate => candidate.is_same_place(original))
 }
 
+// Returns the nearest old crossing that this one may be. Where several were drawn at one point,
+// distance can't tell them apart, so it's the one between the same pieces, or the nearest to those.
+fn Overlaps.source_of(self, original: Figure, contact: Contact, taken: Set<Size>) -> Candidate? {
+  free = @candidates(original, contact.meetings).filter(candidate => {
+    candidate.overlap.crossing == contact.crossing and not taken.has(candidate.overlap.id)
+  })
+
+  nearest = try free.first_where(candidate => candidate.is_same_place(original))
+  crowd = free.filter(candidate => {
+    candidate.overlap.at.distance(nearest.overlap.at) <= crowding
+      and candidate.is_same_place(original)
+  })
+
+  crowd.min_by(candidate => candidate.first_offset.abs() + candidate.second_offset.abs())
+}
+
 // Returns the contacts of a rounded glyph that the original didn't have. Any old contact may become
 // a touch, but a crossing needs an old crossing of its own that runs the same way. If a contact has
 // spread farther than it may slide, the part that's too far is a new touch.
@@ -110,12 +129,7 @@ pub fn Overlaps.new_among(self, original: Figure, found: [Contact]) -> List<Cont
   var taken = Set<Size>(), fresh = List<Contact>()
   for contact in found {
     if contact.crossing != 0 {
-      candidates = @candidates(original, contact.meetings)
-      source = candidates.first_where(candidate => {
-        candidate.overlap.crossing == contact.crossing
-          and not taken.has(candidate.overlap.id)
-          and candidate.is_same_place(original)
-      }) else {
+      source = @source_of(original, contact, taken) else {
         fresh.push(contact)
         continue
       }

@@ -1,3 +1,4 @@
+import random
 import ./drawing { draw }
 import ./grid
 
@@ -119,4 +120,19 @@ fn lands_beside_touch(height: F64) -> Bool {
 test lands_beside_touch {
   1.9 => true
   2.1 => false
+}
+
+// Rounding scatters the crossings at the center, and each is still the one that its edges had.
+test "any number of edges may cross at one point that isn't on the grid" (seed: u32) {
+  var rng = random.new(seed)
+  (x, y, count) = (rng.float(), rng.float(), 3 + rng.below(6))
+  lines = List.filled_by(count, i => {
+    angle = (180.0 * (F64(i) + 0.5 * rng.float()) / F64(count)).to_radians()
+    reach = if i % 2 == 0 { 300.0 } else { -300.0 }
+    (dx, dy) = (reach * angle.cos(), reach * angle.sin())
+    "{x + dx} {y + dy}; line {x - dx} {y - dy}"
+  })
+
+  original = Figure.of(draw("move {lines.join("; line ")}; close"))
+  expect count_new(original, grid.nearest_figure(original)) == 0
 }
