@@ -183,6 +183,44 @@ test "a glyph that would kink is left unchanged, and the report says where" with
   })
 }
 
+// The ramp, with one more point on its first line.
+fn ramp_through(point: Str) -> Text { ramp.replace("line 38 17", "line {point}\n  line 38 17") }
+
+test "a smooth join is still reported when the line before it rounds away" with scenarios {
+  input = ramp_through("37.8 16.91")
+  with_tool(() => {
+    expect run_command("- --kink 2 --reach 0", input: input) == CommandResult {
+      exit_code: 1,
+      stdout: input,
+      stderr: """
+        ramp: left unchanged
+          line 5, near (38, 17): contour 1 would kink by 3.6 degrees
+        0 glyphs normalized, 1 left unchanged
+
+        """,
+    }
+  })
+}
+
+test "a smooth join is still mended when the line before it is dropped" with scenarios {
+  input = ramp_through(each("37.8 16.91", "36.8 16.46"))
+  with_tool(() => {
+    ran = run_command("- --kink 2 -t 0.4 --reach 1", input: input)
+    expect ran.exit_code == 0 and ran.stdout == ramp.replace("45.6 20.4", "45 20")
+    expect ran.stderr.contains("4 segments (was 5), kinks at most 1.0 degrees")
+  })
+}
+
+test "a smooth join that merges with a corner is a corner" with scenarios {
+  input = ramp_through("37.8 16.91").replace("move 0 0", "move 0 10")
+  with_tool(() => {
+    ran = run_command("- --kink 2 --reach 0", input: input)
+    expect ran.exit_code == 0
+    expect ran.stdout == ramp.replace("move 0 0", "move 0 10").replace("45.6 20.4", "46 20")
+    expect ran.stderr.contains("4 segments (was 5), kinks at most 0.0 degrees")
+  })
+}
+
 test "a mended glyph is the same with --allow-kinks, and the summary counts no kinks"
     with scenarios {
   (option, aside) = each(("", ""), (" --allow-kinks", " (0 with kinks)"))
