@@ -76,6 +76,26 @@ test "the report gives the bends of curves that are left whole" (
   check_bends(seed, tenths, reach, 2)
 }
 
+// These glyphs have no corner, so whatever is dropped, each join beside a curve is a smooth one.
+test "dropping a segment hides no kink" (seed: u32, tenths: Tenths, reach: Reach) {
+  set_time_limit(120s)
+  kink = Angle.units(tenths)
+  limits = Limits { tolerance: 1, reach, kink, allows_kinks: true }
+  :normalized(after, _, reported, _) =
+    normalize(random_glyphs.stubby_pebbles(seed)[..1], limits) else return
+  bends = reported else panic("there's a limit")
+  segments = after[0].segments
+  var sharp = 0
+  for i, (_, turn) in turns_of(after[0]) {
+    arriving = segments[(i - 1).floor_mod(segments.size)]
+    if arriving.handles.is_empty() and segments[i].handles.is_empty() { continue }
+    expect turn - 1e-9 <= degrees(bends.largest)
+    if turn > degrees(kink) { sharp += 1 }
+  }
+
+  expect sharp <= bends.kinks.size
+}
+
 // Compares a glyph's outcomes with neither option, with a limit, and with kinks allowed.
 fn check_options(drawn: [Contour], tenths: Tenths, gap: Distance = 0) {
   without = Limits { tolerance: 1, reach: 1, gap }

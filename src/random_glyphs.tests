@@ -234,3 +234,23 @@ pub fn pinwheel(seed: Int) -> Contour {
 
   Contour { segments }
 }
+
+// Returns pebbles whose lines have more points, so near their ends that rounding or the search can
+// drop the stub between. They still have no corner.
+pub fn stubby_pebbles(seed: Int) -> List<Contour> {
+  var rng = random.new(seed)
+  pebbles(seed).map(contour => Contour {
+    segments: contour.all_controls().flat_map(controls => {
+      var segments: List<Segment> = [
+        Segment { start: controls[0], handles: copy controls[1..controls.size - 1] },
+      ]
+      if controls is [start, end] {
+        for share in [between(edit rng, 0.02, 0.4), between(edit rng, 0.6, 0.98)] {
+          segments.push(Segment { start: Vector.of(start).mix(Vector.of(end), share).to_point() })
+        }
+      }
+
+      segments
+    }),
+  })
+}
