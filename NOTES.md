@@ -25,6 +25,7 @@
 10. With `--gap`, a glyph with no near extremum has the same outline and report as without it.
 11. `--gap` never loses me a glyph that's normalized without it.
 12. A glyph that's already on whole units, with a point at every extremum, keeps its outline.
+13. With `--kink`, dropping a segment never hides a kink where I drew no corner.
 
 ## Other rules
 - Handles are rounded as well as on-curve points. Halves round up, even below zero.
@@ -62,7 +63,8 @@
   with no length isn't a side, so the next one counts.
 - A point that's added at an extremum is smooth, except at a cusp. That's where the curve turns
   right round within about a millionth of a unit. The tip of any wider hairpin is smooth.
-- Where a segment is dropped, the joins at its ends become one, which is smooth only if both were.
+- Where segments are dropped, by rounding or by the search, the joins at their ends become one. It's
+  smooth if at least one of them was, and none was a cusp or drawn bending by more than the limit.
 - A smooth join that would bend by more than the limit is a fault. It's reported at the join as
   drawn, with the line of the segment that leaves it or holds the added point. Of joins that became
   one, that's the last.

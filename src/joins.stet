@@ -83,30 +83,49 @@ fn Join.has_curve(self, figure: Figure) -> Bool {
   [@arriving, @leaving].any(piece => not figure.pieces[piece].segment.handles.is_empty())
 }
 
-// Says, for each segment, whether it starts at a join that passes the test.
-fn starts_where(contour: Contour, passes: fn(Join, Figure) -> Bool) -> List<Bool> {
+// How a join was drawn.
+type Kind =
+  | smooth
+  | straight  // It's between two lines, and bends by no more than the limit.
+  | corner    // It bends by more than the limit, or is a cusp.
+
+// Returns the kind of join that each segment starts at.
+fn starts_of(contour: Contour, kind_of: fn(Join, Figure) -> Kind) -> List<Kind> {
   shape = Figure.of([contour])
-  var marks = List.filled(shape.pieces.size, false)
+  var kinds = List.filled(shape.pieces.size, Kind.corner)
   for leaving in 0..shape.pieces.size {
-    if Join.before(shape, leaving) is some(join) and passes(join, shape) {
-      for piece in join.pieces(shape) { marks[piece] = true }
-    }
+    join = Join.before(shape, leaving) else continue
+    kind = kind_of(join, shape)
+    for piece in join.pieces(shape) { kinds[piece] = kind }
   }
 
-  marks
+  kinds
+}
+
+fn drawn_kind(join: Join, shape: Figure, limit: Angle) -> Kind {
+  if join.bend(shape) > limit {
+    :corner
+  } else if join.has_curve(shape) {
+    :smooth
+  } else {
+    :straight
+  }
 }
 
 // The handles of an added point are level, so it doesn't bend at all, unless they lie on it. At a
 // cusp they do, and the outline turns right round, at one added point or two.
 const cusp_bend: Angle = 45
 
-// Says, for each piece of a contour that's split at its extrema, whether its start is smooth. Drawn
-// joins are measured before the split, which can leave a handle too short to show its way.
-fn smooth_starts(drawn: Contour, limit: Angle, gap: Distance) -> List<Bool> {
+fn added_kind(join: Join, shape: Figure) -> Kind {
+  if join.bend(shape) < cusp_bend { :smooth } else { :corner }
+}
+
+// Returns the kind of join at the start of each piece of a contour that's split at its extrema.
+// Drawn joins are measured before the split, which can leave a handle too short to show its way.
+fn split_starts(drawn: Contour, limit: Angle, gap: Distance) -> List<Kind> {
   split = extrema.split(drawn, gap)
-  as_drawn =
-    starts_where(drawn, (join, shape) => join.has_curve(shape) and join.bend(shape) <= limit)
-  as_added = starts_where(split.contour, (join, shape) => join.bend(shape) < cusp_bend)
+  as_drawn = starts_of(drawn, (join, shape) => drawn_kind(join, shape, limit))
+  as_added = starts_of(split.contour, added_kind)
   List.filled_by(split.origins.size, piece => {
     is_added = piece > 0 and split.origins[piece - 1] == split.origins[piece]
     if is_added { as_added[piece] } else { as_drawn[split.origins[piece]] }
@@ -116,19 +135,27 @@ fn smooth_starts(drawn: Contour, limit: Angle, gap: Distance) -> List<Bool> {
 // A glyph's smooth joins, and how far they may bend.
 pub type Joins {
   pub readonly limit: Angle,
-  is_smooth: List<Bool>,  // For the start of each piece.
+  kinds: List<Kind>,  // For the start of each piece.
 }
 
 pub fn Joins.of(drawn: [Contour], limit: Angle, gap: Distance = 0) -> Joins {
   claim result.limit == limit
 
-  Joins { limit, is_smooth: drawn.flat_map(contour => smooth_starts(contour, limit, gap)) }
+  Joins { limit, kinds: drawn.flat_map(contour => split_starts(contour, limit, gap)) }
 }
 
-// Returns the bend of the join that a piece leaves, if that's a smooth one.
+// The same joins, less those that are left when a smooth one merges with a straight one.
+pub fn Joins.without_straight_merges(self) -> Joins {
+  Joins { limit: @limit, kinds: @kinds.map(kind => if kind == :smooth { kind } else { :corner }) }
+}
+
+// Returns the bend of the join that a piece leaves, if that's a smooth one. Where pieces have been
+// dropped, several joins have become one.
 pub fn Joins.bend_before(self, rounded: Figure, piece: Size) -> Angle? {
   join = try Join.before(rounded, piece)
-  if not join.pieces(rounded).all(each => @is_smooth[each]) { return none }
+  merged = join.pieces(rounded)
+  if merged.any(each => @kinds[each] == :corner) { return none }
+  if not merged.any(each => @kinds[each] == :smooth) { return none }
   join.bend(rounded)
 }
 

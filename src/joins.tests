@@ -45,12 +45,27 @@ test "a segment that's drawn with no length is passed over" {
   expect bends("move 3 3; quad 3 3 3 3; close") == ""
 }
 
-test "the ends of a dropped segment are one join, which is smooth only if both were" {
+test "the ends of a dropped segment are one join, which isn't smooth if either was a corner" {
   expect bends("move 0 0; line 99.7 0; quad 100 0 100 0.3; line 100 50; close") == "- 90.0 -"
   expect bends("move 0 9; line 99.7 0; quad 100 0 100 0.3; line 100 50; close") == "- - -"
   expect bends("move 0 0; line 99.7 0; quad 100 0 100 0.3; line 90 50; close") == "- - -"
   expect bends("move 100 0.3; line 100 50; line 0 9; line 99.7 0; quad 100 0 100 0.3; close")
     == "- - -"
+}
+
+test "a join that's left is smooth if one that became it was, and the rest were straight" {
+  rest = "line 38 17; quad 45.6 20.4 49 42; line 0 42; close"
+  expect bends("move 0 0; line 37.8 16.91; {rest}") == "- 3.6 - -"
+  expect bends("move 0 0; line 37.62 16.83; line 37.81 16.915; {rest}") == "- 3.6 - -"
+  expect bends("move 37.8 16.91; {rest.replace("close", "line 0 0; close")}") == "3.6 - - -"
+  expect bends("move 49 42; quad 45.6 20.4 38 17; line 37.8 16.91; line 0 0; close") == "- 3.6 -"
+
+  // The lines bend by just over 2.7 degrees.
+  expect bends("move 0 2; line 37.8 16.91; {rest}", 2.7) == "- - - -"
+  expect bends("move 0 2; line 37.8 16.91; {rest}", 2.8) == "- 1.0 - -"
+
+  // Neither join has a curve.
+  expect bends("move 0 0; line 3.9 1.56; line 4 1.6; line 10 4; line 0 20; close") == "- - - -"
 }
 
 test "an added point is smooth, even at the tip of a hairpin" {

@@ -203,11 +203,20 @@ test "a smooth join is still reported when the line before it rounds away" with 
 }
 
 test "a smooth join is still mended when the line before it is dropped" with scenarios {
-  input = ramp_through(each("37.8 16.91", "36.8 16.46"))
+  input = ramp_through("37.8 16.91")
   with_tool(() => {
     ran = run_command("- --kink 2 -t 0.4 --reach 1", input: input)
     expect ran.exit_code == 0 and ran.stdout == ramp.replace("45.6 20.4", "45 20")
     expect ran.stderr.contains("4 segments (was 5), kinks at most 1.0 degrees")
+  })
+}
+
+test "the search can't mend a kink just by dropping a short line" with scenarios {
+  with_tool(() => {
+    ran = run_command("- --kink 2", input: ramp_through("36.8 16.46"))
+    expect ran.exit_code == 0
+    expect ran.stdout == ramp.replace("38 17", "37 16").replace("45.6 20.4", "46 20")
+    expect ran.stderr.contains("4 segments (was 5), kinks at most 0.6 degrees")
   })
 }
 

@@ -173,8 +173,7 @@ fn mend_all(edit rounded: Figure, terms: Terms, scope: Scope) {
   }
 }
 
-// Mends as many kinks as it can.
-pub fn repair(edit rounded: Figure, terms: Terms) {
+fn mend_safely(edit rounded: Figure, terms: Terms) {
   proved require is_rounding(rounded, terms.rules.original, terms.reach)
   claim is_rounding(rounded, terms.rules.original, terms.reach)
 
@@ -191,5 +190,23 @@ pub fn repair(edit rounded: Figure, terms: Terms) {
       rounded = attempt
       return
     }
+  }
+}
+
+// Mends as many kinks as it can.
+pub fn repair(edit rounded: Figure, terms: Terms) {
+  proved require is_rounding(rounded, terms.rules.original, terms.reach)
+  claim is_rounding(rounded, terms.rules.original, terms.reach)
+  claim if terms.rules.faults(old rounded).is_empty() { terms.rules.faults(rounded).is_empty() }
+
+  // Counting the joins beside dropped lines steers the search elsewhere, even if it ends up with no
+  // kink at one. So that such glyphs keep the outlines that they've had, it first tries without.
+  fewer = terms.joins.without_straight_merges()
+  var attempt = rounded
+  mend_safely(edit attempt, Terms { ..terms, joins: fewer })
+  if terms.joins.kinks(attempt) == fewer.kinks(attempt) {
+    rounded = attempt
+  } else {
+    mend_safely(edit rounded, terms)
   }
 }

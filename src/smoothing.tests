@@ -17,6 +17,12 @@ test "a handle moves to mend a kink" {
     == draw("move 0 0; line 38 17; quad 45 20 49 42; line 0 42; close")
 }
 
+test "a repair that hides no kink isn't changed by the joins that it passed on the way" {
+  drawing = "move 9.035391 12.309640; line -3.070279 8.658232; line -3.873462 8.415969; quad -13.555102 5.495716 -12.187738 -0.714939; line -10.364584 -8.995812; quad -8.997220 -15.206467 -0.682944 -6.075559; line 9.163393 4.737890; line 10.402756 6.098985; quad 18.717032 15.229892 9.035391 12.309640; close"
+  mended = "move 8 12; line -3 9; quad -13 6 -13 2; quad -13 1 -12 -2; line -10 -8; quad -9 -11 -8 -11; quad -5 -11 1 -4; line 9 5; line 10 6; quad 14 10 14 12; quad 14 13 13 13; quad 12 13 8 12; close"
+  expect smoothed(drawing, 2) == draw(mended)
+}
+
 test "a level handle only tilts if nothing else works" {
   drawing = "move 0 0; line 27.9 18.2; quad 39.1 25.5 76 25.5; line 76 0; close"
   expect smoothed(drawing, 1) == draw("move 0 0; line 28 18; quad 39 25 76 25; line 76 0; close")
