@@ -445,6 +445,25 @@ test "a finished glyph is kept, however many of its edges cross at one point" wi
   })
 }
 
+const lower_sliver = "move 0 0; line 200 0; line 400 0.6; close"
+
+test "slivers that would land on each other are left unchanged" with scenarios {
+  upper = each("line 200 0.4; line 400 1.4", "line 400 1.4; line 200 0.4")
+  input = glyph_text("slivers", "{lower_sliver}; move 0 0; {upper}")
+  with_tool(() => {
+    expect run_command("- --reach 0", input: input) == CommandResult {
+      exit_code: 1,
+      stdout: input,
+      stderr: """
+        slivers: left unchanged
+          line 3, near (100, 0): contour 1 would overlap contour 2 (line 7)
+        0 glyphs normalized, 1 left unchanged
+
+        """,
+    }
+  })
+}
+
 type Seeds = List<u16> where it.size <= 4
 
 // Names repeat, and comments stand inside contours and between glyphs.
