@@ -254,3 +254,28 @@ pub fn stubby_pebbles(seed: Int) -> List<Contour> {
     }),
   })
 }
+
+fn polygon(edit rng: random.Rng, corners: [Vector]) -> Contour {
+  start = rng.below(corners.size)
+  ordered = corners[start..] + corners[..start]
+  Contour { segments: ordered.map(corner => Segment { start: corner.to_point() }) }
+}
+
+// Returns two or three thin triangles that fan out side by side from one point, and run either way.
+pub fn slivers(seed: Int) -> List<Contour> {
+  var rng = random.new(seed)
+  hub = Vector { x: rng.float(), y: rng.float() }
+  run = [5.0, 20.0, 200.0][rng.below(3)]
+  var rise = between(edit rng, -1.0, 1.0) * if rng.below(2) == 0 { run } else { 0.3 }
+  var contours = List.filled_by(2 + rng.below(2), _ => {
+    rise += between(edit rng, 0.01, 0.1)
+    near = Vector { x: hub.x + run, y: hub.y + rise }
+    rise += between(edit rng, 0.01, 0.3)
+    far = Vector { x: hub.x + 2.0 * run, y: hub.y + 2.0 * rise }
+    corners: List<Vector> = if rng.below(2) == 0 { [hub, near, far] } else { [hub, far, near] }
+    polygon(edit rng, corners)
+  })
+
+  rng.shuffle(edit contours)
+  contours
+}
