@@ -29,13 +29,6 @@ pub fn Chord.crossing(self, other: Chord) -> Int {
   }
 }
 
-// Returns 1 if the chord passes upward on the point's right, -1 if downward, and otherwise 0.
-pub fn Chord.winding(self, point: Point) -> Int {
-  if @start.y <= point.y < @end.y and @turn_to(point) > 0 { return 1 }
-  if @end.y <= point.y < @start.y and @turn_to(point) < 0 { return -1 }
-  0
-}
-
 pub fn Chord.distance_to(self, point: Point) -> F64 {
   Vector.of(point).distance_to_line(Vector.of(@start), Vector.of(@end))
 }

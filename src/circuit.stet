@@ -1,6 +1,5 @@
 // A closed path along one contour of a figure: all of it, or a loop that's cut from it.
-import ./chord { Chord }
-import ./curve { Bounds, Curve }
+import ./curve { Bounds, Curve, Vector }
 import ./figure { Figure, Span }
 import ./outline { Controls }
 
@@ -33,16 +32,6 @@ pub fn Circuit.curve(self, figure: Figure, segment: Size) -> Curve {
   figure.pieces[@piece(segment)].curve
 }
 
-pub fn Circuit.chord(self, figure: Figure, segment: Size) -> Chord {
-  if segment >= @piece_count {
-    controls = @seam[segment - @piece_count]
-    return Chord { start: controls[0], end: controls[controls.size - 1] }
-  }
-
-  piece = figure.pieces[@piece(segment)]
-  Chord { start: piece.segment.start, end: piece.end }
-}
-
 // Returns the curves whose bounds are within `distance` of these.
 pub fn Circuit.curves_near(self, figure: Figure, bounds: Bounds, distance: F64) -> List<Curve> {
   var curves = @seam.map(controls => Curve.of(controls))
@@ -52,4 +41,18 @@ pub fn Circuit.curves_near(self, figure: Figure, bounds: Bounds, distance: F64) 
   }
 
   curves
+}
+
+// Whether the point is more than `margin` from the path. This is quicker than `winding`.
+pub fn Circuit.is_clear_of(self, figure: Figure, point: Vector, margin: F64) -> Bool {
+  near = @curves_near(figure, point.bounds(), margin)
+  near.all(curve => curve.winding(point, margin) is not none)
+}
+
+// Counts the counterclockwise turns that the path makes round a point, unless it's within `margin`.
+pub fn Circuit.winding(self, figure: Figure, point: Vector, margin: F64) -> Int? {
+  ray = Bounds { low: point, high: Vector { ..point, x: F64.infinity() } }
+  var turns = 0
+  for curve in @curves_near(figure, ray, margin) { turns += try curve.winding(point, margin) }
+  turns
 }

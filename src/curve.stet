@@ -101,6 +101,27 @@ pub fn Curve.is_straight(self, within: F64) -> Bool {
   @b.distance_to_line(@a, @d) <= within and @c.distance_to_line(@a, @d) <= within
 }
 
+// Counts the times that the curve passes upward on the point's right, less the times downward.
+// Returns none if it comes within `margin` of the point, give or take a few thousandths of that.
+pub fn Curve.winding(self, point: Vector, margin: F64) -> Int? {
+  // Floats are densest round the origin, so the halving there never runs out of precision.
+  Curve { a: @a.minus(point), b: @b.minus(point), c: @c.minus(point), d: @d.minus(point) }
+    .winding_round_origin(margin)
+}
+
+fn Curve.winding_round_origin(self, margin: F64) -> Int? {
+  bulge = max(@b.distance_to_line(@a, @d), @c.distance_to_line(@a, @d))
+  if Vector { x: 0.0, y: 0.0 }.distance_to_line(@a, @d) > margin + bulge {
+    turn = @a.x * @d.y - @a.y * @d.x
+    if @a.y <= 0.0 < @d.y and turn > 0.0 { return 1 }
+    return if @d.y <= 0.0 < @a.y and turn < 0.0 { -1 } else { 0 }
+  }
+
+  if bulge <= margin / 1000.0 { return none }
+  (first, second) = (@part(0.0, 0.5), Curve { ..@part(0.5, 1.0), d: @d })
+  (try first.winding_round_origin(margin)) + (try second.winding_round_origin(margin))
+}
+
 // A point on a curve, and its distance from some other point.
 pub data Foot { t: F64, distance: F64 }
 

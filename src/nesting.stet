@@ -1,10 +1,9 @@
 // Catches a tiny contour that hops right over another. No crossing is left to show for that, but a
 // hole may have become ink.
 import ./circuit { Circuit }
-import ./curve { Curve, Vector }
+import ./curve { Vector }
 import ./figure { Figure }
-import ./outline { Point }
-import ./polyline { Stretch, contact_distance }
+import ./polyline { contact_distance }
 
 // A contour, and another that's near enough for it to hop over.
 pub data Neighbors { contour: Size, wall: Size, wall_piece: Size }
@@ -26,57 +25,29 @@ pub fn neighbors(original: Figure, distance: F64) -> List<Neighbors> {
   found
 }
 
-fn stretch_winding(stretch: Stretch, point: Point) -> Int? {
-  if stretch.chord.distance_to(point) > contact_distance + stretch.sag() {
-    return stretch.chord.winding(point)
-  }
-
-  if stretch.is_one_edge() { return none }
-  halves = stretch.halves()
-  (try stretch_winding(halves[0], point)) + (try stretch_winding(halves[1], point))
-}
-
 // A closed path and its wall, either before or after rounding.
 pub data Scene { figure: read Figure, path: Circuit, wall: Circuit }
 
-fn Scene.middle_of(self, segment: Size) -> Point {
-  @path.curve(@figure, segment).at(0.5).to_point()
-}
+fn Scene.middle_of(self, segment: Size) -> Vector { @path.curve(@figure, segment).at(0.5) }
 
 // If this is false, some of the path is more than `distance` from the wall.
 pub fn Scene.is_by_wall(self, distance: F64) -> Bool {
   for segment in 0..@path.segment_count() {
-    middle = Vector.of(@middle_of(segment)).bounds()
+    middle = @middle_of(segment).bounds()
     if @wall.curves_near(@figure, middle, distance).is_empty() { return false }
   }
 
   true
 }
 
-fn Scene.wall_near(self, point: Point) -> List<Curve> {
-  @wall.curves_near(@figure, Vector.of(point).bounds(), 2.0 * contact_distance)
-}
-
-// Whether a segment's middle is off the wall. Unlike `side`, it doesn't go all round the wall.
+// Whether a segment's middle is off the wall.
 fn Scene.is_clear(self, segment: Size) -> Bool {
-  point = @middle_of(segment)
-  @wall_near(point).all(curve => stretch_winding(Stretch.whole(curve), point) is not none)
+  @wall.is_clear_of(@figure, @middle_of(segment), contact_distance)
 }
 
 // Counts the turns that the wall makes round a segment's middle.
-fn Scene.side(self, segment: Size) -> Int {
-  point = @middle_of(segment)
-  var turns = 0
-  for i in 0..@wall.segment_count() { turns += @wall.chord(@figure, i).winding(point) }
-
-  // Only a curve that's near the point can pass it on the other side from its chord.
-  for curve in @wall_near(point) {
-    stretch = Stretch.whole(curve)
-    turns -= stretch.chord.winding(point)
-    turns += stretch_winding(stretch, point) else panic("the segment is clear of the wall")
-  }
-
-  turns
+fn Scene.side(self, segment: Size) -> Int? {
+  @wall.winding(@figure, @middle_of(segment), contact_distance)
 }
 
 // True if each segment that's clear of the wall both before and after has changed sides. Where the
