@@ -26,6 +26,7 @@
 11. `--gap` never loses me a glyph that's normalized without it.
 12. A glyph that's already on whole units, with a point at every extremum, keeps its outline.
 13. With `--kink`, dropping a segment never hides a kink where I drew no corner.
+14. Contours that lay side by side, apart or touching, never come out overlapping, however thin.
 
 ## Other rules
 - Handles are rounded as well as on-curve points. Halves round up, even below zero.
@@ -53,6 +54,8 @@
 - No contour may double back along itself where it didn't, or hop to the other side of a neighbor,
   even one that it shares edges with. A contour that is or becomes a single point may land on a
   neighbor.
+- Contours lie *side by side* if neither reaches into the other by more than a touch, even with a
+  spike. That includes a stroke with no area, unless it crosses another such stroke.
 - A segment that's under 0.001 units long is part of its corner, and isn't an old touch.
 - A level or upright line or handle only tilts if the search found nothing else.
 - Without `--kink`, a smooth join may get a kink, and the report doesn't say so.
@@ -83,7 +86,8 @@
   line of its report, ahead of any kinks, and it counts as normalized.
 - That also goes for a glyph with a loop that lies within one unsplit piece, which couldn't be kept.
 - With `--gap`, the two segments that an old crossing may slide by are counted without near extrema.
-- The reasons given for an unchanged glyph are the faults that the search couldn't mend.
+- The reasons given for an unchanged glyph are the faults that the search couldn't mend. Overlaps
+  are only looked for once it has no other fault but kinks.
 - Comments and blank lines are kept. In a normalized glyph, those inside a contour move ahead of it.
 - Only the file that's named as the input is protected from being overwritten.
 - Input lines end with LF or CR LF. A line that goes on after a CR is a syntax error.

@@ -32,14 +32,25 @@ pub fn Circuit.curve(self, figure: Figure, segment: Size) -> Curve {
   figure.pieces[@piece(segment)].curve
 }
 
+// A path of up to this many pieces is quicker to go round than the figure is to search.
+const short_path = 32
+
+// Returns the whole pieces whose bounds are within `distance` of these.
+pub fn Circuit.pieces_near(self, figure: Figure, bounds: Bounds, distance: F64) -> List<Size> {
+  if @piece_count > short_path {
+    return figure.pieces_near(bounds, distance).filter(piece => @has(piece))
+  }
+
+  var near = @pieces()
+  near.retain(piece => figure.pieces[piece].bounds.is_near(bounds, distance))
+  near
+}
+
 // Returns the curves whose bounds are within `distance` of these.
 pub fn Circuit.curves_near(self, figure: Figure, bounds: Bounds, distance: F64) -> List<Curve> {
   var curves = @seam.map(controls => Curve.of(controls))
   curves.retain(curve => curve.bounds().is_near(bounds, distance))
-  for piece in figure.pieces_near(bounds, distance) {
-    if @has(piece) { curves.push(figure.pieces[piece].curve) }
-  }
-
+  for piece in @pieces_near(figure, bounds, distance) { curves.push(figure.pieces[piece].curve) }
   curves
 }
 

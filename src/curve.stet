@@ -77,6 +77,15 @@ fn Curve.blossom(self, r: F64, s: F64, t: F64) -> Vector {
 
 pub fn Curve.at(self, t: F64) -> Vector { @blossom(t, t, t) }
 
+// Returns the point that's `offset` to the left of the curve. A cusp has no left, and returns
+// itself.
+pub fn Curve.beside(self, t: F64, offset: F64) -> Vector {
+  (point, behind, ahead) = (@at(t), @blossom(t, t, 0.0), @blossom(t, t, 1.0))
+  if behind == ahead { return point }
+  scale = offset / behind.distance(ahead)
+  Vector { x: point.x - scale * (ahead.y - behind.y), y: point.y + scale * (ahead.x - behind.x) }
+}
+
 // The part runs backward if `to` is less than `from`.
 pub fn Curve.part(self, from: F64, to: F64) -> Curve {
   Curve { a: @at(from), b: @blossom(from, from, to), c: @blossom(from, to, to), d: @at(to) }
@@ -105,8 +114,12 @@ pub fn Curve.is_straight(self, within: F64) -> Bool {
 // Returns none if it comes within `margin` of the point, give or take a few thousandths of that.
 pub fn Curve.winding(self, point: Vector, margin: F64) -> Int? {
   // Floats are densest round the origin, so the halving there never runs out of precision.
-  Curve { a: @a.minus(point), b: @b.minus(point), c: @c.minus(point), d: @d.minus(point) }
-    .winding_round_origin(margin)
+  Curve {
+    a: @a.minus(point),
+    b: @b.minus(point),
+    c: @c.minus(point),
+    d: @d.minus(point),
+  }.winding_round_origin(margin)
 }
 
 fn Curve.winding_round_origin(self, margin: F64) -> Int? {

@@ -185,6 +185,13 @@ pub fn Figure.direction(self, contour: Size) -> Direction {
   direction.of_path(area, () => pieces.map(piece => piece.controls()))
 }
 
+pub fn Figure.bounds_of(self, contour: Size) -> Bounds {
+  span = @spans[contour]
+  var bounds = @pieces[span.first].bounds
+  for piece in @pieces[span.first..span.first + span.size] { bounds = bounds.union(piece.bounds) }
+  bounds
+}
+
 pub fn Figure.point_ids(self, piece: Size) -> List<PointId> {
   List.filled_by(1 + @pieces[piece].segment.handles.size, slot => PointId { piece, slot })
 }

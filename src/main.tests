@@ -448,7 +448,7 @@ test "a finished glyph is kept, however many of its edges cross at one point" wi
 const lower_sliver = "move 0 0; line 200 0; line 400 0.6; close"
 
 test "slivers that would land on each other are left unchanged" with scenarios {
-  upper = each("line 200 0.4; line 400 1.4", "line 400 1.4; line 200 0.4")
+  (upper, line) = each(("line 200 0.4; line 400 1.4", 7), ("line 400 1.4; line 200 0.4", 9))
   input = glyph_text("slivers", "{lower_sliver}; move 0 0; {upper}")
   with_tool(() => {
     expect run_command("- --reach 0", input: input) == CommandResult {
@@ -456,11 +456,23 @@ test "slivers that would land on each other are left unchanged" with scenarios {
       stdout: input,
       stderr: """
         slivers: left unchanged
-          line 3, near (100, 0): contour 1 would overlap contour 2 (line 7)
+          line 3, near (100, 0): contour 1 would overlap contour 2 (line {line})
         0 glyphs normalized, 1 left unchanged
 
         """,
     }
+  })
+}
+
+test "nearby points keep slivers side by side" with scenarios {
+  input = glyph_text("slivers", "{lower_sliver}; move 0 0; line 200 0.4; line 400 1.4")
+  with_tool(() => {
+    ran = run_command("-", input: input)
+    expect ran.exit_code == 0
+    expect ran.stdout == glyph_text(
+      "slivers",
+      "move 0 -1; line 200 -1; line 400 1; close; move 0 0; line 200 0; line 400 1",
+    )
   })
 }
 

@@ -40,6 +40,7 @@ fn obstacle_line(glyph: Glyph, obstacle: Obstacle) -> Text {
     :too_far(distance) => "would exceed the tolerance, straying up to {distance}"
     :crosses => "would cross {other_text(glyph, obstacle)}"
     :jumps => "would jump to the other side of {other_text(glyph, obstacle)}"
+    :overlaps => "would overlap {other_text(glyph, obstacle)}"
     :touches => "would touch {other_text(glyph, obstacle)}"
     :kinks(bend) => "would kink by {bend} degrees"
   }

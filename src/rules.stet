@@ -1,4 +1,5 @@
 // Compares a rounded glyph with its original, and lists each place where it breaks a rule.
+import ./abutting { Pair }
 import ./contacts { Contact }
 import ./curve { Curve, Vector }
 import ./deviation { Bound, Goal }
@@ -10,6 +11,7 @@ import ./loops { Loop, Totals }
 import ./nesting { Neighbors }
 import ./outline { Contour }
 import ./overlaps { Overlaps }
+import ./parts { Layout, Survey }
 import ./pinches { Pinch }
 
 // Tolerances and reported deviations are in font units, to the thousandth.
@@ -22,9 +24,14 @@ pub type Reason =
   | crosses
   | touches
   | jumps
+  | overlaps
   | loop_loses_direction
   | loop_jumps
   | kinks(Angle)
+
+// How closely a figure is checked. Its regions are only looked at once its outlines have no fault,
+// so they never steer the search for those.
+pub type Depth = outlines | regions
 
 pub data Fault {
   reason: Reason,
@@ -33,6 +40,7 @@ pub data Fault {
   other: Size? = none,   // The piece that it runs into.
   pieces: List<Size>,    // All the pieces that take part.
   pinch: Pinch? = none,  // Where its loop is joined, if it's a loop's fault.
+  depth: Depth = :outlines,
 }
 
 pub type Rules {
@@ -41,6 +49,8 @@ pub type Rules {
   loops: List<List<Loop>>,  // For each contour.
   overlaps: Overlaps,
   neighbors: List<Neighbors>,
+  layout: Layout,
+  pairs: List<Pair>,  // The contours that meet.
   pub readonly tolerance: Distance,
   pub readonly gap: Distance,  // Unless it's 0, an original piece may hold a near extremum.
 }
@@ -61,12 +71,16 @@ pub fn Rules.new(
   hop = 2.0 * in_units(tolerance)
   own_loops = loops.by_contour(original, pinches.among(found, original, drawn), directions, hop)
   neighbors = nesting.neighbors(original, hop)
+  pairs = abutting.pairs(original, found, directions)
+  layout = Layout.of(original, found)
   Rules {
     original,
     directions,
     loops: own_loops,
     overlaps: Overlaps.of(found),
     neighbors,
+    layout,
+    pairs,
     tolerance,
     gap,
   }
@@ -163,6 +177,24 @@ fn Rules.jump_fault(self, rounded: Figure, pair: Neighbors) -> Fault? {
   }
 }
 
+fn Rules.drawn(self) -> Survey { Survey { figure: @original, layout: @layout } }
+
+fn Rules.overlap_fault(self, rounded: Figure, layout: Layout, pair: Pair) -> Fault? {
+  claim (result is none) == (pair.new_overlap(@drawn(), Survey { figure: rounded, layout }) is none)
+
+  spot = try pair.new_overlap(@drawn(), Survey { figure: rounded, layout })
+  own = rounded.pieces[spot.piece].contour
+  others = rounded.spans[pair.partner_of(own)].indexes()
+  Fault {
+    reason: :overlaps,
+    piece: spot.piece,
+    at: spot.at,
+    other: others.min_by(piece => rounded.pieces[piece].curve.nearest(spot.at).distance),
+    pieces: rounded.spans[own].indexes() + others,
+    depth: :regions,
+  }
+}
+
 fn Rules.loop_fault(self, rounded: Figure, totals: Totals, own_loop: Loop) -> Fault? {
   claim (result is none)
     == (own_loop.keeps_direction(rounded, totals) and not own_loop.has_jumped(@original, rounded))
@@ -220,8 +252,32 @@ fn contours_of(figure: Figure, pieces: [Size]) -> List<Size> {
   contours
 }
 
-// Lists the faults that involve these pieces, which are in rising order.
-pub fn Rules.faults_in(self, rounded: Figure, pieces: [Size]) -> List<Fault> {
+// The regions of this contour have no fault. `found` is the contacts of the rounded figure.
+pub spec fn Rules.keeps_regions_of(self, rounded: Figure, found: [Contact], contour: Size) -> Bool {
+  every pair in @pairs {
+    if pair.first == contour {
+      @overlap_fault(rounded, Layout.of(rounded, found), pair) is none
+    }
+  }
+}
+
+fn Rules.region_faults(self, rounded: Figure, found: [Contact], contours: [Size]) -> List<Fault> {
+  claim if result.is_empty() {
+    every contour in contours { @keeps_regions_of(rounded, found, contour) }
+  }
+
+  layout = Layout.of(rounded, found)
+  @pairs.filter_map(pair => {
+    if contours.has(pair.first) or contours.has(pair.second) {
+      @overlap_fault(rounded, layout, pair)
+    } else {
+      none
+    }
+  })
+}
+
+// Lists the faults that involve these pieces, which are in rising order. They all have one depth.
+pub fn Rules.faults_in(self, rounded: Figure, pieces: [Size], depth: Depth) -> List<Fault> {
   spec passes = result.is_empty()
   claim if passes {
     every piece in pieces { extremum_fault(rounded, piece) is none }
@@ -253,6 +309,12 @@ pub fn Rules.faults_in(self, rounded: Figure, pieces: [Size]) -> List<Fault> {
     every piece in pieces { @keeps_loops_along(rounded, piece) }
   }
 
+  claim if passes and depth == :regions {
+    every piece in pieces {
+      @keeps_regions_of(rounded, contacts.find(rounded, pieces), rounded.pieces[piece].contour)
+    }
+  }
+
   contours = contours_of(rounded, pieces)
   flips = contours.filter_map(contour => @direction_fault(rounded, contour))
   spoiled = contours.flat_map(contour => @loop_faults(rounded, contour, pieces))
@@ -266,7 +328,8 @@ pub fn Rules.faults_in(self, rounded: Figure, pieces: [Size]) -> List<Fault> {
 
   turns = pieces.filter_map(piece => extremum_fault(rounded, piece))
   strays = pieces.filter_map(piece => @tolerance_fault(rounded, piece))
-  fresh = @overlaps.new_among(@original, contacts.find(rounded, pieces))
+  found = contacts.find(rounded, pieces)
+  fresh = @overlaps.new_among(@original, found)
   jumps = @neighbors.filter_map(pair => {
     if contours.has(pair.contour) or contours.has(pair.wall) {
       @jump_fault(rounded, pair)
@@ -275,7 +338,12 @@ pub fn Rules.faults_in(self, rounded: Figure, pieces: [Size]) -> List<Fault> {
     }
   })
 
-  flips + spoiled + turns + strays + fresh.map(contact => contact_fault(contact)) + jumps
+  faults = flips + spoiled + turns + strays + fresh.map(contact => contact_fault(contact)) + jumps
+  if depth == :regions and faults.is_empty() {
+    @region_faults(rounded, found, contours)
+  } else {
+    faults
+  }
 }
 
 pub fn Rules.faults(self, rounded: Figure) -> List<Fault> {
@@ -307,13 +375,19 @@ pub fn Rules.faults(self, rounded: Figure) -> List<Fault> {
     every piece in 0..rounded.pieces.size { @keeps_loops_along(rounded, piece) }
   }
 
+  claim if passes {
+    every contour in 0..rounded.spans.size {
+      @keeps_regions_of(rounded, contacts.find(rounded, rounded.indexes()), contour)
+    }
+  }
+
   pieces = rounded.indexes()
   prove every piece in 0..rounded.pieces.size { pieces[piece] == piece }
   prove every contour, span in rounded.spans {
     pieces[span.first] == span.first and rounded.pieces[span.first].contour == contour
   }
 
-  @faults_in(rounded, pieces)
+  @faults_in(rounded, pieces, :regions)
 }
 
 // Bounds how far a glyph strays, whether or not that's within the tolerance.

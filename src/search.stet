@@ -9,13 +9,24 @@ import ./grid { is_in_reach, is_rounding }
 import ./moves { Freedom, Neighborhood, Shift }
 import ./outline { Coordinate, Point, unit }
 import ./pinches { Pinch }
-import ./rules { Fault, Rules }
+import ./rules { Depth, Fault, Rules }
 
 // The most arrangements to try for one fault, at each Freedom.
 const trials_per_fault = 400
 
+// Parting thin regions can take several moves, none of which shows any progress. So such a fault
+// gets more trials, until they've checked this many pieces in all.
+const pieces_per_region = 24_000
+
+fn trials_for(fault: Fault, piece_count: Size) -> Int {
+  match fault.depth {
+    :outlines => trials_per_fault
+    :regions => max(trials_per_fault, pieces_per_region / piece_count)
+  }
+}
+
 // How bad some faults are. `excess` is how far they're over the tolerance, which only guides.
-data Score { strays: Int = 0, others: Int = 0, excess: Int = 0 }
+data Score { strays: Int = 0, others: Int = 0, regions: Int = 0, excess: Int = 0 }
 
 fn score_of(faults: [Fault], rules: Rules) -> Score {
   var score = Score {}
@@ -23,6 +34,8 @@ fn score_of(faults: [Fault], rules: Rules) -> Score {
     if fault.reason is :too_far(distance) {
       score.strays += 1
       score.excess += (distance - rules.tolerance).units
+    } else if fault.depth == :regions {
+      score.regions += fault.pieces.size
     } else {
       // Counting pieces rewards pulling a long contact apart a bit at a time.
       score.others += fault.pieces.size
@@ -32,15 +45,15 @@ fn score_of(faults: [Fault], rules: Rules) -> Score {
   score
 }
 
-// One kind of fault is never traded for the other, so what's left shows the designer the cause.
+// One kind of fault is never traded for another, so what's left shows the designer the cause.
 fn Score.improves_on(self, other: Score) -> Bool {
   @strays <= other.strays
     and @others <= other.others
-    and @strays + @others < other.strays + other.others
+    and (@strays + @others, @regions) < (other.strays + other.others, other.regions)
 }
 
 // A fault weighs as much as a fifth of a unit of excess.
-fn Score.weight(self) -> Int { 200 * (@strays + @others) + @excess }
+fn Score.weight(self) -> Int { 200 * (@strays + @others + @regions) + @excess }
 
 // Positions for a Neighborhood's points.
 pub type Arrangement = List<Point>
@@ -148,8 +161,11 @@ fn improve(
 
   ties = held.filter_map(pinch => pinch.points(rules.original))
   neighborhood = moves.around(rules.original, focus_of(fault, rules.original), freedom, ties)
-  pieces = neighborhood.affected_pieces(rounded)
-  faults = rules.faults_in(rounded, pieces)
+  var pieces = neighborhood.affected_pieces(rounded)
+
+  // A region is bounded by all of its fault's pieces, and not just by those that move.
+  if fault.depth == :regions { pieces = Set.of(pieces + fault.pieces).keys().sorted() }
+  faults = rules.faults_in(rounded, pieces, fault.depth)
 
   // An earlier repair may have mended this one too.
   if not faults.any(each => each.pieces.any(piece => fault.pieces.has(piece))) { return }
@@ -161,10 +177,10 @@ fn improve(
   if dead_ends.has(dead_end) { return }
 
   prove are_in_reach(start, ideal, reach)
+  trials = trials_for(fault, pieces.size)
   var seen = Set.of([start])
   var frontier: List<Trial> = [Trial { points: start, weight: to_beat.weight() }]
-  while seen.size <= trials_per_fault
-      and frontier.find_min_by(trial => trial.weight) is some(best) {
+  while seen.size <= trials and frontier.find_min_by(trial => trial.weight) is some(best) {
     invariant is_rounding(rounded, rules.original, reach)
     invariant every trial in frontier { are_in_reach(trial.points, ideal, reach) }
 
@@ -175,7 +191,7 @@ fn improve(
       arrange(edit rounded, neighborhood, points)
       var score = match remaining_excess(rounded, rules, fault) {
         some(excess) => Score { ..to_beat, excess }
-        none => score_of(rules.faults_in(rounded, pieces), rules)
+        none => score_of(rules.faults_in(rounded, pieces, fault.depth), rules)
       }
 
       if score.improves_on(to_beat) {
@@ -184,7 +200,7 @@ fn improve(
       }
 
       seen.add(points)
-      if seen.size > trials_per_fault { break }
+      if seen.size > trials { break }
       frontier.push(Trial { points, weight: score.weight() })
     }
   }
@@ -200,18 +216,22 @@ pub fn repair(edit rounded: Figure, rules: Rules, found: [Fault], reach: Int) ->
   claim is_rounding(rounded, rules.original, reach)
 
   var faults = copy found, dead_ends = Set<DeadEnd>(), held = List<Pinch>()
-  for freedom in Freedom.all {
-    while not faults.is_empty() {
-      before = score_of(faults, rules)
+  for depth in Depth.all {
+    for freedom in Freedom.all {
+      while faults.first()?.depth == depth {
+        before = score_of(faults, rules)
 
-      // Parting a loop's pinch can give it area, but it would turn a hole into a notch.
-      held.append(faults.filter_map(fault => fault.pinch).filter(pinch => pinch.is_closed(rounded)))
-      for fault in faults {
-        improve(edit rounded, rules, fault, freedom, reach, held, edit dead_ends)
+        // Parting a loop's pinch can give it area, but it would turn a hole into a notch.
+        held.append(
+          faults.filter_map(fault => fault.pinch).filter(pinch => pinch.is_closed(rounded))
+        )
+        for fault in faults {
+          improve(edit rounded, rules, fault, freedom, reach, held, edit dead_ends)
+        }
+
+        faults = rules.faults(rounded)
+        if not score_of(faults, rules).improves_on(before) { break }
       }
-
-      faults = rules.faults(rounded)
-      if not score_of(faults, rules).improves_on(before) { break }
     }
   }
 

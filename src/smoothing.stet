@@ -9,7 +9,7 @@ import ./joins { Join, Joins, Kink }
 import ./moves { Freedom, Neighborhood }
 import ./outline { unit }
 import ./pinches { Pinch }
-import ./rules { Fault, Rules }
+import ./rules { Depth, Fault, Rules }
 import ./search { Arrangement, added_displacement, are_in_reach, arrange, shifted }
 
 // When to give up on one kink, at each Freedom.
@@ -26,12 +26,16 @@ const ripple = 3
 pub data Terms { rules: read Rules, joins: read Joins, reach: Int, held: [Pinch] }
 
 // How much of the glyph is checked for faults before a repair is kept.
-type Scope = nearby | whole
+table Scope | depth: Depth {
+  nearby    | :outlines
+  whole     | :regions
+}
 
 // The surroundings of a repair, and what was already wrong there that it needn't mend.
 data Site {
   pieces: List<Size>,   // Those that it can make kink or stray.
   checked: List<Size>,  // Those in its Scope.
+  depth: Depth,
   kinks: List<Kink>,
   faults: List<Fault>,
 }
@@ -40,7 +44,8 @@ fn Site.of(rounded: Figure, terms: Terms, join: Join, moving: Neighborhood, scop
   pieces = joins.with_next_joins(rounded, moving.affected_pieces(rounded))
   checked = if scope == :whole { rounded.indexes() } else { pieces }
   kinks = terms.joins.kinks_in(rounded, pieces).filter(kink => kink.piece != join.leaving)
-  Site { pieces, checked, kinks, faults: terms.rules.faults_in(rounded, checked) }
+  faults = terms.rules.faults_in(rounded, checked, scope.depth)
+  Site { pieces, checked, depth: scope.depth, kinks, faults }
 }
 
 // Why an arrangement won't do. Its weight guides the search, as if it were that much displacement.
@@ -83,7 +88,7 @@ fn Site.flaw(self, rounded: Figure, terms: Terms) -> Flaw? {
     return Flaw { culprits: [], weight: fault_weight }
   }
 
-  flaw_of(@new_among(terms.rules.faults_in(rounded, @checked)), rounded)
+  flaw_of(@new_among(terms.rules.faults_in(rounded, @checked, @depth)), rounded)
 }
 
 fn Site.new_among(self, faults: [Fault]) -> List<Fault> {
