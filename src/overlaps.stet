@@ -38,6 +38,8 @@ pub fn Overlaps.of(earlier: [Contact]) -> Overlaps {
 // An overlap that a meeting may have come from, and how many pieces away it is on each strand.
 data Candidate { overlap: Overlap, meeting: Meeting, first_offset: Int, second_offset: Int }
 
+fn Candidate.slide(self) -> Int { @first_offset.abs() + @second_offset.abs() }
+
 fn Overlaps.candidates(self, original: Figure, meetings: [Meeting]) -> List<Candidate> {
   var found = List<Candidate>()
   for meeting in meetings {
@@ -114,12 +116,13 @@ fn Overlaps.source_of(self, original: Figure, contact: Contact, taken: Set<Size>
   })
 
   nearest = try free.first_where(candidate => candidate.is_same_place(original))
-  crowd = free.filter(candidate => {
-    candidate.overlap.at.distance(nearest.overlap.at) <= crowding
+  likelier = free.filter(candidate => {
+    candidate.slide() < nearest.slide()
+      and candidate.overlap.at.distance(nearest.overlap.at) <= crowding
       and candidate.is_same_place(original)
   })
 
-  crowd.min_by(candidate => candidate.first_offset.abs() + candidate.second_offset.abs())
+  likelier.min_by(candidate => candidate.slide()) else nearest
 }
 
 // Returns the contacts of a rounded glyph that the original didn't have. Any old contact may become
