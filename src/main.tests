@@ -476,6 +476,34 @@ test "nearby points keep slivers side by side" with scenarios {
   })
 }
 
+const square = "move 0 0; line 300 0; line 300 300; line 0 300; close"
+const frame = "{square}; move 0 0; line 0.4 299.6; line 299.6 299.6; line 299.6 0.4"
+
+test "a frame whose holes would fill it is left unchanged" with scenarios {
+  input = glyph_text(
+    "frame",
+    each(
+      frame,
+      "{frame}; close; move 400 0; line 450 0; line 450 50",
+      "{square}; move 0 0; line 0.4 299.6; line 299.6 299.7; close; move 0 0; line 299.7 299.6; line 299.6 0.4",
+    ),
+  )
+  with_tool(() => {
+    ran = run_command("- --reach 0", input: input)
+    expect ran.exit_code == 1 and ran.stdout == input
+    expect ran.stderr.lines()[1].ends_with("contour 1 would be filled by its holes")
+    expect ran.stderr.lines()[2..] == ["0 glyphs normalized, 1 left unchanged"]
+  })
+}
+
+test "a frame's hairlines may close up if it keeps some ink" with scenarios {
+  input = glyph_text("dart", "{square}; move 0 0; line 0.4 299.6; line 200 200; line 299.6 0.4")
+  with_tool(() => {
+    ran = run_command("-", input: input)
+    expect ran.exit_code == 0 and ran.stdout == input.replace("0.4", "0").replace("299.6", "300")
+  })
+}
+
 type Seeds = List<u16> where it.size <= 4
 
 // Names repeat, and comments stand inside contours and between glyphs.
