@@ -105,3 +105,28 @@ test "the search saves most slivers" {
   set_time_limit(120s)
   expect List.filled_by(30, seed => check_slivers(seed, 2)).count(is_saved => is_saved) >= 25
 }
+
+// Returns whether the glyph was normalized.
+fn check_frame(seed: Int, reach: Int) -> Bool {
+  frame = random_glyphs.frame(seed)
+  drawn = frame.others + frame.holes + [frame.outer]
+  :normalized(after, _, _, _) = normalize(drawn, Limits { tolerance: 1, reach }) else return false
+  ink = area_where(after[frame.others.size..], windings => {
+    windings.last() != 0 and windings[..frame.holes.size].all(turns => turns == 0)
+  })
+
+  expect ink > no_area
+  true
+}
+
+test "a contour's holes don't come to fill it" (seed: u32, is_searched: Bool) {
+  set_time_limit(120s)
+  for i in 0..3 {
+    _ = check_frame(Int(seed) + i, if is_searched { 2 } else { 0 })
+  }
+}
+
+test "the search saves nearly all frames" {
+  set_time_limit(120s)
+  expect List.filled_by(40, seed => check_frame(seed, 2)).count(is_saved => is_saved) >= 36
+}

@@ -279,3 +279,43 @@ pub fn slivers(seed: Int) -> List<Contour> {
   rng.shuffle(edit contours)
   contours
 }
+
+// A contour, the holes that all but fill it, and whatever else is in its glyph.
+pub data Frame { outer: Contour, holes: List<Contour>, others: List<Contour> }
+
+// Returns a hairline frame on whole units, with one hole or two, which touch it at a corner.
+pub fn frame(seed: Int) -> Frame {
+  var rng = random.new(seed)
+  (count, radius) = (4 + rng.below(2), [6.0, 30.0, 200.0][rng.below(3)])
+  way = if rng.below(2) == 0 { 1.0 } else { -1.0 }
+  corners = List.filled_by(count, i => {
+    angle = way * tau * (F64(i) + 0.5 * rng.float()) / F64(count)
+    Vector { x: (radius * angle.cos()).round(), y: (radius * angle.sin()).round() }
+  })
+
+  center = Vector { x: 0.0, y: 0.0 }
+  inner = List.filled_by(count, i => {
+    corners[i].mix(center, if i == 0 { 0.0 } else { between(edit rng, 0.01, 0.55) / radius })
+  })
+
+  panes: List<List<Vector>> = match rng.below(3) {
+    0 => [inner]
+    1 => [copy inner[..3], [inner[0]] + inner[2..]]
+    else => [copy inner[..4], [inner[0]] + inner[2..]]
+  }
+
+  other: List<Vector> = match rng.below(4) {
+    0 => corners
+    1 => corners.map(corner => center.mix(corner, 2.0))
+    2 => corners.map(corner => center.mix(corner, 0.2))
+    else => corners.map(corner => Vector { ..corner, x: corner.x + radius })
+  }
+
+  Frame {
+    outer: polygon(edit rng, corners),
+    holes: panes.map(pane => polygon(edit rng, pane.reversed())),
+    others: List.filled_by(rng.below(2), _ => {
+      polygon(edit rng, if rng.below(2) == 0 { other } else { other.reversed() })
+    }),
+  }
+}
