@@ -4,6 +4,8 @@
 - With `--gap` and `--allow-kinks`, which is worse, a stub or a kink? For now it's the kink, since
   `--allow-kinks` has never changed a glyph that's normalized with `--kink` alone. So a glyph that
   only kinks with the gap is normalized without it. One that kinks either way keeps the gap.
+- May an island come to fill the hole that it's in? For now it may not. Rule 15 holds whatever else is
+  in the glyph, so an island counts as that hole's hole, and the white hairline round it is kept.
 - May a loop that mostly keeps its side leave a spike of no width on the other side of the rest? The
   rule below says no, but one thin loop does, and no ink changes. Mending it would change a glyph with
   no near extremum, which the `--gap` ticket forbids. It's `check(65543, 2)` in src/loop_model.tests.
@@ -27,6 +29,8 @@
 12. A glyph that's already on whole units, with a point at every extremum, keeps its outline.
 13. With `--kink`, dropping a segment never hides a kink where I drew no corner.
 14. Contours that lay side by side, apart or touching, never come out overlapping, however thin.
+15. A contour's holes never come to fill it, alone or together, whatever else is in the glyph. Holes
+    that were drawn filling it, to within 0.001 units, may stay so.
 
 ## Other rules
 - Handles are rounded as well as on-curve points. Halves round up, even below zero.
@@ -56,6 +60,9 @@
   neighbor.
 - Contours lie *side by side* if neither reaches into the other by more than a touch, even with a
   spike. That includes a stroke with no area, unless it crosses another such stroke.
+- A contour's *holes* are the contours that run the other way, and either have less area or come out
+  within it, so a hole may poke out. They were drawn filling it if they left no ink that's more than
+  0.001 units wide. Those that did don't excuse others that come to fill it without them.
 - A segment that's under 0.001 units long is part of its corner, and isn't an old touch.
 - A level or upright line or handle only tilts if the search found nothing else.
 - Without `--kink`, a smooth join may get a kink, and the report doesn't say so.
@@ -87,7 +94,7 @@
 - That also goes for a glyph with a loop that lies within one unsplit piece, which couldn't be kept.
 - With `--gap`, the two segments that an old crossing may slide by are counted without near extrema.
 - The reasons given for an unchanged glyph are the faults that the search couldn't mend. Overlaps
-  are only looked for once it has no other fault but kinks.
+  and filled contours are only looked for once it has no other fault but kinks.
 - Comments and blank lines are kept. In a normalized glyph, those inside a contour move ahead of it.
 - Only the file that's named as the input is protected from being overwritten.
 - Input lines end with LF or CR LF. A line that goes on after a CR is a syntax error.

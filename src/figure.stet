@@ -1,6 +1,6 @@
 // A glyph's segments in one list, with what the rules need to know about each. A glyph and its
 // rounded version have the same pieces at the same indexes.
-import ./curve { Bounds, Curve }
+import ./curve { Bounds, Curve, Vector }
 import ./direction { Direction }
 import ./outline { Contour, Controls, Point, Segment }
 
@@ -177,12 +177,18 @@ pub fn Figure.along(self, piece: Size, offset: Int) -> Size {
   span.first + (piece - span.first + offset).floor_mod(span.size)
 }
 
+// A contour's net area, as `swept_area` counts it.
+pub fn Figure.area(self, contour: Size) -> i128 {
+  span = @spans[contour]
+  var area: i128 = 0
+  for piece in @pieces[span.first..span.first + span.size] { area += piece.area }
+  area
+}
+
 pub fn Figure.direction(self, contour: Size) -> Direction {
   span = @spans[contour]
   pieces = @pieces[span.first..span.first + span.size]
-  var area: i128 = 0
-  for piece in pieces { area += piece.area }
-  direction.of_path(area, () => pieces.map(piece => piece.controls()))
+  direction.of_path(@area(contour), () => pieces.map(piece => piece.controls()))
 }
 
 pub fn Figure.bounds_of(self, contour: Size) -> Bounds {
@@ -190,6 +196,12 @@ pub fn Figure.bounds_of(self, contour: Size) -> Bounds {
   var bounds = @pieces[span.first].bounds
   for piece in @pieces[span.first..span.first + span.size] { bounds = bounds.union(piece.bounds) }
   bounds
+}
+
+// Returns the piece of a contour that's nearest to a point.
+pub fn Figure.nearest_piece(self, contour: Size, point: Vector) -> Size {
+  @spans[contour].indexes().min_by(piece => @pieces[piece].curve.nearest(point).distance)
+    else panic("a contour has pieces")
 }
 
 pub fn Figure.point_ids(self, piece: Size) -> List<PointId> {

@@ -496,6 +496,18 @@ test "a frame whose holes would fill it is left unchanged" with scenarios {
   })
 }
 
+test "nearby points keep some of a frame's ink, or the report says where it was" with scenarios {
+  input = glyph_text("frame", frame)
+  with_tool(() => {
+    ran = run_command("-", input: input)
+    expect ran.exit_code == 0
+    expect ran.stdout
+      == glyph_text("frame", "{square}; move 0 0; line 1 300; line 300 300; line 300 0")
+    expect run_command("- -t 0.59", input: input).stderr.lines()[1]
+      == "  line 3, near (150, 0): contour 1 would be filled by its holes"
+  })
+}
+
 test "a frame's hairlines may close up if it keeps some ink" with scenarios {
   input = glyph_text("dart", "{square}; move 0 0; line 0.4 299.6; line 200 200; line 299.6 0.4")
   with_tool(() => {

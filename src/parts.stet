@@ -9,6 +9,7 @@ import ./polyline { contact_distance }
 // Where a figure's contours lie, and where they meet.
 pub data Layout {
   bounds: List<Bounds>,                // For each contour.
+  sizes: List<i128>,                   // The net area of each, without its sign.
   meetings: Map<Size, List<Meeting>>,  // Each is listed under both of its pieces, with that first.
 }
 
@@ -22,12 +23,15 @@ pub fn Layout.of(figure: Figure, found: [Contact]) -> Layout {
   }
 
   bounds = List.filled_by(figure.spans.size, contour => figure.bounds_of(contour))
-  Layout { bounds, meetings }
+  sizes = List.filled_by(figure.spans.size, contour => figure.area(contour).abs())
+  Layout { bounds, sizes, meetings }
 }
 
 pub data Survey { figure: read Figure, layout: read Layout }
 
 pub fn Survey.bounds(self, contour: Size) -> Bounds { @layout.bounds[contour] }
+
+pub fn Survey.size(self, contour: Size) -> i128 { @layout.sizes[contour] }
 
 // Counts the turns that a contour makes round a point, unless it's within `margin` of it.
 pub fn Survey.winding(self, contour: Size, point: Vector, margin: F64) -> Int? {

@@ -41,6 +41,7 @@ fn obstacle_line(glyph: Glyph, obstacle: Obstacle) -> Text {
     :crosses => "would cross {other_text(glyph, obstacle)}"
     :jumps => "would jump to the other side of {other_text(glyph, obstacle)}"
     :overlaps => "would overlap {other_text(glyph, obstacle)}"
+    :is_filled => "would be filled by its holes"
     :touches => "would touch {other_text(glyph, obstacle)}"
     :kinks(bend) => "would kink by {bend} degrees"
   }

@@ -6,6 +6,7 @@ import ./deviation { Bound, Goal }
 import ./direction { Direction }
 import ./extrema
 import ./figure { Figure }
+import ./holes
 import ./joins { Angle }
 import ./loops { Loop, Totals }
 import ./nesting { Neighbors }
@@ -25,6 +26,7 @@ pub type Reason =
   | touches
   | jumps
   | overlaps
+  | is_filled
   | loop_loses_direction
   | loop_jumps
   | kinks(Angle)
@@ -50,7 +52,8 @@ pub type Rules {
   overlaps: Overlaps,
   neighbors: List<Neighbors>,
   layout: Layout,
-  pairs: List<Pair>,  // The contours that meet.
+  meets_another: List<Bool>,  // For each contour.
+  pairs: List<Pair>,          // The contours that meet.
   pub readonly tolerance: Distance,
   pub readonly gap: Distance,  // Unless it's 0, an original piece may hold a near extremum.
 }
@@ -73,6 +76,11 @@ pub fn Rules.new(
   neighbors = nesting.neighbors(original, hop)
   pairs = abutting.pairs(original, found, directions)
   layout = Layout.of(original, found)
+  var meets_another = List.filled(original.spans.size, false)
+  for pair in pairs {
+    (meets_another[pair.first], meets_another[pair.second]) = (true, true)
+  }
+
   Rules {
     original,
     directions,
@@ -80,6 +88,7 @@ pub fn Rules.new(
     overlaps: Overlaps.of(found),
     neighbors,
     layout,
+    meets_another,
     pairs,
     tolerance,
     gap,
@@ -183,14 +192,28 @@ fn Rules.overlap_fault(self, rounded: Figure, layout: Layout, pair: Pair) -> Fau
   claim (result is none) == (pair.new_overlap(@drawn(), Survey { figure: rounded, layout }) is none)
 
   spot = try pair.new_overlap(@drawn(), Survey { figure: rounded, layout })
-  own = rounded.pieces[spot.piece].contour
-  others = rounded.spans[pair.partner_of(own)].indexes()
   Fault {
     reason: :overlaps,
     piece: spot.piece,
     at: spot.at,
-    other: others.min_by(piece => rounded.pieces[piece].curve.nearest(spot.at).distance),
-    pieces: rounded.spans[own].indexes() + others,
+    other: rounded.nearest_piece(pair.partner_of(rounded.pieces[spot.piece].contour), spot.at),
+    pieces: rounded.spans[pair.first].indexes() + rounded.spans[pair.second].indexes(),
+    depth: :regions,
+  }
+}
+
+fn Rules.filling_fault(self, rounded: Figure, layout: Layout, contour: Size) -> Fault? {
+  claim (result is none)
+    == (holes.new_filling(contour, @drawn(), Survey { figure: rounded, layout }) is none)
+
+  filling = try holes.new_filling(contour, @drawn(), Survey { figure: rounded, layout })
+  piece = @original.nearest_piece(contour, filling.at)
+  edge = @original.pieces[piece].curve
+  Fault {
+    reason: :is_filled,
+    piece,
+    at: edge.at(edge.nearest(filling.at).t),
+    pieces: ([contour] + filling.holes).flat_map(each => rounded.spans[each].indexes()),
     depth: :regions,
   }
 }
@@ -252,28 +275,34 @@ fn contours_of(figure: Figure, pieces: [Size]) -> List<Size> {
   contours
 }
 
-// The regions of this contour have no fault. `found` is the contacts of the rounded figure.
-pub spec fn Rules.keeps_regions_of(self, rounded: Figure, found: [Contact], contour: Size) -> Bool {
-  every pair in @pairs {
-    if pair.first == contour {
-      @overlap_fault(rounded, Layout.of(rounded, found), pair) is none
+// The regions of this contour have no fault.
+pub spec fn Rules.keeps_regions_of(self, rounded: Figure, layout: Layout, contour: Size) -> Bool {
+  (if @meets_another[contour] { @filling_fault(rounded, layout, contour) is none })
+    and every pair in @pairs {
+      if pair.first == contour { @overlap_fault(rounded, layout, pair) is none }
     }
-  }
 }
 
-fn Rules.region_faults(self, rounded: Figure, found: [Contact], contours: [Size]) -> List<Fault> {
+fn Rules.region_faults(self, rounded: Figure, layout: Layout, contours: [Size]) -> List<Fault> {
   claim if result.is_empty() {
-    every contour in contours { @keeps_regions_of(rounded, found, contour) }
+    every contour in contours { @keeps_regions_of(rounded, layout, contour) }
   }
 
-  layout = Layout.of(rounded, found)
-  @pairs.filter_map(pair => {
+  overlapping = @pairs.filter_map(pair => {
     if contours.has(pair.first) or contours.has(pair.second) {
       @overlap_fault(rounded, layout, pair)
     } else {
       none
     }
   })
+
+  // A hole can't reach its contour's outline without a contact, and a new one is a fault already.
+  filled = contours.filter_map(contour => {
+    if @meets_another[contour] { @filling_fault(rounded, layout, contour) } else { none }
+  })
+
+  // Slivers that have landed on each other aren't also said to fill each other.
+  overlapping + filled.filter(fault => not overlapping.any(other => other.pieces.has(fault.piece)))
 }
 
 // Lists the faults that involve these pieces, which are in rising order. They all have one depth.
@@ -311,7 +340,11 @@ pub fn Rules.faults_in(self, rounded: Figure, pieces: [Size], depth: Depth) -> L
 
   claim if passes and depth == :regions {
     every piece in pieces {
-      @keeps_regions_of(rounded, contacts.find(rounded, pieces), rounded.pieces[piece].contour)
+      @keeps_regions_of(
+        rounded,
+        Layout.of(rounded, contacts.find(rounded, pieces)),
+        rounded.pieces[piece].contour,
+      )
     }
   }
 
@@ -340,7 +373,7 @@ pub fn Rules.faults_in(self, rounded: Figure, pieces: [Size], depth: Depth) -> L
 
   faults = flips + spoiled + turns + strays + fresh.map(contact => contact_fault(contact)) + jumps
   if depth == :regions and faults.is_empty() {
-    @region_faults(rounded, found, contours)
+    @region_faults(rounded, Layout.of(rounded, found), contours)
   } else {
     faults
   }
@@ -377,7 +410,11 @@ pub fn Rules.faults(self, rounded: Figure) -> List<Fault> {
 
   claim if passes {
     every contour in 0..rounded.spans.size {
-      @keeps_regions_of(rounded, contacts.find(rounded, rounded.indexes()), contour)
+      @keeps_regions_of(
+        rounded,
+        Layout.of(rounded, contacts.find(rounded, rounded.indexes())),
+        contour,
+      )
     }
   }
 
