@@ -118,6 +118,8 @@ test "a thin loop keeps its direction, its area and its side" (seed: u32, is_sea
   }
 }
 
+test "a loop that the search mends leaves no spike on the other side" { expect check(65543, 2) }
+
 test "a thin loop is kept with a gap too" (seed: u32, gap: u8) {
   set_time_limit(120s)
   for i in 0..3 { _ = check(Int(seed) + i, 2, Distance.units(40 * Int(gap))) }

@@ -121,6 +121,25 @@ test "the report says when a loop would hop over the rest" with scenarios {
   })
 }
 
+test "a loop that would leave a spike on the other side is left unchanged" with scenarios {
+  input = glyph_text(
+    "spike",
+    "move 20.32 0.44; line 0.5 1; line 6.57 0.76; line 1.45 0.93; line 6.82 0.14; line 0.49999 1; line 0 -20; line -20 -20; line -20 20; line 20 20",
+  )
+  with_tool(() => {
+    expect run_command("- --reach 0", input: input) == CommandResult {
+      exit_code: 1,
+      stdout: input,
+      stderr: """
+        spike: left unchanged
+          line 4, near (0.5, 1): contour 1 has a loop that would jump to the other side of the rest
+        0 glyphs normalized, 1 left unchanged
+
+        """,
+    }
+  })
+}
+
 test "--reach limits how far a handle may slide" with scenarios {
   // The only handle that fits is two units from the nearest grid point.
   curve = "glyph a\nmove 0 0\nquad 36.4 7.5 100 20\nline 0 20\nclose\n"
