@@ -46,6 +46,21 @@ fn looped(edit rng: random.Rng, is_midway: Bool) -> Contour {
   draw("{commands}; line 0 -20; {body}; close")[0]
 }
 
+// Returns a loop that folds back along its wall, and has a dent that reaches nearly to the joint.
+// Rounding can close the dent, and leave a spike or a second loop. Past the dent, it may be wide.
+fn dented(edit rng: random.Rng) -> Contour {
+  (x, y, side) = (rng.float(), rng.float(), if rng.below(2) == 0 { 1.0 } else { -1.0 })
+  var tilt = 0.1 * rng.float() - 0.05
+  var commands = "move {x + 20.0} {y + 20.0 * tilt}; line {x} {y}"
+  for run in [2.0 + 6.0 * rng.float(), 0.1 + 0.5 * rng.float(), 4.0 + 4.0 * rng.float()] {
+    tilt += side * (0.01 + 0.06 * rng.float())
+    commands.add("; line {x + run} {y + run * tilt}")
+  }
+
+  if rng.below(2) == 0 { commands.add("; line {x + 8.0} {y + 8.0 * side}") }
+  draw("{commands}; line {x} {y}; line 0 -20; line -20 -20; line -20 20; line 20 20; close")[0]
+}
+
 fn reversed(contour: Contour) -> Contour {
   Contour {
     segments: contour.all_controls().reversed().map(controls => {
@@ -93,12 +108,18 @@ fn check(seed: Int, reach: Int, gap: Distance = 0) -> Bool {
   (is_midway, is_reversed) = (rng.below(3) == 0, rng.below(2) == 0)
   contour = looped(edit rng, is_midway)
   drawn = started_at(contour, rng.below(contour.segments.size))
-  outcome = normalize([if is_reversed { reversed(drawn) } else { drawn }], Limits {
-    tolerance: 1,
-    reach,
-    gap,
-  })
+  check_loop(drawn, is_midway, is_reversed, Limits { tolerance: 1, reach, gap })
+}
 
+fn check_dented(seed: Int) -> Bool {
+  var rng = random.new(seed)
+  contour = dented(edit rng)
+  drawn = started_at(contour, rng.below(contour.segments.size))
+  check_loop(drawn, false, rng.below(2) == 0, Limits { tolerance: 1, reach: 2 })
+}
+
+fn check_loop(drawn: Contour, is_midway: Bool, is_reversed: Bool, limits: Limits) -> Bool {
+  outcome = normalize([if is_reversed { reversed(drawn) } else { drawn }], limits)
   :normalized([after], _, _, _) = outcome else return false
 
   (old_loop, old_rest) = divided(drawn, is_midway)
@@ -119,6 +140,17 @@ test "a thin loop keeps its direction, its area and its side" (seed: u32, is_sea
 }
 
 test "a loop that the search mends leaves no spike on the other side" { expect check(65543, 2) }
+
+// Only a few of these in a hundred can leave a spike, so each run tries several.
+test "no part of a dented loop changes sides" (seed: u32) {
+  set_time_limit(120s)
+  for i in 0..4 { _ = check_dented(Int(seed) + i) }
+}
+
+test "the search saves most dented loops" {
+  set_time_limit(120s)
+  expect List.filled_by(60, check_dented).count(is_saved => is_saved) >= 30
+}
 
 test "a thin loop is kept with a gap too" (seed: u32, gap: u8) {
   set_time_limit(120s)
