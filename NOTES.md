@@ -6,9 +6,6 @@
   only kinks with the gap is normalized without it. One that kinks either way keeps the gap.
 - May an island come to fill the hole that it's in? For now it may not. Rule 15 holds whatever else is
   in the glyph, so an island counts as that hole's hole, and the white hairline round it is kept.
-- May a loop that mostly keeps its side leave a spike of no width on the other side of the rest? The
-  rule below says no, but one thin loop does, and no ink changes. Mending it would change a glyph with
-  no near extremum, which the `--gap` ticket forbids. It's `check(65543, 2)` in src/loop_model.tests.
 
 ## Rules that must always hold
 1. Every contour is still there, is closed, and runs the same way round, so ink stays ink and a
@@ -49,6 +46,8 @@
 - Where a contour as drawn touches itself at a single point, without crossing there, that *pinch*
   divides it into two loops. Each keeps its direction, doesn't flatten or shrink to a point, and
   stays on its side of the rest. A tiny loop that's made by a crossing may vanish.
+- No part of a loop may change sides, even one of no width, unless an old crossing with the rest
+  slides past it or disappears. A part may come to lie along the rest.
 - A touch that takes in two drawn points, 0.001 units or more apart, is a shared edge and not a pinch.
 - A loop's pinch may come apart, as any old touch may. The loop is then judged as if a line closed
   the gap, so a hole can come out as a notch. But once a loop has a fault, the search doesn't part it.
@@ -93,8 +92,9 @@
   line of its report, ahead of any kinks, and it counts as normalized.
 - That also goes for a glyph with a loop that lies within one unsplit piece, which couldn't be kept.
 - With `--gap`, the two segments that an old crossing may slide by are counted without near extrema.
-- The reasons given for an unchanged glyph are the faults that the search couldn't mend. Overlaps
-  and filled contours are only looked for once it has no other fault but kinks.
+- The reasons given for an unchanged glyph are the faults that the search couldn't mend. Overlaps,
+  filled contours and parts of loops that change sides are only looked for if it has no other fault
+  but kinks.
 - Comments and blank lines are kept. In a normalized glyph, those inside a contour move ahead of it.
 - Only the file that's named as the input is protected from being overwritten.
 - Input lines end with LF or CR LF. A line that goes on after a CR is a syntax error.

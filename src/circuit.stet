@@ -23,8 +23,8 @@ pub fn Circuit.all_controls(self, figure: Figure) -> List<Controls> {
 }
 
 fn Circuit.has(self, piece: Size) -> Bool {
-  0 <= piece - @span.first < @span.size
-    and (piece - @span.first - @offset).floor_mod(@span.size) < @piece_count
+  (index, end) = (piece - @span.first, @offset + @piece_count)
+  0 <= index < @span.size and (@offset <= index < end or index + @span.size < end)
 }
 
 pub fn Circuit.curve(self, figure: Figure, segment: Size) -> Curve {
@@ -64,6 +64,10 @@ pub fn Circuit.is_clear_of(self, figure: Figure, point: Vector, margin: F64) -> 
 pub fn Circuit.winding(self, figure: Figure, point: Vector, margin: F64) -> Int? {
   ray = Bounds { low: point, high: Vector { ..point, x: F64.infinity() } }
   var turns = 0
-  for curve in @curves_near(figure, ray, margin) { turns += try curve.winding(point, margin) }
+  for controls in @seam { turns += try Curve.of(controls).winding(point, margin) }
+  for piece in @pieces_near(figure, ray, margin) {
+    turns += try figure.pieces[piece].curve.winding(point, margin)
+  }
+
   turns
 }

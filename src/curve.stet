@@ -113,6 +113,11 @@ pub fn Curve.is_straight(self, within: F64) -> Bool {
 // Counts the times that the curve passes upward on the point's right, less the times downward.
 // Returns none if it comes within `margin` of the point, give or take a few thousandths of that.
 pub fn Curve.winding(self, point: Vector, margin: F64) -> Int? {
+  // Most curves are well to the right, and then only their ends matter.
+  if min(min(@a.x, @b.x), min(@c.x, @d.x)) > point.x + margin {
+    return (if @a.y <= point.y { 1 } else { 0 }) - (if @d.y <= point.y { 1 } else { 0 })
+  }
+
   // Floats are densest round the origin, so the halving there never runs out of precision.
   Curve {
     a: @a.minus(point),

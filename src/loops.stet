@@ -4,7 +4,9 @@ import ./direction { Direction }
 import ./figure { Figure, Span }
 import ./nesting { Scene }
 import ./outline { Point }
+import ./parts { Survey }
 import ./pinches { Pinch }
+import ./polyline { contact_distance }
 
 // The area that a path sweeps, as `swept_area` counts it, and how far it moves along the two axes.
 data Sweep { area: i128 = 0, length: i128 = 0 }
@@ -95,4 +97,58 @@ pub fn Loop.keeps_direction(self, rounded: Figure, totals: Totals) -> Bool {
 
 pub fn Loop.has_jumped(self, original: Figure, rounded: Figure) -> Bool {
   @can_jump and nesting.changes_sides(scene_of(@pinch, original), scene_of(@pinch, rounded))
+}
+
+// Returns the pieces of a loop along which it could change sides, in order. They're those that meet
+// the rest, or are by the line that closes the pinch.
+fn pieces_by_rest(placed: Pinch, survey: Survey) -> List<Size> {
+  figure = survey.figure
+  gap = placed.from.at(figure).bounds().union(placed.to.at(figure).bounds())
+  var near = Set.of(figure.pieces_near(gap, contact_distance))
+
+  // Each meeting has a piece in both loops, so it's enough to go round the shorter one.
+  (own, rest) = (placed.circuit(figure), placed.mirrored().circuit(figure))
+  shorter = if own.piece_count <= rest.piece_count { own } else { rest }
+  for piece in shorter.pieces() + [placed.from.piece, placed.to.piece] {
+    for other in survey.pieces_meeting(piece) { near.extend([piece, other]) }
+  }
+
+  near.keys()
+    .filter(piece => placed.runs_along(figure, piece))
+    .sorted_by(piece => (piece - placed.from.piece).floor_mod(own.span.size))
+}
+
+// Lists the sides of the rest that a loop passes through, in order, as `Circuit.winding` counts.
+fn sides_along(pinch: Pinch, survey: Survey) -> List<Int> {
+  figure = survey.figure
+  placed = pinch.within(figure)
+  rest = placed.mirrored()
+  wall = rest.circuit(figure)
+  var sides = List<Int>()
+  for piece in pieces_by_rest(placed, survey) {
+    curve = figure.pieces[piece].curve
+    from = if piece == placed.from.piece { placed.from.t } else { 0.0 }
+    to = if piece == placed.to.piece { placed.to.t } else { 1.0 }
+    cuts = survey.cuts(piece, other => rest.runs_along(figure, other))
+      + [placed.from, placed.to].map(end => curve.nearest(end.at(figure)).t)
+    for part in parts.between(curve, from, to, cuts) {
+      if wall.winding(figure, part.at(0.5), contact_distance) is some(side) { sides.push(side) }
+    }
+  }
+
+  sides.dedup()
+  sides
+}
+
+// Whether any part of the loop has changed sides, even a spike of no width. An old crossing may
+// slide or disappear, so the loop may skip some of the sides that it passed through, but add none.
+pub fn Loop.has_strayed(self, before: Survey, after: Survey) -> Bool {
+  (was, now) = (sides_along(@pinch, before), sides_along(@pinch, after))
+  var kept = 0
+  for side in was {
+    if now.get(kept) == side { kept += 1 }
+  }
+
+  // One that never left the rest by more than a touch had no side.
+  kept < now.size and not was.is_empty()
 }

@@ -140,6 +140,20 @@ test "a loop that would leave a spike on the other side is left unchanged" with 
   })
 }
 
+test "nearby points keep all of a loop on its side" with scenarios {
+  body = "line 0 -20; line -20 -20; line -20 20; line 20 20"
+  input = glyph_text(
+    "spike",
+    "move 20.32 0.44; line 0.32 1; line 6.57 0.76; line 2.45 0.83; line 6.82 0.14; line 0.32 1; {body}",
+  )
+  with_tool(() => {
+    ran = run_command("-", input: input)
+    expect ran.exit_code == 0
+    expect ran.stdout
+      == glyph_text("spike", "move 20 0; line 1 1; line 7 0; line 1 1; line 7 0; line 0 1; {body}")
+  })
+}
+
 test "--reach limits how far a handle may slide" with scenarios {
   // The only handle that fits is two units from the nearest grid point.
   curve = "glyph a\nmove 0 0\nquad 36.4 7.5 100 20\nline 0 20\nclose\n"

@@ -111,18 +111,19 @@ fn Overlaps.accounts_for(self, original: Figure, meeting: Meeting) -> Bool {
 // Returns the nearest old crossing that this one may be. Where several were drawn at one point,
 // distance can't tell them apart, so it's the one between the same pieces, or the nearest to those.
 fn Overlaps.source_of(self, original: Figure, contact: Contact, taken: Set<Size>) -> Candidate? {
-  free = @candidates(original, contact.meetings).filter(candidate => {
-    candidate.overlap.crossing == contact.crossing and not taken.has(candidate.overlap.id)
-  })
+  var source: Candidate? = none
+  for candidate in @candidates(original, contact.meetings) {
+    overlap = candidate.overlap
+    if overlap.crossing != contact.crossing or taken.has(overlap.id) { continue }
+    if source is some(nearer) {
+      is_crowded = overlap.at.distance(nearer.overlap.at) <= crowding
+      if not is_crowded or candidate.slide() >= nearer.slide() { continue }
+    }
 
-  nearest = try free.first_where(candidate => candidate.is_same_place(original))
-  likelier = free.filter(candidate => {
-    candidate.slide() < nearest.slide()
-      and candidate.overlap.at.distance(nearest.overlap.at) <= crowding
-      and candidate.is_same_place(original)
-  })
+    if candidate.is_same_place(original) { source = candidate }
+  }
 
-  likelier.min_by(candidate => candidate.slide()) else nearest
+  source
 }
 
 // Returns the contacts of a rounded glyph that the original didn't have. Any old contact may become

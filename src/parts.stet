@@ -39,6 +39,11 @@ pub fn Survey.winding(self, contour: Size, point: Vector, margin: F64) -> Int? {
   Circuit.whole(@figure.spans[contour]).winding(@figure, point, margin)
 }
 
+pub fn Survey.pieces_meeting(self, piece: Size) -> List<Size> {
+  meetings = @layout.meetings.get(piece) else return []
+  meetings.map(meeting => meeting.second)
+}
+
 // Returns the parameters at which a piece starts or stops meeting any other that `counts`.
 pub fn Survey.cuts(self, piece: Size, counts: fn(Size) -> Bool) -> List<F64> {
   meetings = @layout.meetings.get(piece) else return []

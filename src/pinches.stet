@@ -99,6 +99,11 @@ pub fn Pinch.spans(self, piece: Size) -> Bool {
   if from < to { from <= piece <= to } else { from <= piece or piece <= to }
 }
 
+// As `spans`, for a piece of any contour.
+pub fn Pinch.runs_along(self, figure: Figure, piece: Size) -> Bool {
+  figure.pieces[piece].contour == figure.pieces[@from.piece].contour and @spans(piece)
+}
+
 // The pieces that the loop runs along, in order.
 pub fn Pinch.pieces(self, figure: Figure) -> List<Size> {
   var pieces = @circuit(figure).pieces()

@@ -225,14 +225,19 @@ fn Rules.loop_fault(self, rounded: Figure, totals: Totals, own_loop: Loop) -> Fa
   is_kept = own_loop.keeps_direction(rounded, totals)
   if is_kept and not own_loop.has_jumped(@original, rounded) { return none }
   reason: Reason = if is_kept { :loop_jumps } else { :loop_loses_direction }
-  pieces = own_loop.pinch.pieces(@original)
-  Fault {
-    reason,
-    piece: pieces[0],
-    at: own_loop.pinch.from.at(@original),
-    pieces,
-    pinch: own_loop.pinch,
-  }
+  @fault_at(own_loop.pinch, reason, :outlines)
+}
+
+fn Rules.fault_at(self, pinch: Pinch, reason: Reason, depth: Depth) -> Fault {
+  pieces = pinch.pieces(@original)
+  Fault { reason, piece: pieces[0], at: pinch.from.at(@original), pieces, pinch, depth }
+}
+
+fn Rules.spike_fault(self, rounded: Figure, layout: Layout, own_loop: Loop) -> Fault? {
+  claim (result is not none) == own_loop.has_strayed(@drawn(), Survey { figure: rounded, layout })
+
+  if not own_loop.has_strayed(@drawn(), Survey { figure: rounded, layout }) { return none }
+  @fault_at(own_loop.pinch, :loop_jumps, :regions)
 }
 
 // No loop that runs along this piece has a fault.
@@ -275,19 +280,50 @@ fn contours_of(figure: Figure, pieces: [Size]) -> List<Size> {
   contours
 }
 
-// The regions of this contour have no fault.
-pub spec fn Rules.keeps_regions_of(self, rounded: Figure, layout: Layout, contour: Size) -> Bool {
-  (if @meets_another[contour] { @filling_fault(rounded, layout, contour) is none })
-    and every pair in @pairs {
-      if pair.first == contour { @overlap_fault(rounded, layout, pair) is none }
+// The piece's contour isn't filled or overlapped, and no loop that begins on it has strayed.
+pub spec fn Rules.keeps_regions_by(self, rounded: Figure, layout: Layout, piece: Size) -> Bool {
+  rounded.pieces.get(piece) is some(found)
+    and (if @meets_another.get(found.contour) == true {
+      @filling_fault(rounded, layout, found.contour) is none
+    })
+    and (every pair in @pairs {
+      if pair.first == found.contour { @overlap_fault(rounded, layout, pair) is none }
+    })
+    and @loops.get(found.contour) is some(own)
+    and every each in own {
+      if each.pinch.from.piece == piece { @spike_fault(rounded, layout, each) is none }
     }
 }
 
-fn Rules.region_faults(self, rounded: Figure, layout: Layout, contours: [Size]) -> List<Fault> {
+fn Rules.spike_faults(
+  self,
+  rounded: Figure,
+  layout: Layout,
+  contour: Size,
+  pieces: [Size],
+) -> List<Fault> {
   claim if result.is_empty() {
-    every contour in contours { @keeps_regions_of(rounded, layout, contour) }
+    @loops.get(contour) is some(own) and every each in own {
+      if pieces.has(each.pinch.from.piece) { @spike_fault(rounded, layout, each) is none }
+    }
   }
 
+  @loops[contour].filter_map(each => {
+    if pieces.has(each.pinch.from.piece) or pieces.has(each.pinch.to.piece) {
+      @spike_fault(rounded, layout, each)
+    } else {
+      none
+    }
+  })
+}
+
+// Lists the faults of the regions by these pieces.
+fn Rules.region_faults(self, rounded: Figure, layout: Layout, pieces: [Size]) -> List<Fault> {
+  claim if result.is_empty() {
+    every piece in pieces { @keeps_regions_by(rounded, layout, piece) }
+  }
+
+  contours = contours_of(rounded, pieces)
   overlapping = @pairs.filter_map(pair => {
     if contours.has(pair.first) or contours.has(pair.second) {
       @overlap_fault(rounded, layout, pair)
@@ -301,12 +337,18 @@ fn Rules.region_faults(self, rounded: Figure, layout: Layout, contours: [Size]) 
     if @meets_another[contour] { @filling_fault(rounded, layout, contour) } else { none }
   })
 
+  spikes = contours.flat_map(contour => @spike_faults(rounded, layout, contour, pieces))
+  prove if spikes.is_empty() {
+    every contour in contours { @spike_faults(rounded, layout, contour, pieces).is_empty() }
+  }
+
   // Slivers that have landed on each other aren't also said to fill each other.
-  overlapping + filled.filter(fault => not overlapping.any(other => other.pieces.has(fault.piece)))
+  alone = filled.filter(fault => not overlapping.any(other => other.pieces.has(fault.piece)))
+  overlapping + alone + spikes
 }
 
-// Lists the faults that involve these pieces, which are in rising order. They all have one depth.
-pub fn Rules.faults_in(self, rounded: Figure, pieces: [Size], depth: Depth) -> List<Fault> {
+// Lists the faults of the outlines along these pieces, whose contacts are `found`.
+fn Rules.outline_faults(self, rounded: Figure, found: [Contact], pieces: [Size]) -> List<Fault> {
   spec passes = result.is_empty()
   claim if passes {
     every piece in pieces { extremum_fault(rounded, piece) is none }
@@ -316,9 +358,7 @@ pub fn Rules.faults_in(self, rounded: Figure, pieces: [Size], depth: Depth) -> L
     every piece in pieces { @tolerance_fault(rounded, piece) is none }
   }
 
-  claim if passes {
-    @overlaps.new_among(@original, contacts.find(rounded, pieces)).is_empty()
-  }
+  claim if passes { @overlaps.new_among(@original, found).is_empty() }
 
   claim if passes {
     every piece in pieces {
@@ -338,16 +378,6 @@ pub fn Rules.faults_in(self, rounded: Figure, pieces: [Size], depth: Depth) -> L
     every piece in pieces { @keeps_loops_along(rounded, piece) }
   }
 
-  claim if passes and depth == :regions {
-    every piece in pieces {
-      @keeps_regions_of(
-        rounded,
-        Layout.of(rounded, contacts.find(rounded, pieces)),
-        rounded.pieces[piece].contour,
-      )
-    }
-  }
-
   contours = contours_of(rounded, pieces)
   flips = contours.filter_map(contour => @direction_fault(rounded, contour))
   spoiled = contours.flat_map(contour => @loop_faults(rounded, contour, pieces))
@@ -361,7 +391,6 @@ pub fn Rules.faults_in(self, rounded: Figure, pieces: [Size], depth: Depth) -> L
 
   turns = pieces.filter_map(piece => extremum_fault(rounded, piece))
   strays = pieces.filter_map(piece => @tolerance_fault(rounded, piece))
-  found = contacts.find(rounded, pieces)
   fresh = @overlaps.new_among(@original, found)
   jumps = @neighbors.filter_map(pair => {
     if contours.has(pair.contour) or contours.has(pair.wall) {
@@ -371,12 +400,21 @@ pub fn Rules.faults_in(self, rounded: Figure, pieces: [Size], depth: Depth) -> L
     }
   })
 
-  faults = flips + spoiled + turns + strays + fresh.map(contact => contact_fault(contact)) + jumps
-  if depth == :regions and faults.is_empty() {
-    @region_faults(rounded, Layout.of(rounded, found), contours)
-  } else {
-    faults
+  flips + spoiled + turns + strays + fresh.map(contact => contact_fault(contact)) + jumps
+}
+
+// Lists the faults that involve these pieces, which are in rising order. They all have one depth.
+pub fn Rules.faults_in(self, rounded: Figure, pieces: [Size], depth: Depth) -> List<Fault> {
+  spec met = contacts.find(rounded, pieces)
+  claim if result.is_empty() { @outline_faults(rounded, met, pieces).is_empty() }
+  claim if result.is_empty() and depth == :regions {
+    @region_faults(rounded, Layout.of(rounded, met), pieces).is_empty()
   }
+
+  found = contacts.find(rounded, pieces)
+  faults = @outline_faults(rounded, found, pieces)
+  if depth == :outlines or not faults.is_empty() { return faults }
+  @region_faults(rounded, Layout.of(rounded, found), pieces)
 }
 
 pub fn Rules.faults(self, rounded: Figure) -> List<Fault> {
@@ -409,11 +447,11 @@ pub fn Rules.faults(self, rounded: Figure) -> List<Fault> {
   }
 
   claim if passes {
-    every contour in 0..rounded.spans.size {
-      @keeps_regions_of(
+    every piece in 0..rounded.pieces.size {
+      @keeps_regions_by(
         rounded,
         Layout.of(rounded, contacts.find(rounded, rounded.indexes())),
-        contour,
+        piece,
       )
     }
   }

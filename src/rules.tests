@@ -69,6 +69,21 @@ test "a loop may not hop over the rest, even if it keeps its direction" {
   ).has(:loop_jumps)
 }
 
+test "no part of a loop may change sides, even a spike of no width" {
+  // The rest of the loop is thin, or too wide to hop, or crosses the slab's bottom.
+  rest =
+    each("line 40 -0.9; line 40 -1.5", "line 40 -0.9; line 40 -30", "line 40 -0.9; line 40 -60")
+  before = slab_with_loop("line 9 -0.1; line 0 0; {rest}")
+  expect reasons(before, slab_with_loop("line 9 -0.15; line 0 0; {rest}")) == []
+  expect reasons(before, slab_with_loop("line 9 0; line 0 0; {rest}")) == []
+  expect reasons(before, slab_with_loop("line 9 0.2; line 0 0; {rest}")) == [:loop_jumps]
+}
+
+test "a loop's old crossings with the rest may still disappear" {
+  bottom = "line 40 -30; line 40 -50.2; line 35 -50.2; line 30 -50.2; line 25 -50.2; line 20 -50.2; line 15 -50.2"
+  expect reasons(slab_with_loop(bottom), slab_with_loop(bottom.replace("50.2", "49.8"))) == []
+}
+
 test "each of several loops at one point is kept" {
   (first, second) = ("line 40 -9; line 40 -9.3", "line 40 -20; line 40 -20.3")
   before = slab_with_loop("{first}; line 0 0; {second}")
