@@ -1,5 +1,5 @@
 // A closed path along one contour of a figure: all of it, or a loop that's cut from it.
-import ./curve { Bounds, Curve, Vector }
+import ./curve { Bounds, Curve, Ray, Vector }
 import ./figure { Figure, Span }
 import ./outline { Controls }
 
@@ -57,16 +57,21 @@ pub fn Circuit.curves_near(self, figure: Figure, bounds: Bounds, distance: F64) 
 // Whether the point is more than `margin` from the path. This is quicker than `winding`.
 pub fn Circuit.is_clear_of(self, figure: Figure, point: Vector, margin: F64) -> Bool {
   near = @curves_near(figure, point.bounds(), margin)
-  near.all(curve => curve.winding(point, margin) is not none)
+  near.all(curve => curve.winding(Ray { start: point }, margin) is not none)
 }
 
 // Counts the counterclockwise turns that the path makes round a point, unless it's within `margin`.
 pub fn Circuit.winding(self, figure: Figure, point: Vector, margin: F64) -> Int? {
-  ray = Bounds { low: point, high: Vector { ..point, x: F64.infinity() } }
+  // Any ray gives the same count, but one that runs along a row of pieces would be slow.
+  (ray, end) = if @piece_count > short_path {
+    figure.extent().exit_from(point)
+  } else {
+    (Ray { start: point }, Vector { ..point, x: F64.infinity() })
+  }
+
   var turns = 0
-  for controls in @seam { turns += try Curve.of(controls).winding(point, margin) }
-  for piece in @pieces_near(figure, ray, margin) {
-    turns += try figure.pieces[piece].curve.winding(point, margin)
+  for curve in @curves_near(figure, point.bounds().union(end.bounds()), margin) {
+    turns += try curve.winding(ray, margin)
   }
 
   turns

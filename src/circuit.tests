@@ -19,6 +19,18 @@ test "a point that's level with a corner or an edge is on one side" {
   expect winding_of(step, -3.0, each(0.0, 4.0, 8.0, 12.0), 0.001) == 0
 }
 
+test "a long path has the same sides, whichever way is shortest out of it" {
+  steps = List.filled_by(40, i => "line {i + 1} 0").join("; ")
+  long = "move 0 0; {steps}; line 40 40; line 30 40; line 20 30; line 10 40; line 0 40"
+  for (x, y) in [(2.0, 20.0), (38.0, 30.0), (20.0, 2.0), (10.0, 38.0), (20.0, 29.0)] {
+    expect winding_of(long, x, y, 0.001) == 1
+  }
+
+  for (x, y) in [(-2.0, 0.0), (42.0, 40.0), (20.0, -2.0), (20.0, 31.0), (50.0, 50.0)] {
+    expect winding_of(long, x, y, 0.001) == 0
+  }
+}
+
 test "the thinnest whole triangle has an inside" {
   sliver = "move -1000000 -1000000; line 999999 999998; line 1000000 999999"
   expect winding_of(sliver, 999_999.0, 999_998.0 + 2.5e-7, 1e-8) == 1

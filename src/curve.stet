@@ -110,21 +110,22 @@ pub fn Curve.is_straight(self, within: F64) -> Bool {
   @b.distance_to_line(@a, @d) <= within and @c.distance_to_line(@a, @d) <= within
 }
 
-// Counts the times that the curve passes upward on the point's right, less the times downward.
-// Returns none if it comes within `margin` of the point, give or take a few thousandths of that.
-pub fn Curve.winding(self, point: Vector, margin: F64) -> Int? {
-  // Most curves are well to the right, and then only their ends matter.
-  if min(min(@a.x, @b.x), min(@c.x, @d.x)) > point.x + margin {
-    return (if @a.y <= point.y { 1 } else { 0 }) - (if @d.y <= point.y { 1 } else { 0 })
-  }
+// A half line, whose `way` is one unit along an axis.
+pub data Ray { start: Vector, way: Vector = Vector { x: 1.0, y: 0.0 } }
 
+// Returns where a point is if the ray is taken as the x axis.
+fn Ray.view_of(self, point: Vector) -> Vector {
+  offset = point.minus(@start)
+  Vector { x: offset.dot(@way), y: @way.x * offset.y - @way.y * offset.x }
+}
+
+// Counts the times that the curve passes the ray counterclockwise, less the times clockwise.
+// Returns none if it comes within `margin` of the ray's start, give or take a few thousandths of
+// that.
+pub fn Curve.winding(self, ray: Ray, margin: F64) -> Int? {
   // Floats are densest round the origin, so the halving there never runs out of precision.
-  Curve {
-    a: @a.minus(point),
-    b: @b.minus(point),
-    c: @c.minus(point),
-    d: @d.minus(point),
-  }.winding_round_origin(margin)
+  seen = Curve { a: ray.view_of(@a), b: ray.view_of(@b), c: ray.view_of(@c), d: ray.view_of(@d) }
+  seen.winding_round_origin(margin)
 }
 
 fn Curve.winding_round_origin(self, margin: F64) -> Int? {
@@ -215,6 +216,19 @@ pub fn Bounds.is_near(self, other: Bounds, distance: F64) -> Bool {
     and other.low.x - @high.x <= distance
     and @low.y - other.high.y <= distance
     and other.low.y - @high.y <= distance
+}
+
+// Returns the shortest way out of the box from a point in it, and where that ends.
+pub fn Bounds.exit_from(self, start: Vector) -> (Ray, Vector) {
+  exits = [
+    (Vector { x: 1.0, y: 0.0 }, Vector { ..start, x: @high.x }),
+    (Vector { x: -1.0, y: 0.0 }, Vector { ..start, x: @low.x }),
+    (Vector { x: 0.0, y: 1.0 }, Vector { ..start, y: @high.y }),
+    (Vector { x: 0.0, y: -1.0 }, Vector { ..start, y: @low.y }),
+  ]
+
+  (way, end) = exits.min_by(((_, edge)) => edge.distance(start)) else panic("a box has sides")
+  (Ray { start, way }, end)
 }
 
 // Finite, with room to spare for any glyph.

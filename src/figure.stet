@@ -191,6 +191,13 @@ pub fn Figure.direction(self, contour: Size) -> Direction {
   direction.of_path(@area(contour), () => pieces.map(piece => piece.controls()))
 }
 
+// Returns a box that holds every piece.
+pub fn Figure.extent(self) -> Bounds {
+  var extent = @blocks[0]
+  for block in @blocks { extent = extent.union(block) }
+  extent
+}
+
 pub fn Figure.bounds_of(self, contour: Size) -> Bounds {
   span = @spans[contour]
   var bounds = @pieces[span.first].bounds

@@ -6,7 +6,7 @@ import ./parts { Gauge, Survey }
 // Ink that's nowhere wider than 0.001 units doesn't count as drawn. The rest is room for error.
 const hairline = Gauge { width: 0.00101 }
 
-// A hairline's width varies, so each part is probed at all of these parameters.
+// A region's width varies, so each part is probed at all of these parameters to find a wide place.
 const stations = [0.5, 0.33, 0.67, 0.18, 0.82, 0.07, 0.93, 0.005, 0.995]
 
 // A point inside a contour, and the holes that cover it.
@@ -37,7 +37,7 @@ fn find_sample(
     bounds = survey.figure.pieces[piece].bounds
     near = holes.filter(hole => survey.bounds(hole).is_near(bounds, gauge.width))
     for part in survey.parts(piece, other => members.has(other)) {
-      for t in stations {
+      for t in stations.first_items(if gauge == parts.finest { 1 } else { stations.size }) {
         for probe in gauge.probes(part, t) {
           sample = sample_at(survey, contour, near, probe, gauge) else continue
           if is_wanted(sample) { return sample }
@@ -98,6 +98,7 @@ pub fn new_filling(contour: Size, before: Survey, after: Survey) -> Filling? {
   // if the holes that didn't cover it now cover every region.
   lost = try find_sample(before, contour, holes, hairline, sample => {
     covers.all(cover => cover.any(hole => not sample.cover.has(hole)))
+      and sample_at(after, contour, holes, sample.at, hairline) != sample
   })
 
   Filling { holes, at: lost.at }

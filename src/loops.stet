@@ -105,17 +105,14 @@ fn pieces_by_rest(placed: Pinch, survey: Survey) -> List<Size> {
   figure = survey.figure
   gap = placed.from.at(figure).bounds().union(placed.to.at(figure).bounds())
   var near = Set.of(figure.pieces_near(gap, contact_distance))
-
-  // Each meeting has a piece in both loops, so it's enough to go round the shorter one.
-  (own, rest) = (placed.circuit(figure), placed.mirrored().circuit(figure))
-  shorter = if own.piece_count <= rest.piece_count { own } else { rest }
-  for piece in shorter.pieces() + [placed.from.piece, placed.to.piece] {
-    for other in survey.pieces_meeting(piece) { near.extend([piece, other]) }
+  (contour, rest) = (figure.pieces[placed.from.piece].contour, placed.mirrored())
+  for (first, second) in survey.layout.own_meetings[contour] {
+    if placed.spans(first) and rest.spans(second) { near.add(first) }
+    if placed.spans(second) and rest.spans(first) { near.add(second) }
   }
 
-  near.keys()
-    .filter(piece => placed.runs_along(figure, piece))
-    .sorted_by(piece => (piece - placed.from.piece).floor_mod(own.span.size))
+  own = near.keys().filter(piece => placed.runs_along(figure, piece))
+  own.sorted_by(piece => (piece - placed.from.piece).floor_mod(figure.spans[contour].size))
 }
 
 // Lists the sides of the rest that a loop passes through, in order, as `Circuit.winding` counts.

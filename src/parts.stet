@@ -8,23 +8,29 @@ import ./polyline { contact_distance }
 
 // Where a figure's contours lie, and where they meet.
 pub data Layout {
-  bounds: List<Bounds>,                // For each contour.
-  sizes: List<i128>,                   // The net area of each, without its sign.
+  bounds: List<Bounds>,  // For each contour.
+  sizes: List<i128>,  // The net area of each, without its sign.
   meetings: Map<Size, List<Meeting>>,  // Each is listed under both of its pieces, with that first.
+  own_meetings: List<List<(Size, Size)>>,  // For each contour, its pieces that meet each other.
 }
 
 pub fn Layout.of(figure: Figure, found: [Contact]) -> Layout {
   var meetings = Map<Size, List<Meeting>>()
+  var own_meetings = List.filled(figure.spans.size, List<(Size, Size)>())
   for contact in found {
     for meeting in contact.meetings {
       meetings.get_or_insert(meeting.first, []).push(meeting)
       meetings.get_or_insert(meeting.second, []).push(meeting.mirrored())
+      contour = figure.pieces[meeting.first].contour
+      if contour == figure.pieces[meeting.second].contour {
+        own_meetings[contour].push((meeting.first, meeting.second))
+      }
     }
   }
 
   bounds = List.filled_by(figure.spans.size, contour => figure.bounds_of(contour))
   sizes = List.filled_by(figure.spans.size, contour => figure.area(contour).abs())
-  Layout { bounds, sizes, meetings }
+  Layout { bounds, sizes, meetings, own_meetings }
 }
 
 pub data Survey { figure: read Figure, layout: read Layout }
@@ -37,11 +43,6 @@ pub fn Survey.size(self, contour: Size) -> i128 { @layout.sizes[contour] }
 pub fn Survey.winding(self, contour: Size, point: Vector, margin: F64) -> Int? {
   if not @bounds(contour).is_near(point.bounds(), margin) { return 0 }
   Circuit.whole(@figure.spans[contour]).winding(@figure, point, margin)
-}
-
-pub fn Survey.pieces_meeting(self, piece: Size) -> List<Size> {
-  meetings = @layout.meetings.get(piece) else return []
-  meetings.map(meeting => meeting.second)
 }
 
 // Returns the parameters at which a piece starts or stops meeting any other that `counts`.
