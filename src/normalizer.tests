@@ -251,6 +251,13 @@ test "a loop may not flip or flatten, wherever its contour starts" {
   }
 }
 
+test "two thin loops may not land on each other, wherever their contour starts" {
+  drawing = "move 0 0; line 200 0; line 400 0.6; line 0 0; line 200 0.4; line 400 1.4; close"
+  for contour in from_each_start(drawing) {
+    expect reasons(normalize([contour], Limits { tolerance: 1, reach: 0 })).has(:loop_jumps)
+  }
+}
+
 test "a mended loop is still a hole, joined at one point" {
   expect contours_of(searched(flipping_loop)) == draw(
     "move 0 0; line 0 -50; line 100 -50; line 100 14; line 0 0; line 61 8; line 75 9; close"
