@@ -3,7 +3,7 @@
 import ./drawing { draw }
 import ./model { Spot, turn }
 import ./normalizer { Limits, normalize }
-import ./outline { Contour, unit }
+import ./outline { Contour, Segment, unit }
 import ./random_glyphs
 
 // A trapezoid that no edge passes through, and how many times each contour winds round it.
@@ -104,6 +104,23 @@ test "contours that lay side by side don't come out overlapping" (seed: u32, is_
 test "the search saves most slivers" {
   set_time_limit(120s)
   expect List.filled_by(30, seed => check_slivers(seed, 2)).count(is_saved => is_saved) >= 25
+}
+
+// Returns a sliver's corners counterclockwise, from the point that it fans out from.
+fn from_hub(sliver: Contour) -> List<Segment> {
+  [hub, near, far] = sliver.segments.sorted_by(segment => segment.start.x) else panic("a triangle")
+  corners: List<Segment> = [hub, near, far]
+  if model.sampled_area(Contour { segments: corners }) > 0.0 { corners } else { [hub, far, near] }
+}
+
+test "loops that lay side by side don't come out overlapping" (seed: u32, is_searched: Bool) {
+  set_time_limit(120s)
+  for i in 0..2 {
+    joined = Contour { segments: random_glyphs.slivers(Int(seed) + i)[..2].flat_map(from_hub) }
+    limits = Limits { tolerance: 1, reach: if is_searched { 2 } else { 0 } }
+    :normalized(after, _, _, _) = normalize([joined], limits) else continue
+    expect area_where(after, windings => windings[0] > 1) < no_area
+  }
 }
 
 // Returns whether the glyph was normalized.
