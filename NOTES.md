@@ -47,7 +47,8 @@
   divides it into two loops. Each keeps its direction, doesn't flatten or shrink to a point, and
   stays on its side of the rest. A tiny loop that's made by a crossing may vanish.
 - No part of a loop may change sides, even one of no width, unless an old crossing with the rest
-  slides past it or disappears. A part may come to lie along the rest.
+  slides past it or disappears. A part may come to lie along the rest, but a loop that lay beside the
+  rest may not come to overlap it.
 - A touch that takes in two drawn points, 0.001 units or more apart, is a shared edge and not a pinch.
 - A loop's pinch may come apart, as any old touch may. The loop is then judged as if a line closed
   the gap, so a hole can come out as a notch. But once a loop has a fault, the search doesn't part it.

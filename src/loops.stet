@@ -1,5 +1,6 @@
 // Remembers the loops that pinches divide a contour into, to keep each as a contour would be kept.
 import ./circuit { Circuit }
+import ./curve { Curve, Vector }
 import ./direction { Direction }
 import ./figure { Figure, Span }
 import ./nesting { Scene }
@@ -115,37 +116,60 @@ fn pieces_by_rest(placed: Pinch, survey: Survey) -> List<Size> {
   own.sorted_by(piece => (piece - placed.from.piece).floor_mod(figure.spans[contour].size))
 }
 
-// Lists the sides of the rest that a loop passes through, in order, as `Circuit.winding` counts.
-fn sides_along(pinch: Pinch, survey: Survey) -> List<Int> {
-  figure = survey.figure
-  placed = pinch.within(figure)
-  rest = placed.mirrored()
-  wall = rest.circuit(figure)
-  var sides = List<Int>()
-  for piece in pieces_by_rest(placed, survey) {
+// Cuts those pieces where they meet the rest.
+fn parts_by_rest(placed: Pinch, survey: Survey) -> List<Curve> {
+  (figure, rest) = (survey.figure, placed.mirrored())
+  pieces_by_rest(placed, survey).flat_map(piece => {
     curve = figure.pieces[piece].curve
     from = if piece == placed.from.piece { placed.from.t } else { 0.0 }
     to = if piece == placed.to.piece { placed.to.t } else { 1.0 }
     cuts = survey.cuts(piece, other => rest.runs_along(figure, other))
       + [placed.from, placed.to].map(end => curve.nearest(end.at(figure)).t)
-    for part in parts.between(curve, from, to, cuts) {
-      if wall.winding(figure, part.at(0.5), contact_distance) is some(side) { sides.push(side) }
-    }
-  }
+    parts.between(curve, from, to, cuts)
+  })
+}
 
+// Lists the sides of the rest that a loop passes through, in order, as `Circuit.winding` counts.
+fn sides_along(pinch: Pinch, survey: Survey) -> List<Int> {
+  placed = pinch.within(survey.figure)
+  wall = placed.mirrored().circuit(survey.figure)
+  var sides = parts_by_rest(placed, survey)
+    .filter_map(part => wall.winding(survey.figure, part.at(0.5), contact_distance))
   sides.dedup()
   sides
 }
 
-// Whether any part of the loop has changed sides, even a spike of no width. An old crossing may
-// slide or disappear, so the loop may skip some of the sides that it passed through, but add none.
+fn is_in_both_loops(scene: Scene, point: Vector) -> Bool {
+  [scene.wall, scene.path].all(circuit => {
+    circuit.winding(scene.figure, point, parts.finest.margin()) is some(turns) and turns != 0
+  })
+}
+
+// Whether a loop and the rest have come to share some area that they didn't.
+fn gains_overlap(pinch: Pinch, before: Survey, after: Survey) -> Bool {
+  (was, now) = (scene_of(pinch, before.figure), scene_of(pinch, after.figure))
+  parts_by_rest(pinch.within(after.figure), after).any(part => {
+    parts.finest.probes(part).any(at => is_in_both_loops(now, at) and not is_in_both_loops(was, at))
+  })
+}
+
+// Whether any part of the loop has changed sides, even a spike of no width.
 pub fn Loop.has_strayed(self, before: Survey, after: Survey) -> Bool {
-  (was, now) = (sides_along(@pinch, before), sides_along(@pinch, after))
+  // One that never left the rest by more than a touch had no side.
+  was = sides_along(@pinch, before)
+  if was.is_empty() { return false }
+
+  // An old crossing may slide or disappear, so the loop may skip some of its sides, but add none.
+  now = sides_along(@pinch, after)
   var kept = 0
   for side in was {
     if now.get(kept) == side { kept += 1 }
   }
 
-  // One that never left the rest by more than a touch had no side.
-  kept < now.size and not was.is_empty()
+  if kept < now.size { return true }
+
+  // Thin loops that lay side by side can land on each other, and then only their area has moved.
+  was == [0]
+    and gains_overlap(@pinch, before, after)
+    and sides_along(@pinch.mirrored(), before) == [0]
 }
