@@ -1,9 +1,9 @@
 # Notes
 
 ## Open questions about the spec
-- With `--gap` and `--allow-kinks`, which is worse, a stub or a kink? For now it's the kink, since
-  `--allow-kinks` has never changed a glyph that's normalized with `--kink` alone. So a glyph that
-  only kinks with the gap is normalized without it. One that kinks either way keeps the gap.
+- Should crossings that are close together, but not at one point, be matched with more care? One of them
+  is now and then taken for a new one, so good points move. Mending that would change the outlines of
+  glyphs with none of the faults that I listed, so for now it stays.
 - May an island come to fill the hole that it's in? For now it may not. Rule 15 holds whatever else is
   in the glyph, so an island counts as that hole's hole, and the white hairline round it is kept.
 
@@ -40,7 +40,8 @@
 - Any number of edges may cross at one point, and each pair's crossing there is an old one. Crossings
   within 0.01 units of each other are at one point.
 - An old touch or crossing may spread into a shared edge as far as it may slide. So a hairline wedge
-  whose sides already met at one end may close up, if that flattens no contour and no loop.
+  whose sides already met at one end may close up, if that flattens no contour and no loop, and
+  leaves no contour filled by its holes.
 - A contour or a loop that crosses itself runs the way of its net area. If that's zero, it may come
   out running either way. A loop's counts as zero if it's under 0.000002 units times its length.
 - Where a contour as drawn touches itself at a single point, without crossing there, that *pinch*
@@ -92,6 +93,8 @@
   `--gap`, with the same report. If it's normalized then, `  normalized without --gap` is the second
   line of its report, ahead of any kinks, and it counts as normalized.
 - That also goes for a glyph with a loop that lies within one unsplit piece, which couldn't be kept.
+- A stub is better than a kink. So with `--allow-kinks`, a glyph that only kinks with the gap is
+  normalized without it. One that kinks either way keeps the gap.
 - With `--gap`, the two segments that an old crossing may slide by are counted without near extrema.
 - The reasons given for an unchanged glyph are the faults that the search couldn't mend. Overlaps,
   filled contours and parts of loops that change sides are only looked for if it has no other fault

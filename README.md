@@ -32,6 +32,16 @@ options, and 3 if the outlines couldn't be written.
 It refuses an `--out` that's the file named as the input. Redirection by the shell isn't protected:
 `gridnorm - -o FILE < FILE` replaces FILE, and `gridnorm FILE > FILE` empties it.
 
+## What rounding may change
+Contours that lay side by side never come out overlapping, however thin they are. A contour's holes
+never come to fill it, unless they were drawn filling it to within 0.001 units. No part of a loop
+changes sides. But these can happen within the tolerance, with no warning:
+- **Joined strokes may come apart.** An overlap of a fraction of a unit, or a touch, can become a crack.
+- **A pinched hole may open.** If it touches the outside at one point, it can come out as a notch.
+- **A stroke with no area may gain a sliver of ink,** when its points no longer line up.
+- **A hairline may close up** if its sides already met. So a thin frame keeps some ink, but may lose
+  some of its sides.
+
 ## Smooth joins
 Rounding can put a kink in a join that was drawn smooth. With `--kink 2`, a join is smooth if it has a
 curve on at least one side and was drawn with a bend of 2 degrees or less. So is a point that's added
@@ -39,6 +49,9 @@ at an extremum, except at a cusp. None may come out bending by more than that, s
 are tried, and if none work the glyph is left unchanged. The report gives each glyph's largest bend:
 
     ramp: strays at most 0.207, 4 segments (was 4), kinks at most 1.0 degrees
+
+If a short segment is dropped, the join that's left is smooth if one at either end was, and neither was
+a cusp or drawn bending by more than the limit.
 
 With `--allow-kinks` too, every glyph that's normalized without `--kink` still is, with as many joins
 mended as the search managed. The rest are listed under the glyph, which counts as normalized for the
@@ -92,10 +105,15 @@ Numbers run from -1000000 to 1000000, and are read to the nearest millionth.
 - **Crossings** are resolved to 0.0001 units. Outlines that come that close count as touching, and a
   crossing about that shallow can't be told from a touch, or from the sharp corner that it's next to.
   An old crossing may slide by at most two segments, so an outline whose segments are much shorter
-  than a unit can be refused for an overlap that it always had.
+  than a unit can be refused for an overlap that it always had. Any number of edges may cross at one
+  point.
+- **Regions** are checked once the outlines have no fault. Segments are cut where they meet, and a
+  point beside each part shows which contours cover it. That finds overlaps, filled contours and parts
+  of loops that have changed sides. An overlap is seen down to 0.00000005 units wide.
 - **The search** mends one fault at a time, and tries up to 800 arrangements for each. It first moves
   level and upright runs of points together, and only then single points. On a long fault, it works
-  on 32 segments at a time. It isn't exhaustive, so it can miss a solution.
+  on 32 segments at a time. Faults of regions come after the others, and a small one gets some 8,000
+  arrangements. It isn't exhaustive, so it can miss a solution.
 - **Kinks** are mended last, in the same two stages, with some 3,000 arrangements for each kink at each
   stage. A repair may move three segments on each side of the join, along with points that are level
   with theirs. It's only kept if it makes no other join kink, and breaks no other rule.
@@ -146,7 +164,10 @@ only tested.
 - Every segment's deviation bound is within the tolerance, the search for new crossings and touches
   was given every segment and found none, no contour hopped over a neighbor that was listed for it,
   and no loop that was listed along a segment flipped, flattened or hopped. That these four checks
-  are right is only tested, and [REVIEWS.md](REVIEWS.md) has two hops that they miss.
+  are right is only tested.
+- No overlap was found in a pair of contours that was listed as meeting, none of those contours was
+  found filled by its holes, and no part of a listed loop was found on a new side. That these three
+  checks are right, and that the lists are complete, is only tested.
 - With `--kink`, the bend that's measured at each smooth join is at most the glyph's largest. It's
   also within the limit, unless kinks are allowed and it's in the glyph's list, with its coordinates.
   Telling which joins are smooth, and measuring them, is only tested.
@@ -158,10 +179,14 @@ only tested.
   crossings, specks, shared edges, bow ties and degenerate glyphs, by their distances, directions and
   ink, where they cross or touch, and which side of each neighbor a contour is on.
 - That every loop is found, and is cut from the rest at the right place. A plain model judges random
-  thin loops of lines and curves as contours of their own.
+  thin loops of lines and curves as contours of their own, and dented ones that can leave a spike.
+- That contours and loops that lay side by side don't overlap, and that holes don't fill a contour. A
+  plain model measures the areas of random slivers and frames of lines. Curves only have examples.
+- That a glyph on whole units with a point at every extremum keeps its outline, on random pinwheels.
 - That smooth joins, corners and cusps are told apart, by examples, and that bends are measured
-  correctly. A plain model measures every join that comes out of random smooth glyphs, and the other
-  models judge random glyphs whose kinks were mended.
+  correctly. A plain model measures every join that comes out of random smooth glyphs, and those
+  beside a curve where short lines can be dropped. The other models judge random glyphs whose kinks
+  were mended.
 - That just the near extrema are passed over, by examples at the limit and a plain model on random
   glyphs, and that a loop within an unsplit piece is noticed. The other models judge random glyphs
   with a gap too.

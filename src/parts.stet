@@ -33,6 +33,7 @@ pub fn Layout.of(figure: Figure, found: [Contact]) -> Layout {
   Layout { bounds, sizes, meetings, own_meetings }
 }
 
+// A figure with its layout, either before or after rounding.
 pub data Survey { figure: read Figure, layout: read Layout }
 
 pub fn Survey.bounds(self, contour: Size) -> Bounds { @layout.bounds[contour] }

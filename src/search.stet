@@ -210,7 +210,8 @@ fn improve(
 }
 
 // Moves points by up to `reach` units each way from their nearest grid points, until there are no
-// faults or nothing helps. Returns the pinches that it kept joined.
+// faults or nothing helps. The faults of regions only show once the others are mended. Returns the
+// pinches that it kept joined.
 pub fn repair(edit rounded: Figure, rules: Rules, found: [Fault], reach: Int) -> List<Pinch> {
   proved require is_rounding(rounded, rules.original, reach)
   claim is_rounding(rounded, rules.original, reach)

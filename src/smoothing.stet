@@ -178,6 +178,7 @@ fn mend_all(edit rounded: Figure, terms: Terms, scope: Scope) {
   }
 }
 
+// Mends kinks, and adds no other fault.
 fn mend_safely(edit rounded: Figure, terms: Terms) {
   proved require is_rounding(rounded, terms.rules.original, terms.reach)
   claim is_rounding(rounded, terms.rules.original, terms.reach)
