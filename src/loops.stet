@@ -119,14 +119,17 @@ fn pieces_by_rest(placed: Pinch, survey: Survey) -> List<Size> {
 // Cuts those pieces where they meet the rest.
 fn parts_by_rest(placed: Pinch, survey: Survey) -> List<Curve> {
   (figure, rest) = (survey.figure, placed.mirrored())
-  pieces_by_rest(placed, survey).flat_map(piece => {
+  var found = List<Curve>()
+  for piece in pieces_by_rest(placed, survey) {
     curve = figure.pieces[piece].curve
     from = if piece == placed.from.piece { placed.from.t } else { 0.0 }
     to = if piece == placed.to.piece { placed.to.t } else { 1.0 }
     cuts = survey.cuts(piece, other => rest.runs_along(figure, other))
       + [placed.from, placed.to].map(end => curve.nearest(end.at(figure)).t)
-    parts.between(curve, from, to, cuts)
-  })
+    found.append(parts.between(curve, from, to, cuts))
+  }
+
+  found
 }
 
 // Lists the sides of the rest that a loop passes through, in order, as `Circuit.winding` counts.
