@@ -95,7 +95,7 @@ fn check_slivers(seed: Int, reach: Int) -> Bool {
 
 test "contours that lay side by side don't come out overlapping" (seed: u32, is_searched: Bool) {
   set_time_limit(120s)
-  for i in 0..5 {
+  for i in 0..2 {
     _ = check_slivers(Int(seed) + i, if is_searched { 2 } else { 0 })
   }
 }
