@@ -40,7 +40,9 @@ changes sides. But these can happen within the tolerance, with no warning:
 - **A pinched hole may open.** If it touches the outside at one point, it can come out as a notch.
 - **A stroke with no area may gain a sliver of ink,** when its points no longer line up.
 - **A hairline may close up** if its sides already met. So a thin frame keeps some ink, but may lose
-  some of its sides.
+  some of its sides, and a thin hole that's joined along an edge, or lies between two touches, may
+  vanish.
+- **A smooth join may get a kink,** unless you give `--kink`.
 
 ## Smooth joins
 Rounding can put a kink in a join that was drawn smooth. With `--kink 2`, a join is smooth if it has a
@@ -49,9 +51,6 @@ at an extremum, except at a cusp. None may come out bending by more than that, s
 are tried, and if none work the glyph is left unchanged. The report gives each glyph's largest bend:
 
     ramp: strays at most 0.207, 4 segments (was 4), kinks at most 1.0 degrees
-
-If a short segment is dropped, the join that's left is smooth if one at either end was, and neither was
-a cusp or drawn bending by more than the limit.
 
 With `--allow-kinks` too, every glyph that's normalized without `--kink` still is, with as many joins
 mended as the search managed. The rest are listed under the glyph, which counts as normalized for the
@@ -106,7 +105,8 @@ Numbers run from -1000000 to 1000000, and are read to the nearest millionth.
   crossing about that shallow can't be told from a touch, or from the sharp corner that it's next to.
   An old crossing may slide by at most two segments, so an outline whose segments are much shorter
   than a unit can be refused for an overlap that it always had. Any number of edges may cross at one
-  point.
+  point, which means within 0.01 units of each other. But crossings that are close together, and not
+  at one point, may be taken for new ones. Then good points may be moved, or the glyph refused.
 - **Regions** are checked once the outlines have no fault. Segments are cut where they meet, and a
   point beside each part shows which contours cover it. That finds overlaps, filled contours and parts
   of loops that have changed sides. An overlap is seen down to 0.00000005 units wide.

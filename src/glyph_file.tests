@@ -81,6 +81,13 @@ test "a comment doesn't swallow a file whose lines end with CR alone" {
   expect parse("# A font\rglyph a\rmove 0.5 0\rclose\r") fails SyntaxError { line: 1, .. }
 }
 
+test "a CR may be among a line's leading or trailing white space, and a copied line keeps it" {
+  glyph = parse("glyph a\r\r\n\r# c\r \n\rmove 1 2\r\r\nclose\r").glyphs[0]
+  expect glyph.source == "glyph a\r\n\r# c\r \n\rmove 1 2\r\nclose\r\n"
+  expect glyph.text_with(glyph.contours) == "glyph a\r\n\r# c\r \n  move 1 2\n  close\n"
+  expect error_in("glyph a\nmove 1\r2\nclose") == (2, :bad_line_end)
+}
+
 table LineEnd | text: Str {
   lf          | "\n"
   cr_lf       | "\r\n"

@@ -45,7 +45,7 @@ pub fn Outcome.has_kinks(self) -> Bool {
 
 fn Outcome.is_flawless(self) -> Bool { self is :normalized(_, _, _, _) and not @has_kinks() }
 
-// Rules 1, 4 and 7 of NOTES.md: the contour runs the same way round and doesn't flatten, its points
+// Rules 1 and 4 of NOTES.md: the contour runs the same way round and doesn't flatten, its points
 // are whole, and none of its segments has an extremum between its ends.
 pub spec fn is_normal_form_of(after: Contour, before: Contour) -> Bool {
   (if signed_area(before) > 0 { signed_area(after) > 0 })
@@ -144,7 +144,7 @@ fn joins_for(contours: [Contour], kink: Angle?, gap: Distance) -> Joins? {
   Joins.of(contours, try kink, gap)
 }
 
-// Rule 8 of NOTES.md: no smooth join bends by more than the largest, and any that's over the limit
+// Rule 7 of NOTES.md: no smooth join bends by more than the largest, and any that's over the limit
 // is listed with its place.
 spec fn Bends.account_for(self, smooth: Joins, rounded: Figure, original: Figure) -> Bool {
   every piece in 0..rounded.pieces.size {
@@ -295,7 +295,7 @@ pub fn normalize(contours: [Contour], limits: Limits) -> Outcome {
   if spaced.has_kinks() and not plain.is_flawless() { spaced } else { as_fallback(plain) }
 }
 
-// Rule 9 of NOTES.md.
+// Rule 8 of NOTES.md.
 pub proof fn allowing_kinks_loses_no_glyph(contours: [Contour], limits: Limits, kink: Angle) {
   require limits.kink is none
   claim if normalize(contours, limits) returns plain {
@@ -315,8 +315,8 @@ pub proof fn allowing_kinks_changes_no_normalized_glyph(contours: [Contour], lim
   }
 }
 
-// Rules 10 and 11 of NOTES.md. Unless a glyph is normalized with its gap, all that can differ from
-// having none is the mark that says so.
+// Rule 9 of NOTES.md. Unless a glyph is normalized with its gap, all that can differ from having
+// none is the mark that says so.
 pub proof fn a_gap_loses_no_glyph(contours: [Contour], limits: Limits, gap: Distance) {
   require limits.gap == 0
   claim if normalize(contours, limits) returns plain {
