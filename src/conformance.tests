@@ -1,11 +1,11 @@
 // Normalizes random glyphs, and has the plain models judge the results.
 import ./contact_model
 import ./extrema
+import ./font_units { Distance }
 import ./model { sampling_error }
 import ./normalizer { Limits, Obstacle, Origin, Outcome, normalize }
 import ./outline { Contour }
 import ./random_glyphs { Doodle, contour_of }
-import ./rules { Distance }
 
 fn check(before: [Contour], limits: Limits) {
   check_outcome(before, normalize(before, limits), limits)

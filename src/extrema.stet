@@ -1,7 +1,7 @@
 // Finds where curves turn back horizontally or vertically, and splits them there.
 import ./curve { Curve }
+import ./font_units { Distance, in_units }
 import ./outline { Axis, Contour, Controls, Point, Segment }
-import ./rules { Distance, in_units }
 
 // The difference between two coordinates, or the sum of two such differences.
 type Slope = Int where -(1 << 44) <= it <= 1 << 44

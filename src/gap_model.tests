@@ -2,11 +2,11 @@
 // extrema by the schoolbook formula, and calls none of the program's code for that.
 import ./conformance
 import ./extrema
+import ./font_units { Distance }
 import ./model { distance, spot_on }
 import ./normalizer { Limits, normalize }
 import ./outline { Axis, Contour }
 import ./random_glyphs { Doodle, contour_of }
-import ./rules { Distance }
 
 // Returns the parameters at which a curve turns back along one axis.
 fn roots(values: [F64]) -> List<F64> {

@@ -2,8 +2,8 @@
 // were drawn smooth.
 import ./extrema
 import ./figure { Figure, PointId }
+import ./font_units { Distance }
 import ./outline { Contour, Point }
-import ./rules { Distance }
 
 // In degrees, to the tenth.
 pub type Angle = Decimal(1)

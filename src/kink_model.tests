@@ -2,11 +2,11 @@
 // calls none of the program's code for joins.
 import math { pi }
 import ./conformance
+import ./font_units { Distance }
 import ./joins { Angle }
 import ./normalizer { Limits, normalize }
 import ./outline { Contour, Point, unit }
 import ./random_glyphs { Doodle, contour_of }
-import ./rules { Distance }
 
 fn heading(from: Point, to: Point) -> F64 {
   F64(to.y - from.y).atan2(F64(to.x - from.x)) * 180.0 / pi

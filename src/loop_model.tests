@@ -4,10 +4,10 @@ import random
 import ./contact_model { sides }
 import ./curve { Vector }
 import ./drawing { draw }
+import ./font_units { Distance }
 import ./model { sampled_area }
 import ./normalizer { Limits, normalize }
 import ./outline { Contour, Segment, unit }
-import ./rules { Distance }
 
 // All of a loop is within this many units of the origin along each axis, and no other point is.
 const loop_radius = 12

@@ -3,11 +3,11 @@ import cli
 import cores
 import io
 import system
+import ./font_units { Distance }
 import ./glyph_file { Glyph, GlyphFile }
 import ./joins { Angle }
 import ./normalizer { Limits, Outcome }
 import ./report
-import ./rules { Distance }
 import ./spelling
 
 type KinkLimit = Angle where 0.1 <= it <= 30, "has to be from 0.1 to 30"

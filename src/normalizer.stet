@@ -2,12 +2,14 @@
 import ./curve { Vector }
 import ./direction { encloses_area, signed_area }
 import ./extrema
+import ./faults { Fault, Reason }
 import ./figure { Figure }
+import ./font_units { Distance }
 import ./grid
 import ./joins { Angle, Joins, Kink }
 import ./outline { Contour }
 import ./pinches { Pinch }
-import ./rules { Distance, Fault, Reason, Rules }
+import ./rules { Rules }
 import ./search
 import ./smoothing { Terms }
 

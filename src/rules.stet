@@ -1,49 +1,20 @@
 // Compares a rounded glyph with its original, and lists each place where it breaks a rule.
 import ./abutting { Pair }
 import ./contacts { Contact }
-import ./curve { Curve, Vector }
+import ./curve { Curve }
 import ./deviation { Bound, Goal }
 import ./direction { Direction }
 import ./extrema
+import ./faults { Depth, Fault, Reason }
 import ./figure { Figure }
+import ./font_units { Distance, in_units }
 import ./holes
-import ./joins { Angle }
 import ./loops { Loop, Totals }
 import ./nesting { Neighbors }
 import ./outline { Contour }
 import ./overlaps { Overlaps }
 import ./parts { Layout, Survey }
 import ./pinches { Pinch }
-
-// Tolerances and reported deviations are in font units, to the thousandth.
-pub type Distance = Decimal(3)
-
-pub type Reason =
-  | loses_direction
-  | turns_back
-  | too_far(Distance)
-  | crosses
-  | touches
-  | jumps
-  | overlaps
-  | is_filled
-  | loop_loses_direction
-  | loop_jumps
-  | kinks(Angle)
-
-// How closely a figure is checked. Its regions are only looked at once its outlines have no fault,
-// so they never steer the search for those.
-pub type Depth = outlines | regions
-
-pub data Fault {
-  reason: Reason,
-  piece: Size,  // Where it is, for the report.
-  at: Vector,
-  other: Size? = none,   // The piece that it runs into.
-  pieces: List<Size>,    // All the pieces that take part.
-  pinch: Pinch? = none,  // Where its loop is joined, if it's a loop's fault.
-  depth: Depth = :outlines,
-}
 
 pub type Rules {
   pub readonly original: Figure,
@@ -100,8 +71,6 @@ pub fn Rules.loop_count(self) -> Int { @loops.sum(own => own.size) }
 // A bound that's above a thousandth by less than this is floating-point noise. Without it, a point
 // that moves by exactly the tolerance could be refused.
 const noise = 1e-6
-
-pub fn in_units(distance: Distance) -> F64 { F64(distance.units) / 1000.0 }
 
 fn round_up(distance: F64) -> Distance {
   // No two points of a glyph are anywhere near this far apart.

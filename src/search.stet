@@ -4,12 +4,13 @@
 // It's proved to stay within reach. Nothing else here has to be right for the rules to hold, since
 // they're checked again afterward.
 import ./extrema
+import ./faults { Depth, Fault }
 import ./figure { Figure }
 import ./grid { is_in_reach, is_rounding }
 import ./moves { Freedom, Neighborhood, Shift }
 import ./outline { Coordinate, Point, unit }
 import ./pinches { Pinch }
-import ./rules { Depth, Fault, Rules }
+import ./rules { Rules }
 
 // The most arrangements to try for one fault, at each Freedom.
 const trials_per_fault = 400

@@ -3,13 +3,14 @@
 // Straightening one join often bends the next, or takes a curve out of tolerance. So each trial is
 // followed by moves of just the points that are to blame for its flaw, and a repair can ripple
 // along the contour.
+import ./faults { Depth, Fault }
 import ./figure { Figure, PointId }
 import ./grid { is_rounding }
 import ./joins { Join, Joins, Kink }
 import ./moves { Freedom, Neighborhood }
 import ./outline { unit }
 import ./pinches { Pinch }
-import ./rules { Depth, Fault, Rules }
+import ./rules { Rules }
 import ./search { Arrangement, added_displacement, are_in_reach, arrange, shifted }
 
 // When to give up on one kink, at each Freedom.

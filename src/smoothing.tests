@@ -1,10 +1,10 @@
 import ./drawing { draw }
 import ./extrema
+import ./font_units { Distance }
 import ./joins { Angle }
 import ./normalizer { Limits, normalize }
 import ./outline { Contour }
 import ./random_glyphs
-import ./rules { Distance }
 
 fn smoothed(commands: Str, kink: Angle, tolerance: Distance = 1, reach: Int = 2) -> List<Contour> {
   outcome = normalize(draw(commands), Limits { tolerance, reach, kink })
