@@ -74,13 +74,13 @@ pub fn Rules.faults_in(self, rounded: Figure, pieces: [Size], depth: Depth) -> L
   spec met = contacts.find(rounded, pieces)
   claim if result.is_empty() { @outline_faults(rounded, met, pieces).is_empty() }
   claim if result.is_empty() and depth == :regions {
-    @region_faults(rounded, Layout.of(rounded, met), pieces).is_empty()
+    @region_faults(Survey { figure: rounded, layout: Layout.of(rounded, met) }, pieces).is_empty()
   }
 
   found = contacts.find(rounded, pieces)
   faults = @outline_faults(rounded, found, pieces)
   if depth == :outlines or not faults.is_empty() { return faults }
-  @region_faults(rounded, Layout.of(rounded, found), pieces)
+  @region_faults(Survey { figure: rounded, layout: Layout.of(rounded, found) }, pieces)
 }
 
 pub fn Rules.faults(self, rounded: Figure) -> List<Fault> {
@@ -88,6 +88,7 @@ pub fn Rules.faults(self, rounded: Figure) -> List<Fault> {
 
   // A figure only passes if each contour, loop, piece and pair of neighbors has passed its rules.
   spec passes = result.is_empty()
+  spec met = contacts.find(rounded, rounded.indexes())
   claim if passes {
     every piece in 0..rounded.pieces.size { extremum_fault(rounded, piece) is none }
   }
@@ -96,9 +97,7 @@ pub fn Rules.faults(self, rounded: Figure) -> List<Fault> {
     every piece in 0..rounded.pieces.size { @tolerance_fault(rounded, piece) is none }
   }
 
-  claim if passes {
-    @overlaps.new_among(@original, contacts.find(rounded, rounded.indexes())).is_empty()
-  }
+  claim if passes { @overlaps.new_among(@original, met).is_empty() }
 
   claim if passes {
     every contour in 0..rounded.spans.size { @direction_fault(rounded, contour) is none }
@@ -114,11 +113,7 @@ pub fn Rules.faults(self, rounded: Figure) -> List<Fault> {
 
   claim if passes {
     every piece in 0..rounded.pieces.size {
-      @keeps_regions_by(
-        rounded,
-        Layout.of(rounded, contacts.find(rounded, rounded.indexes())),
-        piece,
-      )
+      @keeps_regions_by(Survey { figure: rounded, layout: Layout.of(rounded, met) }, piece)
     }
   }
 
@@ -131,9 +126,9 @@ pub fn Rules.faults(self, rounded: Figure) -> List<Fault> {
   @faults_in(rounded, pieces, :regions)
 }
 
-fn Rules.fault_at(self, pinch: Pinch, reason: Reason, depth: Depth) -> Fault {
-  pieces = pinch.pieces(@original)
-  Fault { reason, piece: pieces[0], at: pinch.from.at(@original), pieces, pinch, depth }
+fn fault_at(pinch: Pinch, original: Figure, reason: Reason, depth: Depth) -> Fault {
+  pieces = pinch.pieces(original)
+  Fault { reason, piece: pieces[0], at: pinch.from.at(original), pieces, pinch, depth }
 }
 
 // Returns the contours that these pieces belong to, which are in rising order.

@@ -53,7 +53,7 @@ fn Rules.loop_fault(self, rounded: Figure, totals: Totals, own_loop: Loop) -> Fa
   is_kept = own_loop.keeps_direction(rounded, totals)
   if is_kept and not own_loop.has_jumped(@original, rounded) { return none }
   reason: Reason = if is_kept { :loop_jumps } else { :loop_loses_direction }
-  @fault_at(own_loop.pinch, reason, :outlines)
+  fault_at(own_loop.pinch, @original, reason, :outlines)
 }
 
 // No loop that runs along this piece has a fault.

@@ -4,12 +4,13 @@ part of rules
 
 import ../holes
 
-fn Rules.drawn(self) -> Survey { Survey { figure: @original, layout: @layout } }
+fn Rules.original_survey(self) -> Survey { Survey { figure: @original, layout: @layout } }
 
-fn Rules.overlap_fault(self, rounded: Figure, layout: Layout, pair: Pair) -> Fault? {
-  claim (result is none) == (pair.new_overlap(@drawn(), Survey { figure: rounded, layout }) is none)
+fn overlap_fault(pair: Pair, before: Survey, after: Survey) -> Fault? {
+  claim (result is none) == (pair.new_overlap(before, after) is none)
 
-  spot = try pair.new_overlap(@drawn(), Survey { figure: rounded, layout })
+  spot = try pair.new_overlap(before, after)
+  rounded = after.figure
   Fault {
     reason: :overlaps,
     piece: spot.piece,
@@ -20,60 +21,55 @@ fn Rules.overlap_fault(self, rounded: Figure, layout: Layout, pair: Pair) -> Fau
   }
 }
 
-fn Rules.filling_fault(self, rounded: Figure, layout: Layout, contour: Size) -> Fault? {
-  claim (result is none)
-    == (holes.new_filling(contour, @drawn(), Survey { figure: rounded, layout }) is none)
+fn filling_fault(contour: Size, before: Survey, after: Survey) -> Fault? {
+  claim (result is none) == (holes.new_filling(contour, before, after) is none)
 
-  filling = try holes.new_filling(contour, @drawn(), Survey { figure: rounded, layout })
-  piece = @original.nearest_piece(contour, filling.at)
-  edge = @original.pieces[piece].curve
+  filling = try holes.new_filling(contour, before, after)
+  piece = before.figure.nearest_piece(contour, filling.at)
+  edge = before.figure.pieces[piece].curve
   Fault {
     reason: :is_filled,
     piece,
     at: edge.at(edge.nearest(filling.at).t),
-    pieces: ([contour] + filling.holes).flat_map(each => rounded.spans[each].indexes()),
+    pieces: ([contour] + filling.holes).flat_map(each => after.figure.spans[each].indexes()),
     depth: :regions,
   }
 }
 
-fn Rules.spike_fault(self, rounded: Figure, layout: Layout, own_loop: Loop) -> Fault? {
-  claim (result is not none) == own_loop.has_strayed(@drawn(), Survey { figure: rounded, layout })
+fn spike_fault(own_loop: Loop, before: Survey, after: Survey) -> Fault? {
+  claim (result is not none) == own_loop.has_strayed(before, after)
 
-  if not own_loop.has_strayed(@drawn(), Survey { figure: rounded, layout }) { return none }
-  @fault_at(own_loop.pinch, :loop_jumps, :regions)
+  if not own_loop.has_strayed(before, after) { return none }
+  fault_at(own_loop.pinch, before.figure, :loop_jumps, :regions)
 }
 
 // The piece's contour isn't filled or overlapped, and no loop that begins on it has strayed.
-pub spec fn Rules.keeps_regions_by(self, rounded: Figure, layout: Layout, piece: Size) -> Bool {
-  rounded.pieces.get(piece) is some(found)
+pub spec fn Rules.keeps_regions_by(self, after: Survey, piece: Size) -> Bool {
+  before = @original_survey()
+  after.figure.pieces.get(piece) is some(found)
     and (if @meets_another.get(found.contour) == true {
-      @filling_fault(rounded, layout, found.contour) is none
+      filling_fault(found.contour, before, after) is none
     })
     and (every pair in @pairs {
-      if pair.first == found.contour { @overlap_fault(rounded, layout, pair) is none }
+      if pair.first == found.contour { overlap_fault(pair, before, after) is none }
     })
     and @loops.get(found.contour) is some(own)
     and every each in own {
-      if each.pinch.from.piece == piece { @spike_fault(rounded, layout, each) is none }
+      if each.pinch.from.piece == piece { spike_fault(each, before, after) is none }
     }
 }
 
-fn Rules.spike_faults(
-  self,
-  rounded: Figure,
-  layout: Layout,
-  contour: Size,
-  pieces: [Size],
-) -> List<Fault> {
+// Lists the faults of those of a contour's loops that begin or end on these pieces.
+fn spike_faults(own: [Loop], before: Survey, after: Survey, pieces: [Size]) -> List<Fault> {
   claim if result.is_empty() {
-    @loops.get(contour) is some(own) and every each in own {
-      if pieces.has(each.pinch.from.piece) { @spike_fault(rounded, layout, each) is none }
+    every each in own {
+      if pieces.has(each.pinch.from.piece) { spike_fault(each, before, after) is none }
     }
   }
 
-  @loops[contour].filter_map(each => {
+  own.filter_map(each => {
     if pieces.has(each.pinch.from.piece) or pieces.has(each.pinch.to.piece) {
-      @spike_fault(rounded, layout, each)
+      spike_fault(each, before, after)
     } else {
       none
     }
@@ -81,15 +77,16 @@ fn Rules.spike_faults(
 }
 
 // Lists the faults of the regions by these pieces.
-fn Rules.region_faults(self, rounded: Figure, layout: Layout, pieces: [Size]) -> List<Fault> {
+fn Rules.region_faults(self, after: Survey, pieces: [Size]) -> List<Fault> {
   claim if result.is_empty() {
-    every piece in pieces { @keeps_regions_by(rounded, layout, piece) }
+    every piece in pieces { @keeps_regions_by(after, piece) }
   }
 
-  contours = contours_of(rounded, pieces)
+  before = @original_survey()
+  contours = contours_of(after.figure, pieces)
   overlapping = @pairs.filter_map(pair => {
     if contours.has(pair.first) or contours.has(pair.second) {
-      @overlap_fault(rounded, layout, pair)
+      overlap_fault(pair, before, after)
     } else {
       none
     }
@@ -97,12 +94,14 @@ fn Rules.region_faults(self, rounded: Figure, layout: Layout, pieces: [Size]) ->
 
   // A hole can't reach its contour's outline without a contact, and a new one is a fault already.
   filled = contours.filter_map(contour => {
-    if @meets_another[contour] { @filling_fault(rounded, layout, contour) } else { none }
+    if @meets_another[contour] { filling_fault(contour, before, after) } else { none }
   })
 
-  spikes = contours.flat_map(contour => @spike_faults(rounded, layout, contour, pieces))
+  spikes = contours.flat_map(contour => spike_faults(@loops[contour], before, after, pieces))
   prove if spikes.is_empty() {
-    every contour in contours { @spike_faults(rounded, layout, contour, pieces).is_empty() }
+    every contour in contours {
+      spike_faults(@loops[contour], before, after, pieces).is_empty()
+    }
   }
 
   // Slivers that have landed on each other aren't also said to fill each other.
