@@ -108,7 +108,7 @@ data Draft { rounded: Figure, faults: List<Fault>, held: List<Pinch> = [] }
 
 spec fn Draft.is_judged_by(self, rules: Rules, reach: Int) -> Bool {
   grid.is_rounding(@rounded, rules.original, reach)
-    and if @faults.is_empty() { rules.faults(@rounded).is_empty() }
+    and if @faults.is_empty() { rules.all_faults(@rounded).is_empty() }
 }
 
 // This doesn't look at joins, so it's all that's done if there's no limit on them.
@@ -117,10 +117,10 @@ fn first_draft(rules: Rules, reach: Int) -> Draft {
   claim result.is_judged_by(rules, reach)
 
   var rounded = grid.nearest_figure(rules.original)
-  faults = rules.faults(rounded)
+  faults = rules.all_faults(rounded)
   if faults.is_empty() { return Draft { rounded, faults } }
   held = search.repair(edit rounded, rules, faults, reach)
-  left = rules.faults(rounded)
+  left = rules.all_faults(rounded)
   Draft { rounded, faults: left, held }
 }
 
@@ -136,7 +136,7 @@ fn smoothed(take draft: Draft, rules: Rules, smooth: Joins?, reach: Int) -> Draf
   if found.kinks(draft.rounded).is_empty() { return draft }
   var rounded = draft.rounded
   smoothing.repair(edit rounded, Terms { rules, joins: found, reach, held: draft.held })
-  faults = rules.faults(rounded)
+  faults = rules.all_faults(rounded)
   Draft { rounded, faults, held: draft.held }
 }
 
@@ -189,7 +189,7 @@ fn attempt(contours: [Contour], limits: Limits) -> Outcome {
 
   // What's returned and reported on is the figure that passed, judged against this glyph.
   claim if result is :normalized(after, deviation, _, _) {
-    judge.faults(checked).is_empty()
+    judge.all_faults(checked).is_empty()
       and grid.is_rounding(checked, judge.original, limits.reach)
       and after == checked.contours()
       and deviation == judge.deviation(checked)

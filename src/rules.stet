@@ -69,21 +69,24 @@ pub fn Rules.new(
 
 pub fn Rules.loop_count(self) -> Int { @loops.sum(own => own.size) }
 
-// Lists the faults that involve these pieces, which are in rising order. They all have one depth.
-pub fn Rules.faults_in(self, rounded: Figure, pieces: [Size], depth: Depth) -> List<Fault> {
+// Lists the faults that involve these pieces, which are in rising order. They're those of the
+// outlines, or if there are none and the depth allows, those of the regions.
+pub fn Rules.faults_along(self, rounded: Figure, pieces: [Size], depth: Depth) -> List<Fault> {
   spec met = contacts.find(rounded, pieces)
-  claim if result.is_empty() { @outline_faults(rounded, met, pieces).is_empty() }
+  claim if result.is_empty() { @outline_faults_along(rounded, met, pieces).is_empty() }
   claim if result.is_empty() and depth == :regions {
-    @region_faults(Survey { figure: rounded, layout: Layout.of(rounded, met) }, pieces).is_empty()
+    @region_faults_along(Survey { figure: rounded, layout: Layout.of(rounded, met) }, pieces)
+      .is_empty()
   }
 
   found = contacts.find(rounded, pieces)
-  faults = @outline_faults(rounded, found, pieces)
+  faults = @outline_faults_along(rounded, found, pieces)
   if depth == :outlines or not faults.is_empty() { return faults }
-  @region_faults(Survey { figure: rounded, layout: Layout.of(rounded, found) }, pieces)
+  @region_faults_along(Survey { figure: rounded, layout: Layout.of(rounded, found) }, pieces)
 }
 
-pub fn Rules.faults(self, rounded: Figure) -> List<Fault> {
+// Lists the faults along every piece, at full depth.
+pub fn Rules.all_faults(self, rounded: Figure) -> List<Fault> {
   require rounded.spans.size == @original.spans.size
 
   // A figure only passes if each contour, loop, piece and pair of neighbors has passed its rules.
@@ -123,7 +126,7 @@ pub fn Rules.faults(self, rounded: Figure) -> List<Fault> {
     pieces[span.first] == span.first and rounded.pieces[span.first].contour == contour
   }
 
-  @faults_in(rounded, pieces, :regions)
+  @faults_along(rounded, pieces, :regions)
 }
 
 fn fault_at(pinch: Pinch, original: Figure, reason: Reason, depth: Depth) -> Fault {

@@ -6,7 +6,7 @@ fn rules_of(commands: Str, tolerance: Distance) -> Rules {
 }
 
 fn reasons(before: Str, after: Str, tolerance: Distance = 1) -> List<Reason> {
-  rules_of(before, tolerance).faults(Figure.of(draw(after))).map(fault => fault.reason)
+  rules_of(before, tolerance).all_faults(Figure.of(draw(after))).map(fault => fault.reason)
 }
 
 // A slab whose top is at `top`, and a speck that rises a little from its start at `bottom`.

@@ -166,7 +166,7 @@ fn improve(
 
   // A region is bounded by all of its fault's pieces, and not just by those that move.
   if fault.depth == :regions { pieces = Set.of(pieces + fault.pieces).keys().sorted() }
-  faults = rules.faults_in(rounded, pieces, fault.depth)
+  faults = rules.faults_along(rounded, pieces, fault.depth)
 
   // An earlier repair may have mended this one too.
   if not faults.any(each => each.pieces.any(piece => fault.pieces.has(piece))) { return }
@@ -192,7 +192,7 @@ fn improve(
       arrange(edit rounded, neighborhood, points)
       var score = match remaining_excess(rounded, rules, fault) {
         some(excess) => Score { ..to_beat, excess }
-        none => score_of(rules.faults_in(rounded, pieces, fault.depth), rules)
+        none => score_of(rules.faults_along(rounded, pieces, fault.depth), rules)
       }
 
       if score.improves_on(to_beat) {
@@ -231,7 +231,7 @@ pub fn repair(edit rounded: Figure, rules: Rules, found: [Fault], reach: Int) ->
           improve(edit rounded, rules, fault, freedom, reach, held, edit dead_ends)
         }
 
-        faults = rules.faults(rounded)
+        faults = rules.all_faults(rounded)
         if not score_of(faults, rules).improves_on(before) { break }
       }
     }

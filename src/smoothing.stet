@@ -45,7 +45,7 @@ fn Site.of(rounded: Figure, terms: Terms, join: Join, moving: Neighborhood, scop
   pieces = joins.with_next_joins(rounded, moving.affected_pieces(rounded))
   checked = if scope == :whole { rounded.indexes() } else { pieces }
   kinks = terms.joins.kinks_in(rounded, pieces).filter(kink => kink.piece != join.leaving)
-  faults = terms.rules.faults_in(rounded, checked, scope.depth)
+  faults = terms.rules.faults_along(rounded, checked, scope.depth)
   Site { pieces, checked, depth: scope.depth, kinks, faults }
 }
 
@@ -89,7 +89,7 @@ fn Site.flaw(self, rounded: Figure, terms: Terms) -> Flaw? {
     return Flaw { culprits: [], weight: fault_weight }
   }
 
-  flaw_of(@new_among(terms.rules.faults_in(rounded, @checked, @depth)), rounded)
+  flaw_of(@new_among(terms.rules.faults_along(rounded, @checked, @depth)), rounded)
 }
 
 fn Site.new_among(self, faults: [Fault]) -> List<Fault> {
@@ -185,15 +185,17 @@ fn mend_safely(edit rounded: Figure, terms: Terms) {
   claim is_rounding(rounded, terms.rules.original, terms.reach)
 
   // It never costs another rule.
-  claim if terms.rules.faults(old rounded).is_empty() { terms.rules.faults(rounded).is_empty() }
+  claim if terms.rules.all_faults(old rounded).is_empty() {
+    terms.rules.all_faults(rounded).is_empty()
+  }
 
   // Nearby checks can miss a fault, as when a new crossing passes for an old one that's still there
   // farther along. That's rare, and then it's all done again the slow way.
-  before = terms.rules.faults(rounded).size
+  before = terms.rules.all_faults(rounded).size
   for scope in Scope.all {
     var attempt = rounded
     mend_all(edit attempt, terms, scope)
-    if terms.rules.faults(attempt).size <= before {
+    if terms.rules.all_faults(attempt).size <= before {
       rounded = attempt
       return
     }
@@ -204,7 +206,9 @@ fn mend_safely(edit rounded: Figure, terms: Terms) {
 pub fn repair(edit rounded: Figure, terms: Terms) {
   proved require is_rounding(rounded, terms.rules.original, terms.reach)
   claim is_rounding(rounded, terms.rules.original, terms.reach)
-  claim if terms.rules.faults(old rounded).is_empty() { terms.rules.faults(rounded).is_empty() }
+  claim if terms.rules.all_faults(old rounded).is_empty() {
+    terms.rules.all_faults(rounded).is_empty()
+  }
 
   // Counting the joins beside dropped lines steers the search elsewhere, even if it ends up with no
   // kink at one. So that such glyphs keep the outlines that they've had, it first tries without.

@@ -50,8 +50,8 @@ test "a repair that causes a fault elsewhere is done again" {
   var hasty = copy nearest, careful = copy nearest
   mend_all(edit hasty, terms, :nearby)
   repair(edit careful, terms)
-  expect judge.faults(hasty).any(fault => fault.reason == :crosses)
-  expect judge.faults(careful) == [] and smooth.kinks(careful).size < smooth.kinks(nearest).size
+  expect judge.all_faults(hasty).any(fault => fault.reason == :crosses)
+  expect judge.all_faults(careful) == [] and smooth.kinks(careful).size < smooth.kinks(nearest).size
 }
 
 // These are far harder than a font's glyphs, since many of their pieces are a unit or two long.

@@ -88,7 +88,12 @@ fn Rules.loop_faults(self, rounded: Figure, contour: Size, pieces: [Size]) -> Li
 }
 
 // Lists the faults of the outlines along these pieces, whose contacts are `found`.
-fn Rules.outline_faults(self, rounded: Figure, found: [Contact], pieces: [Size]) -> List<Fault> {
+fn Rules.outline_faults_along(
+  self,
+  rounded: Figure,
+  found: [Contact],
+  pieces: [Size],
+) -> List<Fault> {
   spec passes = result.is_empty()
   claim if passes {
     every piece in pieces { extremum_fault(rounded, piece) is none }

@@ -76,8 +76,8 @@ fn spike_faults(own: [Loop], before: Survey, after: Survey, pieces: [Size]) -> L
   })
 }
 
-// Lists the faults of the regions by these pieces.
-fn Rules.region_faults(self, after: Survey, pieces: [Size]) -> List<Fault> {
+// Lists the faults of the regions along these pieces.
+fn Rules.region_faults_along(self, after: Survey, pieces: [Size]) -> List<Fault> {
   claim if result.is_empty() {
     every piece in pieces { @keeps_regions_by(after, piece) }
   }
