@@ -93,7 +93,7 @@ pub fn Curve.part(self, from: F64, to: F64) -> Curve {
 
 // Returns an upper bound on the distance between the two curves at any one parameter. Their
 // difference is a Bézier curve too, so it stays within the hull of its control points.
-pub fn Curve.gap(self, other: Curve) -> F64 {
+pub fn Curve.separation(self, other: Curve) -> F64 {
   max(
     max(@a.distance(other.a), @b.distance(other.b)),
     max(@c.distance(other.c), @d.distance(other.d)),

@@ -1,8 +1,9 @@
 // Bounds how far a curve strays from others, along its whole length and not just at samples.
 //
 // Each part of the curve is paired with a part of a target, between the points nearest to its two
-// ends. Their `gap` bounds the distance for every point of the part, however poor the pairing is.
-// Parts are halved until that bound is small enough, or is close to a distance that really occurs.
+// ends. Their `separation` bounds the distance for every point of the part, however poor the
+// pairing is. Parts are halved until that bound is small enough, or is close to a distance that
+// really occurs.
 import ./curve { Curve, Vector }
 
 // How far a bound may be above the true distance, in font units.
@@ -48,28 +49,28 @@ fn Probe.sample(edit self, t: F64) -> Sample {
 }
 
 // Returns an upper bound on the distance from any point between two samples to the targets.
-fn Probe.paired_gap(self, from: Sample, to: Sample) -> F64 {
+fn Probe.paired_bound(self, from: Sample, to: Sample) -> F64 {
   part = @curve.part(from.t, to.t)
   (first, last) = (@targets[from.target], @targets[to.target])
   paired = if from.target == to.target {
-    part.gap(first.part(from.target_t, to.target_t))
+    part.separation(first.part(from.target_t, to.target_t))
   } else {
     min(
-      part.gap(first.part(from.target_t, first.nearest(part.d).t)),
-      part.gap(last.part(last.nearest(part.a).t, to.target_t)),
+      part.separation(first.part(from.target_t, first.nearest(part.d).t)),
+      part.separation(last.part(last.nearest(part.a).t, to.target_t)),
     )
   }
 
   // Pairing it with a single point is what ends the halving where the nearest point jumps.
-  min(paired, part.gap(first.part(from.target_t, from.target_t)))
+  min(paired, part.separation(first.part(from.target_t, from.target_t)))
 }
 
 fn Probe.bound_between(edit self, from: Sample, to: Sample) -> F64 {
-  gap = @paired_gap(from, to)
+  bound = @paired_bound(from, to)
   slack = if @farthest > @goal.enough { @goal.slack } else { precision }
-  if gap <= max(@goal.enough, @farthest + slack) { return gap }
+  if bound <= max(@goal.enough, @farthest + slack) { return bound }
   middle = @sample((from.t + to.t) / 2.0)
-  min(gap, max(@bound_between(from, middle), @bound_between(middle, to)))
+  min(bound, max(@bound_between(from, middle), @bound_between(middle, to)))
 }
 
 // Bounds the distance from the points of `curve` to the nearest of `targets`. It's quickest with

@@ -256,13 +256,13 @@ pub fn Figure.contours(self) -> List<Contour> {
 // The contour's segments are those of the pieces that have any length, with the same control points
 // at both ends and in between.
 pub spec fn draws(contour: Contour, pieces: [Piece]) -> Bool {
-  drawn = pieces.filter(piece => not piece.is_point)
-  if drawn.is_empty() {
+  kept = pieces.filter(piece => not piece.is_point)
+  if kept.is_empty() {
     return pieces.size > 0 and contour.segments == [Segment { start: pieces[0].end }]
   }
 
-  contour.segments.size == drawn.size
-    and every i, piece in drawn { contour.controls(i) == piece.controls() }
+  contour.segments.size == kept.size
+    and every i, piece in kept { contour.controls(i) == piece.controls() }
 }
 
 fn Figure.contour(self, index: Size) -> Contour {
@@ -272,11 +272,11 @@ fn Figure.contour(self, index: Size) -> Contour {
   span = @spans[index]
   pieces = @pieces[span.first..span.first + span.size]
   start = pieces[0].segment.start
-  drawn = pieces.filter(piece => not piece.is_point)
+  kept = pieces.filter(piece => not piece.is_point)
   prove is_path(pieces, start, start)
   proof dropping_points_keeps_path(pieces, start, start)
-  if drawn.is_empty() { return Contour { segments: [Segment { start }] } }
-  Contour { segments: drawn.map(piece => piece.segment) }
+  if kept.is_empty() { return Contour { segments: [Segment { start }] } }
+  Contour { segments: kept.map(piece => piece.segment) }
 }
 
 spec fn is_path(pieces: [Piece], from: Point, to: Point) -> Bool {

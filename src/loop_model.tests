@@ -80,7 +80,8 @@ fn is_in_loop(segment: Segment) -> Bool {
   max(segment.start.x.abs(), segment.start.y.abs()) <= loop_radius * unit
 }
 
-// Returns the loop and the rest. If the joint has parted, each is closed by a line across the gap.
+// Returns the loop and the rest. If the joint has parted, each is closed by a line between its
+// ends.
 fn divided(contour: Contour, is_midway: Bool) -> (Contour, Contour) {
   wall = contour.segments.find_where(segment => {
     not is_in_loop(segment) and segment.start.y.abs() <= loop_radius * unit

@@ -104,8 +104,8 @@ pub fn Loop.has_jumped(self, original: Figure, rounded: Figure) -> Bool {
 // the rest, or are by the line that closes the pinch.
 fn pieces_by_rest(placed: Pinch, survey: Survey) -> List<Size> {
   figure = survey.figure
-  gap = placed.from.at(figure).bounds().union(placed.to.at(figure).bounds())
-  var near = Set.of(figure.pieces_near(gap, contact_distance))
+  opening = placed.from.at(figure).bounds().union(placed.to.at(figure).bounds())
+  var near = Set.of(figure.pieces_near(opening, contact_distance))
   (contour, rest) = (figure.pieces[placed.from.piece].contour, placed.mirrored())
   for (first, second) in survey.layout.own_meetings[contour] {
     if placed.spans(first) and rest.spans(second) { near.add(first) }
@@ -156,8 +156,9 @@ fn gains_overlap(pinch: Pinch, before: Survey, after: Survey) -> Bool {
   })
 }
 
-// Whether any part of the loop has changed sides, even a spike of no width.
-pub fn Loop.has_strayed(self, before: Survey, after: Survey) -> Bool {
+// Whether any part of the loop has changed sides, even a spike of no width, or the loop lay beside
+// the rest and has come to overlap it.
+pub fn Loop.gains_side_or_overlap(self, before: Survey, after: Survey) -> Bool {
   // One that never left the rest by more than a touch had no side.
   was = sides_along(@pinch, before)
   if was.is_empty() { return false }

@@ -154,8 +154,8 @@ spec fn Bends.account_for(self, smooth: Joins, rounded: Figure, original: Figure
       bend <= @largest
         and (bend <= smooth.limit or any kink in @kinks {
           kink.bend == bend
-            and original.pieces.get(piece) is some(drawn)
-            and identical(kink.at, drawn.curve.a)
+            and original.pieces.get(piece) is some(leaving)
+            and identical(kink.at, leaving.curve.a)
         })
     }
   }

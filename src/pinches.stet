@@ -80,7 +80,7 @@ pub fn Pinch.is_closed(self, figure: Figure) -> Bool {
   placed.from.at(figure).distance(placed.to.at(figure)) <= contact_distance
 }
 
-// Returns the loop. If the pinch has parted, a line across the gap closes it.
+// Returns the loop. If the pinch has parted, a line across the opening closes it.
 pub fn Pinch.circuit(self, figure: Figure) -> Circuit {
   span = figure.spans[figure.pieces[@from.piece].contour]
   last: Controls = curve.controls_between(figure.pieces[@to.piece].controls(), 0.0, @to.t)

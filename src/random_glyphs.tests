@@ -6,7 +6,7 @@ import ./drawing { draw }
 import ./outline { Contour, Point, Segment, unit }
 
 // Returns a ring with a hole, so small and thin that the nearest grid points often spoil it. Its
-// handles stray enough that some contours cross to begin with.
+// handles vary enough that some contours cross to begin with.
 pub fn ring(seed: Int) -> List<Contour> {
   var rng = random.new(seed)
   corners = 3 + rng.below(3)
@@ -137,9 +137,9 @@ pub fn twins(seed: Int) -> List<Contour> {
   })
 
   var second = copy first
-  edit stray = second[rng.below(corners)]
-  stray.x += between(edit rng, -0.6, 0.6)
-  stray.y += between(edit rng, -0.6, 0.6)
+  edit shifted = second[rng.below(corners)]
+  shifted.x += between(edit rng, -0.6, 0.6)
+  shifted.y += between(edit rng, -0.6, 0.6)
   if rng.below(2) == 0 { second.reverse() }
   List.filled_by(2, i => {
     points = if i == 0 { first } else { second }

@@ -12,8 +12,8 @@ import ./figure { Figure }
 import ./font_units { Distance, in_units }
 import ./loops { Loop }
 import ./nesting { Neighbors }
+import ./old_contacts { OldContacts }
 import ./outline { Contour }
-import ./overlaps { Overlaps }
 import ./parts { Layout, Survey }
 import ./pinches { Pinch }
 
@@ -21,7 +21,7 @@ pub type Rules {
   pub readonly original: Figure,
   directions: List<Direction>,
   loops: List<List<Loop>>,  // For each contour.
-  overlaps: Overlaps,
+  old_contacts: OldContacts,
   neighbors: List<Neighbors>,
   layout: Layout,
   meets_another: List<Bool>,  // For each contour.
@@ -57,7 +57,7 @@ pub fn Rules.new(
     original,
     directions,
     loops: own_loops,
-    overlaps: Overlaps.of(found),
+    old_contacts: OldContacts.of(found),
     neighbors,
     layout,
     meets_another,
@@ -100,7 +100,7 @@ pub fn Rules.all_faults(self, rounded: Figure) -> List<Fault> {
     every piece in 0..rounded.pieces.size { @tolerance_fault(rounded, piece) is none }
   }
 
-  claim if passes { @overlaps.new_among(@original, met).is_empty() }
+  claim if passes { @old_contacts.new_among(@original, met).is_empty() }
 
   claim if passes {
     every contour in 0..rounded.spans.size { @direction_fault(rounded, contour) is none }

@@ -32,14 +32,14 @@ pub spec fn describes(strokes: [Stroke], contour: Contour) -> Bool {
     return false
   }
 
-  drawn = strokes.size - 2
-  if strokes[0].command != :move or strokes[drawn + 1].command != :close { return false }
-  (start, end) = (strokes[0].points.last(), strokes[drawn].points.last())
-  needs_line = drawn == 0 or end != start
-  contour.segments.size == drawn + (if needs_line { 1 } else { 0 })
+  count = strokes.size - 2
+  if strokes[0].command != :move or strokes[count + 1].command != :close { return false }
+  (start, end) = (strokes[0].points.last(), strokes[count].points.last())
+  needs_line = count == 0 or end != start
+  contour.segments.size == count + (if needs_line { 1 } else { 0 })
     and every index, segment in contour.segments {
       strokes[index].points.last() == segment.start
-        and if index == drawn {
+        and if index == count {
           segment.handles.is_empty()
         } else {
           strokes[index + 1].command is :line | :quad | :cubic

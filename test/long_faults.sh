@@ -15,8 +15,8 @@ check() {
   timeout 60 "$PROGRAM" in -o out || { echo "$1 wasn't normalized within a minute"; exit 1; }
 }
 
-# A gap between two contours, which the nearest points close.
-check gap 'print "move 0 -50"; edge(1000, 0.1, 1); print "close"
+# A channel between two contours, which the nearest points close.
+check channel 'print "move 0 -50"; edge(1000, 0.1, 1); print "close"
   print "move 0 50"; edge(1000, 0.4, 1); print "close"'
 
 # A slit in one contour.

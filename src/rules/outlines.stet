@@ -103,7 +103,7 @@ fn Rules.outline_faults_along(
     every piece in pieces { @tolerance_fault(rounded, piece) is none }
   }
 
-  claim if passes { @overlaps.new_among(@original, found).is_empty() }
+  claim if passes { @old_contacts.new_among(@original, found).is_empty() }
 
   claim if passes {
     every piece in pieces {
@@ -136,7 +136,7 @@ fn Rules.outline_faults_along(
 
   turns = pieces.filter_map(piece => extremum_fault(rounded, piece))
   strays = pieces.filter_map(piece => @tolerance_fault(rounded, piece))
-  fresh = @overlaps.new_among(@original, found)
+  fresh = @old_contacts.new_among(@original, found)
   jumps = @neighbors.filter_map(pair => {
     if contours.has(pair.contour) or contours.has(pair.wall) {
       @jump_fault(rounded, pair)

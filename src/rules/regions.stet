@@ -36,14 +36,15 @@ fn filling_fault(contour: Size, before: Survey, after: Survey) -> Fault? {
   }
 }
 
-fn spike_fault(own_loop: Loop, before: Survey, after: Survey) -> Fault? {
-  claim (result is not none) == own_loop.has_strayed(before, after)
+fn side_or_overlap_fault(own_loop: Loop, before: Survey, after: Survey) -> Fault? {
+  claim (result is not none) == own_loop.gains_side_or_overlap(before, after)
 
-  if not own_loop.has_strayed(before, after) { return none }
+  if not own_loop.gains_side_or_overlap(before, after) { return none }
   fault_at(own_loop.pinch, before.figure, :loop_jumps, :regions)
 }
 
-// The piece's contour isn't filled or overlapped, and no loop that begins on it has strayed.
+// The piece's contour isn't filled or overlapped, and no loop that begins on the piece has changed
+// sides or come to overlap the rest.
 pub spec fn Rules.keeps_regions_by(self, after: Survey, piece: Size) -> Bool {
   before = @original_survey()
   after.figure.pieces.get(piece) is some(found)
@@ -55,21 +56,26 @@ pub spec fn Rules.keeps_regions_by(self, after: Survey, piece: Size) -> Bool {
     })
     and @loops.get(found.contour) is some(own)
     and every each in own {
-      if each.pinch.from.piece == piece { spike_fault(each, before, after) is none }
+      if each.pinch.from.piece == piece { side_or_overlap_fault(each, before, after) is none }
     }
 }
 
 // Lists the faults of those of a contour's loops that begin or end on these pieces.
-fn spike_faults(own: [Loop], before: Survey, after: Survey, pieces: [Size]) -> List<Fault> {
+fn side_or_overlap_faults(
+  own: [Loop],
+  before: Survey,
+  after: Survey,
+  pieces: [Size],
+) -> List<Fault> {
   claim if result.is_empty() {
     every each in own {
-      if pieces.has(each.pinch.from.piece) { spike_fault(each, before, after) is none }
+      if pieces.has(each.pinch.from.piece) { side_or_overlap_fault(each, before, after) is none }
     }
   }
 
   own.filter_map(each => {
     if pieces.has(each.pinch.from.piece) or pieces.has(each.pinch.to.piece) {
-      spike_fault(each, before, after)
+      side_or_overlap_fault(each, before, after)
     } else {
       none
     }
@@ -97,14 +103,15 @@ fn Rules.region_faults_along(self, after: Survey, pieces: [Size]) -> List<Fault>
     if @meets_another[contour] { filling_fault(contour, before, after) } else { none }
   })
 
-  spikes = contours.flat_map(contour => spike_faults(@loops[contour], before, after, pieces))
-  prove if spikes.is_empty() {
+  of_loops =
+    contours.flat_map(contour => side_or_overlap_faults(@loops[contour], before, after, pieces))
+  prove if of_loops.is_empty() {
     every contour in contours {
-      spike_faults(@loops[contour], before, after, pieces).is_empty()
+      side_or_overlap_faults(@loops[contour], before, after, pieces).is_empty()
     }
   }
 
   // Slivers that have landed on each other aren't also said to fill each other.
   alone = filled.filter(fault => not overlapping.any(other => other.pieces.has(fault.piece)))
-  overlapping + alone + spikes
+  overlapping + alone + of_loops
 }

@@ -25,12 +25,12 @@ fn curves_around(figure: Figure, piece: Size) -> [Curve; 3] {
 // the original piece to the rounded outline.
 fn Rules.piece_deviation(self, rounded: Figure, piece: Size, goal: Goal) -> Bound {
   (before, after) = (@original.pieces[piece].curve, rounded.pieces[piece].curve)
-  gap = before.gap(after)
-  if gap <= goal.enough { return Bound { distance: gap, at: before.a } }
+  separation = before.separation(after)
+  if separation <= goal.enough { return Bound { distance: separation, at: before.a } }
   outward = deviation.farthest(after, curves_around(@original, piece), goal)
   inward = deviation.farthest(before, curves_around(rounded, piece), goal)
   worse = if outward.distance > inward.distance { outward } else { inward }
-  Bound { ..worse, distance: min(worse.distance, gap) }
+  Bound { ..worse, distance: min(worse.distance, separation) }
 }
 
 // A bound that's only refined until it's clear whether the piece is within the tolerance.

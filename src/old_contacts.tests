@@ -10,8 +10,8 @@ fn over_slab(heights: [F64]) -> Figure {
 }
 
 fn count_new(original: Figure, rounded: Figure) -> Int {
-  overlaps = Overlaps.of(contacts.find(original, original.indexes()))
-  overlaps.new_among(original, contacts.find(rounded, rounded.indexes())).size
+  old_contacts = OldContacts.of(contacts.find(original, original.indexes()))
+  old_contacts.new_among(original, contacts.find(rounded, rounded.indexes())).size
 }
 
 fn new_contacts(before: [F64], after: [F64]) -> Int {
@@ -20,8 +20,8 @@ fn new_contacts(before: [F64], after: [F64]) -> Int {
 
 test new_contacts {
   [5.0, 0.4, 5.0], [5.0, 1.0, 5.0]   => 0
-  [5.0, 0.4, 5.0], [5.0, 0.0, 5.0]   => 1  // A gap becomes a touch.
-  [5.0, 0.4, 5.0], [5.0, -1.0, 5.0]  => 2  // A gap becomes two crossings.
+  [5.0, 0.4, 5.0], [5.0, 0.0, 5.0]   => 1  // A clearance becomes a touch.
+  [5.0, 0.4, 5.0], [5.0, -1.0, 5.0]  => 2  // A clearance becomes two crossings.
   [5.0, 0.0, 5.0], [5.0, 0.0, 5.0]   => 0
   [5.0, 0.0, 5.0], [5.0, -1.0, 5.0]  => 2  // A touch becomes two crossings.
   [5.0, -0.4, 5.0], [5.0, 0.0, 5.0]  => 0
@@ -74,9 +74,9 @@ test slides_by {
 }
 
 // An arch whose left foot stands on a slab, and whose right foot is this far above it.
-fn arch_on_slab(gap: F64, is_slab_first: Bool) -> Figure {
+fn arch_on_slab(clearance: F64, is_slab_first: Bool) -> Figure {
   slab = "move 0 0; line 0 -50; line 99 -50; line 99 0; close"
-  arch = "move 30 50; line 40 0; line 41.5 30; line 43 {gap}; line 50 50; close"
+  arch = "move 30 50; line 40 0; line 41.5 30; line 43 {clearance}; line 50 50; close"
   Figure.of(draw(if is_slab_first { "{slab}; {arch}" } else { "{arch}; {slab}" }))
 }
 
@@ -86,7 +86,7 @@ test "a touch may not cross a narrow arch, whichever contour comes first" {
 }
 
 // The edge meets the slab's top at one point, and then runs just over it for this many segments.
-// Rounding closes that gap.
+// Rounding closes that clearance.
 fn spreads_over(segments: Size, is_crossing: Bool) -> Bool {
   lead = if is_crossing { -9.0 } else { 9.0 }
   before = [lead, 0.0] + List.filled(segments, 0.4) + [9.0]
@@ -94,7 +94,7 @@ fn spreads_over(segments: Size, is_crossing: Bool) -> Bool {
   new_contacts(before, after) == 0
 }
 
-test "an old contact doesn't excuse closing a gap far from it" {
+test "an old contact doesn't excuse closing a clearance far from it" {
   is_crossing = each(false, true)
   expect spreads_over(2, is_crossing)
   expect not spreads_over(each(3, 20), is_crossing)

@@ -15,47 +15,47 @@ const max_slide = 2
 const crowding = 0.01
 
 // An original contact, at one of its meetings.
-data Overlap { id: Size, crossing: Int, at: Vector }
+data OldMeeting { id: Size, crossing: Int, at: Vector }
 
 // Each meeting is listed under its two pieces, in both orders.
-pub type Overlaps { by_pieces: Map<(Size, Size), List<Overlap>> }
+pub type OldContacts { by_pieces: Map<(Size, Size), List<OldMeeting>> }
 
 // Takes all the contacts of the original.
-pub fn Overlaps.of(earlier: [Contact]) -> Overlaps {
-  var by_pieces = Map<(Size, Size), List<Overlap>>()
+pub fn OldContacts.of(earlier: [Contact]) -> OldContacts {
+  var by_pieces = Map<(Size, Size), List<OldMeeting>>()
   for id, found in earlier {
     for contact in [found, found.mirrored()] {
       for meeting in contact.meetings {
-        overlap = Overlap { id, crossing: contact.crossing, at: meeting.at }
-        by_pieces.get_or_insert((meeting.first, meeting.second), []).push(overlap)
+        old_meeting = OldMeeting { id, crossing: contact.crossing, at: meeting.at }
+        by_pieces.get_or_insert((meeting.first, meeting.second), []).push(old_meeting)
       }
     }
   }
 
-  Overlaps { by_pieces }
+  OldContacts { by_pieces }
 }
 
-// An overlap that a meeting may have come from, and how many pieces away it is on each strand.
-data Candidate { overlap: Overlap, meeting: Meeting, first_offset: Int, second_offset: Int }
+// An old meeting that a new one may have come from, and how many pieces away it is on each strand.
+data Candidate { old_meeting: OldMeeting, meeting: Meeting, first_offset: Int, second_offset: Int }
 
 fn Candidate.slide(self) -> Int { @first_offset.abs() + @second_offset.abs() }
 
-fn Overlaps.candidates(self, original: Figure, meetings: [Meeting]) -> List<Candidate> {
+fn OldContacts.candidates(self, original: Figure, meetings: [Meeting]) -> List<Candidate> {
   var found = List<Candidate>()
   for meeting in meetings {
     for first_offset in -max_slide..=max_slide {
       for second_offset in -max_slide..=max_slide {
         first = original.along(meeting.first, first_offset)
         second = original.along(meeting.second, second_offset)
-        overlaps = @by_pieces.get((first, second)) else continue
-        for overlap in overlaps {
-          found.push(Candidate { overlap, meeting, first_offset, second_offset })
+        listed = @by_pieces.get((first, second)) else continue
+        for old_meeting in listed {
+          found.push(Candidate { old_meeting, meeting, first_offset, second_offset })
         }
       }
     }
   }
 
-  found.sorted_by(candidate => candidate.overlap.at.distance(candidate.meeting.at))
+  found.sorted_by(candidate => candidate.old_meeting.at.distance(candidate.meeting.at))
 }
 
 fn strand(figure: Figure, piece: Size, offset: Int) -> List<Size> {
@@ -65,7 +65,7 @@ fn strand(figure: Figure, piece: Size, offset: Int) -> List<Size> {
 // The same candidate, with its strands in the other order.
 fn Candidate.mirrored(self) -> Candidate {
   Candidate {
-    overlap: Overlap { ..@overlap, crossing: -@overlap.crossing },
+    old_meeting: OldMeeting { ..@old_meeting, crossing: -@old_meeting.crossing },
     meeting: @meeting.mirrored(),
     first_offset: @second_offset,
     second_offset: @first_offset,
@@ -87,7 +87,7 @@ fn Candidate.stays_in_corridor(self, original: Figure) -> Bool {
   start = original.pieces[@meeting.first].curve.nearest(@meeting.at).t
 
   // A contact that has hardly moved needs no walk.
-  if @meeting.at.distance(@overlap.at) <= corridor {
+  if @meeting.at.distance(@old_meeting.at) <= corridor {
     point = original.pieces[@meeting.first].curve.at(start)
     return targets.any(target => target.nearest(point).distance <= corridor)
   }
@@ -96,7 +96,7 @@ fn Candidate.stays_in_corridor(self, original: Figure) -> Bool {
   for i, piece in first {
     curve = original.pieces[piece].curve
     from = if i == 0 { start } else { entry }
-    to = if i == first.size - 1 { curve.nearest(@overlap.at).t } else { exit }
+    to = if i == first.size - 1 { curve.nearest(@old_meeting.at).t } else { exit }
     goal = Goal { enough: corridor, slack: F64.infinity() }
     if deviation.farthest(curve.part(from, to), targets, goal).distance > corridor { return false }
   }
@@ -104,19 +104,19 @@ fn Candidate.stays_in_corridor(self, original: Figure) -> Bool {
   true
 }
 
-fn Overlaps.accounts_for(self, original: Figure, meeting: Meeting) -> Bool {
+fn OldContacts.accounts_for(self, original: Figure, meeting: Meeting) -> Bool {
   @candidates(original, [meeting]).any(candidate => candidate.is_same_place(original))
 }
 
 // Returns the nearest old crossing that this one may be. Where several were drawn at one point,
 // distance can't tell them apart, so it's the one between the same pieces, or the nearest to those.
-fn Overlaps.source_of(self, original: Figure, contact: Contact, taken: Set<Size>) -> Candidate? {
+fn OldContacts.source_of(self, original: Figure, contact: Contact, taken: Set<Size>) -> Candidate? {
   var source: Candidate? = none
   for candidate in @candidates(original, contact.meetings) {
-    overlap = candidate.overlap
-    if overlap.crossing != contact.crossing or taken.has(overlap.id) { continue }
+    old_meeting = candidate.old_meeting
+    if old_meeting.crossing != contact.crossing or taken.has(old_meeting.id) { continue }
     if source is some(nearer) {
-      is_crowded = overlap.at.distance(nearer.overlap.at) <= crowding
+      is_crowded = old_meeting.at.distance(nearer.old_meeting.at) <= crowding
       if not is_crowded or candidate.slide() >= nearer.slide() { continue }
     }
 
@@ -129,7 +129,7 @@ fn Overlaps.source_of(self, original: Figure, contact: Contact, taken: Set<Size>
 // Returns the contacts of a rounded glyph that the original didn't have. Any old contact may become
 // a touch, but a crossing needs an old crossing of its own that runs the same way. If a contact has
 // spread farther than it may slide, the part that's too far is a new touch.
-pub fn Overlaps.new_among(self, original: Figure, found: [Contact]) -> List<Contact> {
+pub fn OldContacts.new_among(self, original: Figure, found: [Contact]) -> List<Contact> {
   var taken = Set<Size>(), fresh = List<Contact>()
   for contact in found {
     if contact.crossing != 0 {
@@ -138,7 +138,7 @@ pub fn Overlaps.new_among(self, original: Figure, found: [Contact]) -> List<Cont
         continue
       }
 
-      taken.add(source.overlap.id)
+      taken.add(source.old_meeting.id)
     }
 
     meetings = contact.meetings.filter(meeting => not @accounts_for(original, meeting))
