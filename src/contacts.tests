@@ -1,5 +1,4 @@
-import ./drawing { draw }
-import ./extrema
+import ./drawing { draw, split_figure }
 import ./outline { Contour, Point, Segment }
 import ./random_glyphs
 
@@ -10,7 +9,7 @@ const arch = "move 0 0; quad 50 100 100 0; close"
 fn census(commands: Str) -> (Int, Int) { census_of(draw(commands)) }
 
 fn census_of(contours: [Contour]) -> (Int, Int) {
-  figure = Figure.of(contours.map(contour => extrema.split(contour).contour))
+  figure = split_figure(contours)
   found = find(figure, figure.indexes())
   (found.count(contact => contact.crossing != 0), found.count(contact => contact.crossing == 0))
 }

@@ -1,4 +1,6 @@
 // Helpers that let tests draw outlines in one line.
+import ./extrema
+import ./figure { Figure }
 import ./glyph_file
 import ./outline { Contour }
 
@@ -9,4 +11,9 @@ pub fn draw(commands: Str) -> List<Contour> {
   }
 
   file.glyphs[0].contours
+}
+
+// Returns the figure that has a point at every extremum of these contours.
+pub fn split_figure(drawn: [Contour]) -> Figure {
+  Figure.of(drawn.map(contour => extrema.split(contour, gap: 0).contour))
 }

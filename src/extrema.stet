@@ -137,7 +137,7 @@ fn cuts_of(controls: Controls, gap: Distance) -> List<Cut> {
 // index of the original segment that it's part of.
 pub data Split { contour: Contour, origins: List<Size> }
 
-pub fn split(contour: Contour, gap: Distance = 0) -> Split {
+pub fn split(contour: Contour, gap: Distance) -> Split {
   var segments = List<Segment>(), origins = List<Size>()
   for index in 0..contour.segments.size {
     controls = contour.controls(index)

@@ -3,10 +3,10 @@ import ./model
 import ./outline { unit }
 import ./random_glyphs { Doodle, contour_of }
 
-fn split_drawing(commands: Str) -> Contour { split(draw(commands)[0]).contour }
+fn split_drawing(commands: Str) -> Contour { split(draw(commands)[0], gap: 0).contour }
 
 test "a quadratic arch is split at its top, with level handles" {
-  result = split(draw("move 0 0; quad 50 100 100 0; close")[0])
+  result = split(draw("move 0 0; quad 50 100 100 0; close")[0], gap: 0)
   expect [result.contour] == draw("move 0 0; quad 25 50 50 50; quad 75 50 100 0; close")
   expect result.origins == [0, 0, 1]
 }
@@ -62,11 +62,11 @@ test "a contour is split differently just when it has a near extremum" (
   hundredths: u8,
 ) {
   (contour, gap) = (contour_of(doodle), Distance.units(10 * Int(hundredths)))
-  expect has_near_extremum(contour, gap) == (split(contour, gap) != split(contour))
+  expect has_near_extremum(contour, gap) == (split(contour, gap) != split(contour, gap: 0))
 }
 
 test "no part turns back by more than rounding error" (contour: Contour) {
-  result = split(contour).contour
+  result = split(contour, gap: 0).contour
   for index in 0..result.segments.size {
     controls = result.controls(index)
     for axis in Axis.all {
@@ -81,7 +81,7 @@ test "no part turns back by more than rounding error" (contour: Contour) {
 }
 
 test "a segment is split exactly when it turns back" (contour: Contour) {
-  origins = split(contour).origins
+  origins = split(contour, gap: 0).origins
   for index in 0..contour.segments.size {
     expect (origins.count(origin => origin == index) > 1) == turns_back(contour.controls(index))
   }

@@ -138,7 +138,7 @@ pub type Joins {
   kinds: List<Kind>,  // For the start of each piece.
 }
 
-pub fn Joins.of(drawn: [Contour], limit: Angle, gap: Distance = 0) -> Joins {
+pub fn Joins.of(drawn: [Contour], limit: Angle, gap: Distance) -> Joins {
   claim result.limit == limit
 
   Joins { limit, kinds: drawn.flat_map(contour => split_starts(contour, limit, gap)) }

@@ -1,4 +1,4 @@
-import ./drawing { draw }
+import ./drawing { draw, split_figure }
 import ./grid
 
 // The bend of an outline that arrives along the x axis, and leaves toward this point.
@@ -20,8 +20,8 @@ test bend_toward {
 // The bend at the start of each piece that's left on the nearest grid points, or - for a corner.
 fn bends(commands: Str, limit: Angle = 2) -> Text {
   drawn = draw(commands)
-  rounded = grid.nearest_figure(Figure.of(drawn.map(contour => extrema.split(contour).contour)))
-  smooth = Joins.of(drawn, limit)
+  rounded = grid.nearest_figure(split_figure(drawn))
+  smooth = Joins.of(drawn, limit, gap: 0)
   kept = rounded.indexes().filter(piece => not rounded.pieces[piece].is_point)
   kept.map(piece => smooth.bend_before(rounded, piece).map(bend => "{bend}") else "-").join(" ")
 }

@@ -1,10 +1,9 @@
-import ./drawing { draw }
-import ./extrema
+import ./drawing { draw, split_figure }
 
 // Returns where each pinch is, to the nearest unit.
 fn pinches_of(commands: Str) -> Text {
   drawn = draw("move 0 0; {commands}; close")
-  original = Figure.of(drawn.map(contour => extrema.split(contour).contour))
+  original = split_figure(drawn)
   places = among(contacts.find(original, original.indexes()), original, drawn).map(pinch => {
     at = pinch.from.at(original)
     expect at.distance(pinch.to.at(original)) <= 2.0 * contact_distance

@@ -37,7 +37,7 @@ pub fn Rules.new(
   take original: Figure,
   drawn: [Contour],
   tolerance: Distance,
-  gap: Distance = 0,
+  gap: Distance,
 ) -> Rules {
   require drawn.size == original.spans.size
 

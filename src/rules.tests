@@ -2,7 +2,7 @@ import ./drawing { draw }
 
 fn rules_of(commands: Str, tolerance: Distance) -> Rules {
   contours = draw(commands)
-  Rules(Figure.of(contours), contours, tolerance)
+  Rules(Figure.of(contours), contours, tolerance, gap: 0)
 }
 
 fn reasons(before: Str, after: Str, tolerance: Distance = 1) -> List<Reason> {

@@ -1,5 +1,4 @@
-import ./drawing { draw }
-import ./extrema
+import ./drawing { draw, split_figure }
 import ./font_units { Distance }
 import ./joins { Angle }
 import ./normalizer { Limits, normalize }
@@ -42,8 +41,8 @@ test "a loop that the search mended stays joined" {
 
 test "a repair that causes a fault elsewhere is done again" {
   drawn = each(random_glyphs.pebbles(3287), random_glyphs.cluster(1345))
-  judge = Rules(Figure.of(drawn.map(contour => extrema.split(contour).contour)), drawn, 2.5)
-  smooth = Joins.of(drawn, 5)
+  judge = Rules(split_figure(drawn), drawn, tolerance: 2.5, gap: 0)
+  smooth = Joins.of(drawn, limit: 5, gap: 0)
   terms = Terms { rules: judge, joins: smooth, reach: 3, held: [] }
   nearest = grid.nearest_figure(judge.original)
 
