@@ -3,7 +3,7 @@ import ./contact_model
 import ./extrema
 import ./font_units { Distance }
 import ./model { sampling_error }
-import ./normalizer { Limits, Obstacle, Origin, Outcome, normalize }
+import ./normalizer { Limits, Obstacle, Origin, Outcome, normalize, normalized_as }
 import ./outline { Contour }
 import ./random_glyphs { Doodle, contour_of }
 
@@ -13,9 +13,9 @@ fn check(before: [Contour], limits: Limits) {
 
 pub fn check_outcome(before: [Contour], outcome: Outcome, limits: Limits) {
   match outcome {
-    :normalized(after, deviation, _, ignores_gap) => {
-      used = if ignores_gap { Limits { ..limits, gap: 0 } } else { limits }
-      check_outline(before, after, deviation, used)
+    :normalized(done) => {
+      used = if done.ignores_gap { Limits { ..limits, gap: 0 } } else { limits }
+      check_outline(before, done.contours, done.deviation, used)
     }
     :refused(obstacles) => for obstacle in obstacles { check_place(before, obstacle, limits) }
   }
@@ -56,7 +56,7 @@ fn check_outline(before: [Contour], after: [Contour], deviation: Distance, limit
   // A slide is counted in segments that end at extrema. extrema.tests checks the split itself.
   split = before.map(contour => extrema.split(contour, limits.gap).contour)
   expect contact_model.violations(split, after, bound) == []
-  expect normalize(after, limits) == :normalized(after, 0, none, false)
+  expect normalize(after, limits) == normalized_as(after, deviation: 0)
 }
 
 type Setting = tight | usual | loose | no_search
@@ -111,9 +111,10 @@ test "a glyph that's whole and lacks no extremum keeps its outline" (seed: u32, 
   set_time_limit(120s)
   for i in 0..10 {
     drawn = List.filled_by(1 + i % 2, k => random_glyphs.pinwheel(Int(seed) + i + 10 * k))
-    expect normalize(drawn, limits_of(setting)) == :normalized(drawn, 0, none, false)
-    expect normalize(drawn, Limits { tolerance: 0, reach: 0, kink: 2, gap: 3 })
-        is :normalized(after, 0, _, false)
-      and after == drawn
+    expect normalize(drawn, limits_of(setting)) == normalized_as(drawn, deviation: 0)
+    expect normalize(drawn, Limits { tolerance: 0, reach: 0, kink: 2, gap: 3 }) is :normalized(done)
+      and done.contours == drawn
+      and done.deviation == 0
+      and not done.ignores_gap
   }
 }

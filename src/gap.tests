@@ -1,6 +1,6 @@
 // Normalizes glyphs that have near extrema.
 import ./drawing { draw }
-import ./normalizer { Limits, Outcome, normalize }
+import ./normalizer { Limits, Normalized, normalize }
 import ./outline { Contour }
 
 const wide = Limits { tolerance: 1, reach: 2, gap: 30 }
@@ -8,14 +8,15 @@ const wide = Limits { tolerance: 1, reach: 2, gap: 30 }
 // Returns the outline of a glyph that's normalized with its gap.
 fn spaced(commands: Str, limits: Limits = wide) -> List<Contour> {
   outcome = normalize(draw(commands), limits)
-  :normalized(contours, _, _, false) = outcome else panic("it lost its gap: {outcome}")
-  contours
+  :normalized(done) = outcome else panic("refused: {outcome}")
+  expect not done.ignores_gap
+  done.contours
 }
 
 fn falls_back(commands: Str, limits: Limits = wide) -> Bool {
-  :normalized(contours, deviation, bends, _) =
+  :normalized(plain) =
     normalize(draw(commands), Limits { ..limits, gap: 0 }) else panic("it's refused without a gap")
-  normalize(draw(commands), limits) == :normalized(contours, deviation, bends, true)
+  normalize(draw(commands), limits) == :normalized(Normalized { ..plain, ignores_gap: true })
 }
 
 test "a handle moves to round a near extremum away, if it's in reach" {

@@ -4,7 +4,7 @@ import ./conformance
 import ./extrema
 import ./font_units { Distance }
 import ./model { distance, spot_on }
-import ./normalizer { Limits, normalize }
+import ./normalizer { Limits, Normalized, normalize }
 import ./outline { Axis, Contour }
 import ./random_glyphs { Doodle, contour_of }
 
@@ -65,11 +65,11 @@ fn check(drawn: [Contour], limits: Limits) {
 
   match spaced {
     :refused(_) => expect spaced == plain
-    :normalized(after, deviation, bends, true) => {
-      expect plain == :normalized(after, deviation, bends, false)
+    :normalized(done) if done.ignores_gap => {
+      expect plain == :normalized(Normalized { ..done, ignores_gap: false })
     }
-    :normalized(after, _, _, false) => {
-      for i, contour in after {
+    :normalized(done) => {
+      for i, contour in done.contours {
         expect contour.segments.size <= extrema.split(drawn[i], limits.gap).origins.size
       }
 

@@ -84,10 +84,10 @@ test "the model measures the area that two polygons share" {
 
 // Returns whether the glyph was normalized.
 fn check_slivers(seed: Int, reach: Int) -> Bool {
-  :normalized(after, _, _, _) =
+  :normalized(done) =
     normalize(random_glyphs.slivers(seed), Limits { tolerance: 1, reach }) else return false
-  for i, contour in after {
-    for other in after[..i] { expect shared_area(contour, other) < no_area }
+  for i, contour in done.contours {
+    for other in done.contours[..i] { expect shared_area(contour, other) < no_area }
   }
 
   true
@@ -118,8 +118,8 @@ test "loops that lay side by side don't come out overlapping" (seed: u32, is_sea
   for i in 0..2 {
     joined = Contour { segments: random_glyphs.slivers(Int(seed) + i)[..2].flat_map(from_hub) }
     limits = Limits { tolerance: 1, reach: if is_searched { 2 } else { 0 } }
-    :normalized(after, _, _, _) = normalize([joined], limits) else continue
-    expect area_where(after, windings => windings[0] > 1) < no_area
+    :normalized(done) = normalize([joined], limits) else continue
+    expect area_where(done.contours, windings => windings[0] > 1) < no_area
   }
 }
 
@@ -127,8 +127,8 @@ test "loops that lay side by side don't come out overlapping" (seed: u32, is_sea
 fn check_frame(seed: Int, reach: Int) -> Bool {
   frame = random_glyphs.frame(seed)
   drawn = frame.others + frame.holes + [frame.outer]
-  :normalized(after, _, _, _) = normalize(drawn, Limits { tolerance: 1, reach }) else return false
-  ink = area_where(after[frame.others.size..], windings => {
+  :normalized(done) = normalize(drawn, Limits { tolerance: 1, reach }) else return false
+  ink = area_where(done.contours[frame.others.size..], windings => {
     windings.last() != 0 and windings[..frame.holes.size].all(turns => turns == 0)
   })
 

@@ -43,9 +43,9 @@ fn check_bends(seed: u32, tenths: Tenths, reach: Reach, gap: Distance) {
     gap,
   })
 
-  :normalized(after, _, reported, _) = outcome else return
-  bends = reported else panic("there's a limit")
-  turns = after.flat_map(contour => turns_of(contour))
+  :normalized(done) = outcome else return
+  bends = done.bends else panic("there's a limit")
+  turns = done.contours.flat_map(contour => turns_of(contour))
   expect is_rounded_up(bends.largest, turns.map(((_, turn)) => turn).max_by(turn => turn) else 0.0)
 
   sharp = turns.filter(((_, turn)) => turn > degrees(kink))
@@ -81,12 +81,11 @@ test "dropping a segment hides no kink" (seed: u32, tenths: Tenths, reach: Reach
   set_time_limit(120s)
   kink = Angle.units(tenths)
   limits = Limits { tolerance: 1, reach, kink, allows_kinks: true }
-  :normalized(after, _, reported, _) =
-    normalize(random_glyphs.stubby_pebbles(seed)[..1], limits) else return
-  bends = reported else panic("there's a limit")
-  segments = after[0].segments
+  :normalized(done) = normalize(random_glyphs.stubby_pebbles(seed)[..1], limits) else return
+  bends = done.bends else panic("there's a limit")
+  segments = done.contours[0].segments
   var sharp = 0
-  for i, (_, turn) in turns_of(after[0]) {
+  for i, (_, turn) in turns_of(done.contours[0]) {
     arriving = segments[(i - 1).floor_mod(segments.size)]
     if arriving.handles.is_empty() and segments[i].handles.is_empty() { continue }
     expect turn - 1e-9 <= degrees(bends.largest)
@@ -103,14 +102,14 @@ fn check_options(drawn: [Contour], tenths: Tenths, gap: Distance = 0) {
   lenient = Limits { ..strict, allows_kinks: true }
   (plain, limited, allowed) =
     (normalize(drawn, without), normalize(drawn, strict), normalize(drawn, lenient))
-  if plain is :normalized(_, _, _, _) and limited is :refused(_) {
-    expect allowed is :normalized(_, _, some(bends), _) and not bends.kinks.is_empty()
+  if plain is :normalized(_) and limited is :refused(_) {
+    expect allowed is :normalized(done) and done.bends is some(bends) and not bends.kinks.is_empty()
   } else {
     expect allowed == limited
   }
 
-  if limited is :normalized(_, _, reported, _) {
-    expect reported is some(bends) and bends.largest.units <= tenths and bends.kinks.is_empty()
+  if limited is :normalized(done) {
+    expect done.bends is some(bends) and bends.largest.units <= tenths and bends.kinks.is_empty()
   }
 
   conformance.check_outcome(drawn, allowed, without)

@@ -121,7 +121,8 @@ fn check_dented(seed: Int) -> Bool {
 
 fn check_loop(drawn: Contour, is_midway: Bool, is_reversed: Bool, limits: Limits) -> Bool {
   outcome = normalize([if is_reversed { reversed(drawn) } else { drawn }], limits)
-  :normalized([after], _, _, _) = outcome else return false
+  :normalized(done) = outcome else return false
+  [after] = done.contours else panic("one contour")
 
   (old_loop, old_rest) = divided(drawn, is_midway)
   (new_loop, new_rest) = divided(if is_reversed { reversed(after) } else { after }, is_midway)

@@ -79,8 +79,8 @@ fn overwrites_input(options: Options) -> Bool {
 spec fn are_outcomes_of(outcomes: [Outcome], glyphs: [Glyph], limits: Limits) -> Bool {
   outcomes.size == glyphs.size and every index, outcome in outcomes {
     identical(outcome, normalizer.normalize(glyphs[index].contours, limits))
-      and if outcome is :normalized(after, _, _, _) {
-        normalizer.are_normal_forms_of(after, glyphs[index].contours)
+      and if outcome is :normalized(done) {
+        normalizer.are_normal_forms_of(done.contours, glyphs[index].contours)
       }
   }
 }
@@ -93,7 +93,7 @@ fn normalize_all(glyphs: [Glyph], limits: Limits) -> List<Outcome> {
 
 spec fn spelled_outcome(glyph: Glyph, outcome: Outcome) -> [u8] {
   match outcome {
-    :normalized(contours, _, _, _) => spelling.spelled_glyph(glyph, contours)
+    :normalized(done) => spelling.spelled_glyph(glyph, done.contours)
     :refused(_) => glyph.source.bytes
   }
 }
@@ -105,15 +105,15 @@ spec fn spelled_file(file: GlyphFile, outcomes: [Outcome]) -> [u8] {
 }
 
 fn output_text(glyph: Glyph, outcome: Outcome) -> Text {
-  proved require if outcome is :normalized(contours, _, _, _) {
-    every contour in contours { contour.is_whole() }
+  proved require if outcome is :normalized(done) {
+    every contour in done.contours { contour.is_whole() }
   }
 
   claim if outcome is :refused(_) { result == glyph.source }
   claim result == spelled_outcome(glyph, outcome)
 
   match outcome {
-    :normalized(contours, _, _, _) => glyph.text_with(contours)
+    :normalized(done) => glyph.text_with(done.contours)
     :refused(_) => glyph.source
   }
 }
@@ -121,8 +121,8 @@ fn output_text(glyph: Glyph, outcome: Outcome) -> Text {
 fn file_text(file: GlyphFile, outcomes: [Outcome]) -> Text {
   require outcomes.size == file.glyphs.size
   proved require every outcome in outcomes {
-    if outcome is :normalized(contours, _, _, _) {
-      every contour in contours { contour.is_whole() }
+    if outcome is :normalized(done) {
+      every contour in done.contours { contour.is_whole() }
     }
   }
 
@@ -161,7 +161,7 @@ fn run(options: Options) -> u8 {
   claim if succeeds { write_outlines returned _ }
   claim if succeeds {
     any normalize_all(_, _) returned outcomes {
-      result == if outcomes.all(outcome => outcome is :normalized(_, _, _, _)) { 0 } else { 1 }
+      result == if outcomes.all(outcome => outcome is :normalized(_)) { 0 } else { 1 }
     }
   }
 

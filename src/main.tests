@@ -582,9 +582,9 @@ test "the output reads back as each glyph's outcome, and the report agrees" (see
     for i, glyph in before {
       expect after[i].name == glyph.name
       match normalizer.normalize(glyph.contours, Limits { tolerance: 0.55, reach: 1 }) {
-        :normalized(contours, deviation, _, _) => {
-          expect after[i].contours == contours
-          expect headings[i].starts_with("{glyph.name}: strays at most {deviation}, ")
+        :normalized(done) => {
+          expect after[i].contours == done.contours
+          expect headings[i].starts_with("{glyph.name}: strays at most {done.deviation}, ")
         }
         :refused(_) => {
           expect after[i].source == glyph.source

@@ -35,17 +35,20 @@ pub data KeptKink { origin: Origin, at: Vector, bend: Angle }
 // How a normalized glyph's smooth joins came out.
 pub data Bends { largest: Angle, kinks: List<KeptKink> }
 
-// There are only `bends` if there's a limit on them. `ignores_gap` means that the glyph has a near
-// extremum, and had to be split there after all.
-pub type Outcome =
-  | normalized(contours: List<Contour>, deviation: Distance, bends: Bends?, ignores_gap: Bool)
-  | refused(List<Obstacle>)
-
-pub fn Outcome.has_kinks(self) -> Bool {
-  self is :normalized(_, _, some(bends), _) and not bends.kinks.is_empty()
+pub data Normalized {
+  contours: List<Contour>,
+  deviation: Distance,
+  bends: Bends?,      // They're only measured if there's a limit on them.
+  ignores_gap: Bool,  // It has a near extremum, and had to be split there after all.
 }
 
-fn Outcome.is_flawless(self) -> Bool { self is :normalized(_, _, _, _) and not @has_kinks() }
+pub type Outcome = normalized(Normalized) | refused(List<Obstacle>)
+
+pub fn Outcome.has_kinks(self) -> Bool {
+  self is :normalized(done) and done.bends is some(bends) and not bends.kinks.is_empty()
+}
+
+fn Outcome.is_flawless(self) -> Bool { self is :normalized(_) and not @has_kinks() }
 
 // Rules 1 and 4 of NOTES.md: the contour runs the same way round and doesn't flatten, its points
 // are whole, and none of its segments has an extremum between its ends.
@@ -183,20 +186,20 @@ fn attempt(contours: [Contour], limits: Limits) -> Outcome {
   spec first = first_draft(judge, limits.reach)
   spec checked = smoothed(first, judge, drawn_smooth, limits.reach).rounded
 
-  claim if result is :normalized(after, deviation, _, _) {
-    are_normal_forms_of(after, contours) and deviation <= limits.tolerance
+  claim if result is :normalized(done) {
+    are_normal_forms_of(done.contours, contours) and done.deviation <= limits.tolerance
   }
 
   // What's returned and reported on is the figure that passed, judged against this glyph.
-  claim if result is :normalized(after, deviation, _, _) {
+  claim if result is :normalized(done) {
     judge.all_faults(checked).is_empty()
       and grid.is_rounding(checked, judge.original, limits.reach)
-      and after == checked.contours()
-      and deviation == judge.deviation(checked)
+      and done.contours == checked.contours()
+      and done.deviation == judge.deviation(checked)
   }
 
-  claim if result is :normalized(_, _, reported, _) and drawn_smooth is some(found) {
-    reported is some(bends)
+  claim if result is :normalized(done) and drawn_smooth is some(found) {
+    done.bends is some(bends)
       and bends.account_for(found, checked, judge.original)
       and (limits.allows_kinks or bends.kinks.is_empty())
   }
@@ -206,13 +209,13 @@ fn attempt(contours: [Contour], limits: Limits) -> Outcome {
     result is :refused(_)
   }
 
-  claim if limits.allows_kinks and first.faults.is_empty() { result is :normalized(_, _, _, _) }
+  claim if limits.allows_kinks and first.faults.is_empty() { result is :normalized(_) }
   claim if first.faults.is_empty() and kinks_of(first.rounded, drawn_smooth).is_empty() {
-    result is :normalized(after, _, _, _) and after == first.rounded.contours()
+    result is :normalized(done) and done.contours == first.rounded.contours()
   }
 
   claim if result is :refused(obstacles) { obstacles.size > 0 }
-  claim result is not :normalized(_, _, _, true)
+  claim if result is :normalized(done) { not done.ignores_gap }
 
   rules = rules_for(contours, limits.tolerance, limits.gap)
   smooth = joins_for(contours, limits.kink, limits.gap)
@@ -236,7 +239,8 @@ fn attempt(contours: [Contour], limits: Limits) -> Outcome {
   bends = smooth.map(
     found => Bends.of(found, draft.rounded, rules.original, origins_of(contours, limits.gap))
   )
-  :normalized(after, rules.deviation(draft.rounded), bends, false)
+  deviation = rules.deviation(draft.rounded)
+  :normalized(Normalized { contours: after, deviation, bends, ignores_gap: false })
 }
 
 // A piece isn't searched for touches with itself, so the rules can't see a loop that lies within
@@ -249,7 +253,7 @@ fn gap_hides_a_loop(contours: [Contour], limits: Limits) -> Bool {
 // Marks the outcome of a glyph that's split at its near extrema after all.
 fn as_fallback(take outcome: Outcome) -> Outcome {
   match take outcome {
-    :normalized(after, deviation, bends, _) => :normalized(after, deviation, bends, true)
+    :normalized(done) => :normalized(Normalized { ..done, ignores_gap: true })
     :refused(obstacles) => :refused(obstacles)
   }
 }
@@ -261,22 +265,24 @@ fn has_near_extremum(contours: [Contour], gap: Distance) -> Bool {
 }
 
 pub fn normalize(contours: [Contour], limits: Limits) -> Outcome {
-  claim if result is :normalized(after, deviation, _, _) {
-    are_normal_forms_of(after, contours) and deviation <= limits.tolerance
+  claim if result is :normalized(done) {
+    are_normal_forms_of(done.contours, contours) and done.deviation <= limits.tolerance
   }
 
   claim if result is :refused(obstacles) { obstacles.size > 0 }
 
   // It's the outcome of one attempt, so all that's claimed of those holds.
   claim if has_near_extremum(contours, limits.gap) {
-    (result is :normalized(_, _, _, false) and identical(result, attempt(contours, limits)))
+    (result is :normalized(done)
+        and not done.ignores_gap
+        and identical(result, attempt(contours, limits)))
       or identical(result, as_fallback(attempt(contours, limits.without_gap())))
   } else {
     identical(result, attempt(contours, limits.without_gap()))
   }
 
   claim if gap_hides_a_loop(contours, limits) and has_near_extremum(contours, limits.gap) {
-    result is not :normalized(_, _, _, false)
+    if result is :normalized(done) { done.ignores_gap }
   }
 
   // Otherwise the gap isn't given up if it works.
@@ -302,7 +308,7 @@ pub proof fn allowing_kinks_loses_no_glyph(contours: [Contour], limits: Limits, 
   require limits.kink is none
   claim if normalize(contours, limits) returns plain {
     if normalize(contours, Limits { ..limits, kink, allows_kinks: true }) returns allowed {
-      plain is :refused(_) or allowed is :normalized(_, _, _, _)
+      plain is :refused(_) or allowed is :normalized(_)
     }
   }
 }
@@ -323,11 +329,11 @@ pub proof fn a_gap_loses_no_glyph(contours: [Contour], limits: Limits, gap: Dist
   require limits.gap == 0
   claim if normalize(contours, limits) returns plain {
     if normalize(contours, Limits { ..limits, gap }) returns spaced {
-      (plain is :refused(_) or spaced is :normalized(_, _, _, _))
+      (plain is :refused(_) or spaced is :normalized(_))
         and (has_near_extremum(contours, gap) or identical(spaced, plain))
         and (if spaced is :refused(_) { identical(spaced, plain) })
-        and if spaced is :normalized(after, deviation, bends, true) {
-          identical(plain, Outcome.normalized(after, deviation, bends, false))
+        and if spaced is :normalized(done) and done.ignores_gap {
+          identical(plain, Outcome.normalized(Normalized { ..done, ignores_gap: false }))
         }
     }
   }

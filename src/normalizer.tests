@@ -1,6 +1,11 @@
 import ./drawing { draw }
 import ./random_glyphs
 
+// The outcome of a glyph that has no bends to report, and didn't fall back on having no gap.
+pub fn normalized_as(contours: [Contour], deviation: Distance) -> Outcome {
+  :normalized(Normalized { contours, deviation, bends: none, ignores_gap: false })
+}
+
 fn nearest_only(commands: Str, tolerance: Distance = 1) -> Outcome {
   normalize(draw(commands), Limits { tolerance, reach: 0 })
 }
@@ -14,14 +19,14 @@ fn reasons(outcome: Outcome) -> List<Reason> {
   obstacles.map(obstacle => obstacle.reason)
 }
 
-fn contours_of(outcome: Outcome) -> List<Contour> {
-  :normalized(contours, _, _, _) = outcome else panic("refused: {outcome}")
-  contours
+pub fn contours_of(outcome: Outcome) -> List<Contour> {
+  :normalized(done) = outcome else panic("refused: {outcome}")
+  done.contours
 }
 
 test "rounds each point, and reports the farthest" {
   expect nearest_only("move 0.3 0.4; line 100 0; line 100 99.9; line 0 100; close")
-    == :normalized(draw("move 0 0; line 100 0; line 100 100; line 0 100; close"), 0.5, none, false)
+    == normalized_as(draw("move 0 0; line 100 0; line 100 100; line 0 100; close"), deviation: 0.5)
 }
 
 test "adds a point at an extremum" {
@@ -36,8 +41,8 @@ test "an extremum that rounds onto a point is merged with it" {
 
 test "a glyph that's already normal is kept, even with no tolerance" {
   drawing = "move 0 0; cubic 55 0 100 45 100 100; line 0 100; close; move 7 50; close"
-  expect nearest_only(drawing, 0) == :normalized(draw(drawing), 0, none, false)
-  expect nearest_only("", 0) == :normalized([], 0, none, false)
+  expect nearest_only(drawing, 0) == normalized_as(draw(drawing), deviation: 0)
+  expect nearest_only("", 0) == normalized_as([], deviation: 0)
 }
 
 test "straying by exactly the tolerance is allowed" {
@@ -149,9 +154,8 @@ test "the search saves most of the rings that the nearest points spoil" {
   set_time_limit(120s)
   rings = List.filled_by(40, seed => random_glyphs.ring(seed))
   spoiled = rings.filter(ring => normalize(ring, Limits { tolerance: 1, reach: 0 }) is :refused(_))
-  saved = spoiled.count(
-    ring => normalize(ring, Limits { tolerance: 1, reach: 2 }) is :normalized(_, _, _, _)
-  )
+  saved =
+    spoiled.count(ring => normalize(ring, Limits { tolerance: 1, reach: 2 }) is :normalized(_))
   expect spoiled.size >= 10 and 10 * saved >= 9 * spoiled.size
 }
 

@@ -51,13 +51,13 @@ fn obstacle_line(glyph: Glyph, obstacle: Obstacle) -> Text {
 
 pub fn glyph_lines(glyph: Glyph, outcome: Outcome) -> List<Text> {
   match outcome {
-    :normalized(contours, deviation, bends, ignores_gap) => {
-      segments = segment_count(contours).with_noun("segment", "segments")
+    :normalized(done) => {
+      segments = segment_count(done.contours).with_noun("segment", "segments")
       before = segment_count(glyph.contours).with_commas()
-      heading = "{glyph.name}: strays at most {deviation}, {segments} (was {before})"
-      notes: List<Text> = if ignores_gap { ["  normalized without --gap"] } else { [] }
-      found = bends else return [heading] + notes
-      ["{heading}, kinks at most {found.largest} degrees"] + notes + found.kinks.map(kink => {
+      heading = "{glyph.name}: strays at most {done.deviation}, {segments} (was {before})"
+      notes: List<Text> = if done.ignores_gap { ["  normalized without --gap"] } else { [] }
+      bends = done.bends else return [heading] + notes
+      ["{heading}, kinks at most {bends.largest} degrees"] + notes + bends.kinks.map(kink => {
         place_line(glyph, kink.origin, kink.at, "kinks by {kink.bend} degrees")
       })
     }

@@ -1,14 +1,12 @@
 import ./drawing { draw, split_figure }
 import ./font_units { Distance }
 import ./joins { Angle }
-import ./normalizer { Limits, normalize }
+import ./normalizer { Limits, contours_of, normalize }
 import ./outline { Contour }
 import ./random_glyphs
 
 fn smoothed(commands: Str, kink: Angle, tolerance: Distance = 1, reach: Int = 2) -> List<Contour> {
-  outcome = normalize(draw(commands), Limits { tolerance, reach, kink })
-  :normalized(contours, _, _, _) = outcome else panic("refused: {outcome}")
-  contours
+  contours_of(normalize(draw(commands), Limits { tolerance, reach, kink }))
 }
 
 test "a handle moves to mend a kink" {
@@ -32,8 +30,8 @@ test "a level handle only tilts if nothing else works" {
 test "a loop that the search mended stays joined" {
   (x, y) = (F64(each(11..30)) / 10.0, F64(each(2..5)))
   drawing = "move -20 0; line 50 0; line 30 0.3; line 0 0; line {x} {y}; quad {4.0 * x} {4.0 * y} 20 30; line 100 30; line 100 -30; line -20 -30; close"
-  if normalize(draw(drawing), Limits { tolerance: 1, reach: 2, kink: 2 })
-      is :normalized([after], _, _, _) {
+  if normalize(draw(drawing), Limits { tolerance: 1, reach: 2, kink: 2 }) is :normalized(done)
+      and done.contours is [after] {
     [left, right, _, pinch, ..] = after.segments else panic("it has a wall and a loop")
     expect left.start.y == pinch.start.y and right.start.y == pinch.start.y
   }
