@@ -6,11 +6,12 @@
 import ./extrema
 import ./faults { Depth, Fault }
 import ./figure { Figure }
-import ./grid { is_in_reach, is_rounding }
-import ./moves { Freedom, Neighborhood, Shift }
-import ./outline { Coordinate, Point, unit }
+import ./grid { is_rounding }
+import ./moves { Freedom }
+import ./outline { unit }
 import ./pinches { Pinch }
 import ./rules { Rules }
+import ./workspace { Arrangement, DeadEnd, Workspace, are_in_reach, arrange, shifted }
 
 // The most arrangements to try for one fault, at each Freedom.
 const trials_per_fault = 400
@@ -53,71 +54,15 @@ fn Score.improves_on(self, other: Score) -> Bool {
     and (@strays + @others, @regions) < (other.strays + other.others, other.regions)
 }
 
-// A fault weighs as much as a fifth of a unit of excess.
-fn Score.weight(self) -> Int { 200 * (@strays + @others + @regions) + @excess }
+// A fault weighs as much as this excess, which is a fifth of a unit.
+const excess_per_fault = 200
 
-// Positions for a Neighborhood's points.
-pub type Arrangement = List<Point>
+fn Score.weight(self) -> Int { excess_per_fault * (@strays + @others + @regions) + @excess }
 
 data Trial { points: Arrangement, weight: Int }
 
-// A search that found nothing, which isn't worth repeating until something near it changes.
-data DeadEnd { freedom: Freedom, pieces: List<Size>, start: Arrangement, score: Score }
-
-pub spec fn are_in_reach(points: [Point], ideal: [Point], reach: Int) -> Bool {
-  points.size == ideal.size and every i, point in points { is_in_reach(point, ideal[i], reach) }
-}
-
-// Returns none if that would take a point more than `reach` from its nearest grid point.
-pub fn shifted(points: [Point], shifts: [Shift], ideal: [Point], reach: Int) -> Arrangement? {
-  proved require are_in_reach(points, ideal, reach)
-  claim if result is some(after) { are_in_reach(after, ideal, reach) }
-
-  var moved = copy points
-  for shift in shifts {
-    value = try Coordinate.of(moved[shift.point].on(shift.axis) + shift.way * unit)
-    if (value - grid.nearest(ideal[shift.point].on(shift.axis))).abs() / unit > reach {
-      return none
-    }
-
-    moved[shift.point].set(shift.axis, value)
-  }
-
-  moved
-}
-
-// How much a move adds to the sum of the points' squared distances from where they belong.
-pub fn added_displacement(points: [Point], shifts: [Shift], ideal: [Point]) -> Int {
-  shifts.sum(shift => {
-    offset = points[shift.point].on(shift.axis) - ideal[shift.point].on(shift.axis)
-    2 * offset * shift.way + unit
-  })
-}
-
-pub spec fn fits(
-  neighborhood: Neighborhood,
-  points: [Point],
-  original: Figure,
-  reach: Int,
-) -> Bool {
-  points.size == neighborhood.points.size and every index, id in neighborhood.points {
-    original.pieces.get(id.piece) is some(piece)
-      and id.slot <= piece.segment.handles.size
-      and is_in_reach(points[index], piece.segment.point(id.slot), reach)
-  }
-}
-
-pub fn arrange(edit rounded: Figure, neighborhood: Neighborhood, points: [Point]) {
-  claim every original: Figure, reach: Int {
-    if is_rounding(old rounded, original, reach) and fits(neighborhood, points, original, reach) {
-      is_rounding(rounded, original, reach)
-    }
-  }
-
-  for index, id in neighborhood.points {
-    if rounded.point(id) != points[index] { rounded.move(id, points[index]) }
-  }
-}
+// What one search sets out to improve: a fault's pieces, and how bad things are around them.
+data Problem { pieces: List<Size>, score: Score }
 
 // If the fault is that a piece strays, and it still does, returns by how much. Most trials end
 // here, which spares them the slower rules. A near extremum can take several moves to round away,
@@ -128,7 +73,7 @@ fn remaining_excess(rounded: Figure, rules: Rules, fault: Fault) -> Int? {
     if not extrema.turns_back(controls) { return none }
 
     // A unit weighs as much as a fault. Any more would spend the trials on pieces that stray.
-    return extrema.overhang(controls) * 200 / unit
+    return extrema.overhang(controls) * excess_per_fault / unit
   }
 
   if fault.reason is not :too_far(_) { return none }
@@ -155,14 +100,13 @@ fn improve(
   freedom: Freedom,
   reach: Int,
   held: [Pinch],
-  edit dead_ends: Set<DeadEnd>,
+  edit dead_ends: Set<DeadEnd<Problem>>,
 ) {
   proved require is_rounding(rounded, rules.original, reach)
   claim is_rounding(rounded, rules.original, reach)
 
-  ties = held.filter_map(pinch => pinch.points(rules.original))
-  neighborhood = moves.around(rules.original, focus_of(fault, rules.original), freedom, ties)
-  var pieces = neighborhood.affected_pieces(rounded)
+  space = Workspace.around(focus_of(fault, rules.original), rules.original, rounded, freedom, held)
+  var pieces = space.neighborhood.affected_pieces(rounded)
 
   // A region is bounded by all of its fault's pieces, and not just by those that move.
   if fault.depth == :regions { pieces = Set.of(pieces + fault.pieces).keys().sorted() }
@@ -172,24 +116,22 @@ fn improve(
   if not faults.any(each => each.pieces.any(piece => fault.pieces.has(piece))) { return }
 
   to_beat = score_of(faults, rules)
-  ideal = neighborhood.points.map(id => rules.original.point(id))
-  start = neighborhood.points.map(id => rounded.point(id))
-  dead_end = DeadEnd { freedom, pieces: fault.pieces, start, score: to_beat }
+  dead_end = space.dead_end(Problem { pieces: fault.pieces, score: to_beat })
   if dead_ends.has(dead_end) { return }
 
-  prove are_in_reach(start, ideal, reach)
+  prove are_in_reach(space.start, space.ideal, reach)
   trials = trials_for(fault, pieces.size)
-  var seen = Set.of([start])
-  var frontier: List<Trial> = [Trial { points: start, weight: to_beat.weight() }]
+  var seen = Set.of([space.start])
+  var frontier: List<Trial> = [Trial { points: space.start, weight: to_beat.weight() }]
   while seen.size <= trials and frontier.find_min_by(trial => trial.weight) is some(best) {
     invariant is_rounding(rounded, rules.original, reach)
-    invariant every trial in frontier { are_in_reach(trial.points, ideal, reach) }
+    invariant every trial in frontier { are_in_reach(trial.points, space.ideal, reach) }
 
     from = frontier.remove(best).points
-    for shifts in neighborhood.moves.sorted_by(shifts => added_displacement(from, shifts, ideal)) {
-      points = shifted(from, shifts, ideal, reach) else continue
+    for shifts in space.in_order(space.neighborhood.moves, from) {
+      points = shifted(from, shifts, space.ideal, reach) else continue
       if seen.has(points) { continue }
-      arrange(edit rounded, neighborhood, points)
+      arrange(edit rounded, space.neighborhood, points)
       var score = match remaining_excess(rounded, rules, fault) {
         some(excess) => Score { ..to_beat, excess }
         none => score_of(rules.faults_along(rounded, pieces, fault.depth), rules)
@@ -206,7 +148,7 @@ fn improve(
     }
   }
 
-  arrange(edit rounded, neighborhood, start)
+  arrange(edit rounded, space.neighborhood, space.start)
   dead_ends.add(dead_end)
 }
 
@@ -217,7 +159,7 @@ pub fn repair(edit rounded: Figure, rules: Rules, found: [Fault], reach: Int) ->
   proved require is_rounding(rounded, rules.original, reach)
   claim is_rounding(rounded, rules.original, reach)
 
-  var faults = copy found, dead_ends = Set<DeadEnd>(), held = List<Pinch>()
+  var faults = copy found, dead_ends = Set<DeadEnd<Problem>>(), held = List<Pinch>()
   for depth in Depth.all {
     for freedom in Freedom.all {
       while faults.first()?.depth == depth {

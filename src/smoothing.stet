@@ -11,7 +11,9 @@ import ./moves { Freedom, Neighborhood }
 import ./outline { unit }
 import ./pinches { Pinch }
 import ./rules { Rules }
-import ./search { Arrangement, added_displacement, are_in_reach, arrange, shifted }
+import ./workspace {
+  Arrangement, DeadEnd, Workspace, added_displacement, are_in_reach, arrange, shifted,
+}
 
 // When to give up on one kink, at each Freedom.
 const trials_per_kink = 3000
@@ -98,9 +100,6 @@ fn Site.new_among(self, faults: [Fault]) -> List<Fault> {
 
 data Trial { points: Arrangement, displacement: Int, flaw: Flaw }
 
-// A search that found nothing, which isn't worth repeating until one of its points has moved.
-data DeadEnd { freedom: Freedom, join: Join, start: Arrangement }
-
 // Keeps the first arrangement that mends the join and makes nothing else worse. If there's none, it
 // leaves the figure as it was.
 fn mend(
@@ -109,44 +108,41 @@ fn mend(
   join: Join,
   freedom: Freedom,
   scope: Scope,
-  edit dead_ends: Set<DeadEnd>,
+  edit dead_ends: Set<DeadEnd<Join>>,
 ) {
   proved require is_rounding(rounded, terms.rules.original, terms.reach)
   claim is_rounding(rounded, terms.rules.original, terms.reach)
 
   original = terms.rules.original
-  ties = terms.held.filter_map(pinch => pinch.points(original))
-  neighborhood = moves.around(original, pieces_around(join, rounded), freedom, ties)
-  ideal = neighborhood.points.map(id => original.point(id))
-  start = neighborhood.points.map(id => rounded.point(id))
-  dead_end = DeadEnd { freedom, join, start }
+  space = Workspace.around(pieces_around(join, rounded), original, rounded, freedom, terms.held)
+  dead_end = space.dead_end(join)
   if dead_ends.has(dead_end) { return }
 
-  site = Site.of(rounded, terms, join, neighborhood, scope)
+  site = Site.of(rounded, terms, join, space.neighborhood, scope)
   first_flaw = site.flaw(rounded, terms) else return
-  prove are_in_reach(start, ideal, terms.reach)
-  var seen = Set.of([start])
-  var frontier: List<Trial> = [Trial { points: start, displacement: 0, flaw: first_flaw }]
+  prove are_in_reach(space.start, space.ideal, terms.reach)
+  var seen = Set.of([space.start])
+  var frontier: List<Trial> = [Trial { points: space.start, displacement: 0, flaw: first_flaw }]
   while seen.size <= trials_per_kink
-      and seen.size * start.size <= points_per_kink
+      and seen.size * space.start.size <= points_per_kink
       and frontier.find_min_by(trial => trial.displacement + trial.flaw.weight) is some(best) {
     invariant is_rounding(rounded, original, terms.reach)
-    invariant every trial in frontier { are_in_reach(trial.points, ideal, terms.reach) }
+    invariant every trial in frontier { are_in_reach(trial.points, space.ideal, terms.reach) }
 
     from = frontier.remove(best)
-    useful = neighborhood.moves_of(from.flaw.culprits)
-    for shifts in useful.sorted_by(shifts => added_displacement(from.points, shifts, ideal)) {
-      points = shifted(from.points, shifts, ideal, terms.reach) else continue
+    useful = space.neighborhood.moves_of(from.flaw.culprits)
+    for shifts in space.in_order(useful, from.points) {
+      points = shifted(from.points, shifts, space.ideal, terms.reach) else continue
       if seen.has(points) { continue }
-      arrange(edit rounded, neighborhood, points)
+      arrange(edit rounded, space.neighborhood, points)
       flaw = site.flaw(rounded, terms) else return
-      displacement = from.displacement + added_displacement(from.points, shifts, ideal)
+      displacement = from.displacement + added_displacement(from.points, shifts, space.ideal)
       seen.add(points)
       frontier.push(Trial { points, displacement, flaw })
     }
   }
 
-  arrange(edit rounded, neighborhood, start)
+  arrange(edit rounded, space.neighborhood, space.start)
   dead_ends.add(dead_end)
 }
 
@@ -163,7 +159,7 @@ fn mend_all(edit rounded: Figure, terms: Terms, scope: Scope) {
   proved require is_rounding(rounded, terms.rules.original, terms.reach)
   claim is_rounding(rounded, terms.rules.original, terms.reach)
 
-  var kinks = terms.joins.kinks(rounded), dead_ends = Set<DeadEnd>()
+  var kinks = terms.joins.kinks(rounded), dead_ends = Set<DeadEnd<Join>>()
   for freedom in Freedom.all {
     while not kinks.is_empty() {
       before = kinks.size
@@ -202,7 +198,14 @@ fn mend_safely(edit rounded: Figure, terms: Terms) {
   }
 }
 
-// Mends as many kinks as it can.
+// Mends as many kinks as it can, in one search or two.
+//
+// Dropping a short line can merge a smooth join with a straight one. The first search passes over
+// such joins, since just counting them would steer it to other points. If none of them ends up with
+// a kink, its outline stands. So they only affect a glyph in which one would otherwise kink.
+//
+// If one does, a second search starts over and counts them all. That guarantees that dropping a
+// line never passes for a repair: each kink that's left is one that the search counted.
 pub fn repair(edit rounded: Figure, terms: Terms) {
   proved require is_rounding(rounded, terms.rules.original, terms.reach)
   claim is_rounding(rounded, terms.rules.original, terms.reach)
@@ -210,8 +213,6 @@ pub fn repair(edit rounded: Figure, terms: Terms) {
     terms.rules.all_faults(rounded).is_empty()
   }
 
-  // Counting the joins beside dropped lines steers the search elsewhere, even if it ends up with no
-  // kink at one. So that such glyphs keep the outlines that they've had, it first tries without.
   fewer = terms.joins.without_straight_merges()
   var attempt = rounded
   mend_safely(edit attempt, Terms { ..terms, joins: fewer })
