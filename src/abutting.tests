@@ -1,18 +1,16 @@
 import ./drawing { draw }
-import ./parts { Layout }
+import ./surveying { ask_surveys }
 
 // Whether a change to two contours gives them a new overlap.
 fn comes_to_overlap(before: Str, after: Str) -> Bool {
   (original, rounded) = (Figure.of(draw(before)), Figure.of(draw(after)))
   found = contacts.find(original, original.indexes())
-  (was, now) =
-    (Layout.of(original, found), Layout.of(rounded, contacts.find(rounded, rounded.indexes())))
-  pairs(original, found, [original.direction(0), original.direction(1)]).any(pair => {
-    pair.new_overlap(
-      Survey { figure: original, layout: was },
-      Survey { figure: rounded, layout: now },
-    ) is not none
-  })
+  meeting = pairs(original, found, [original.direction(0), original.direction(1)])
+  ask_surveys(
+    original,
+    rounded,
+    (was, now) => meeting.any(pair => pair.new_overlap(was, now) is not none),
+  )
 }
 
 const sliver = "move 0 0; line 200 0; line 400 1; close"

@@ -1,4 +1,4 @@
-// Helpers that let tests draw outlines in one line.
+// Helpers that let tests draw outlines in one line, and put them in the form that they need.
 import ./extrema
 import ./figure { Figure }
 import ./glyph_file
@@ -11,6 +11,11 @@ pub fn draw(commands: Str) -> List<Contour> {
   }
 
   file.glyphs[0].contours
+}
+
+// Returns the same contour, drawn from another of its points.
+pub fn started_at(contour: Contour, start: Size) -> Contour {
+  Contour { segments: contour.segments[start..] + contour.segments[..start] }
 }
 
 // Returns the figure that has a point at every extremum of these contours.

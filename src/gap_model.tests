@@ -36,19 +36,11 @@ fn clearances(contour: Contour) -> List<F64> {
   found
 }
 
-fn glyph_of(seed: Int) -> List<Contour> {
-  match seed % 3 {
-    0 => random_glyphs.pebbles(seed)
-    1 => random_glyphs.ring(seed)
-    else => random_glyphs.cluster(seed)
-  }
-}
-
 type Hundredths = Int where 0 <= it <= 400
 
 test "points are added at just the extrema that aren't near" (seed: u32, hundredths: Hundredths) {
   (gap, units) = (Distance.units(10 * hundredths), F64(hundredths) / 100.0)
-  for contour in glyph_of(seed) {
+  for contour in random_glyphs.assorted(seed) {
     far = clearances(contour).count(clearance => clearance >= units)
     expect extrema.split(contour, gap).origins.size == contour.segments.size + far
     expect extrema.has_near_extremum(contour, gap) == (far < clearances(contour).size)
@@ -85,7 +77,11 @@ test "a gap costs no glyph and no other rule" (
 ) {
   set_time_limit(120s)
   gap = Distance.units(10 * hundredths)
-  check(glyph_of(seed), Limits { tolerance: 1, reach: if is_searched { 2 } else { 0 }, gap })
+  check(random_glyphs.assorted(seed), Limits {
+    tolerance: 1,
+    reach: if is_searched { 2 } else { 0 },
+    gap,
+  })
 }
 
 test "a gap costs a degenerate glyph no rule" (first: Doodle, second: Doodle, gap: Hundredths) {

@@ -1,17 +1,13 @@
-import ./contacts
 import ./drawing { draw }
 import ./figure { Figure }
 import ./grid
-import ./parts { Layout }
+import ./surveying { ask_surveys }
 
 // Whether the nearest grid points have the first contour's holes come to fill it.
 fn is_filled(commands: Str) -> Bool {
   original = Figure.of(draw("{commands}; close"))
   rounded = grid.nearest_figure(original)
-  was = Layout.of(original, contacts.find(original, original.indexes()))
-  now = Layout.of(rounded, contacts.find(rounded, rounded.indexes()))
-  new_filling(0, Survey { figure: original, layout: was }, Survey { figure: rounded, layout: now })
-    is not none
+  ask_surveys(original, rounded, (before, after) => new_filling(0, before, after) is not none)
 }
 
 const square = "move 0 0; line 300 0; line 300 300; line 0 300; close"

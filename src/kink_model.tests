@@ -117,13 +117,7 @@ fn check_options(drawn: [Contour], tenths: Tenths, gap: Distance = 0) {
 
 test "mending kinks costs no other rule" (seed: u32, tenths: Tenths) {
   set_time_limit(120s)
-  drawn = match seed % 3 {
-    0 => random_glyphs.pebbles(seed)
-    1 => random_glyphs.ring(seed)
-    else => random_glyphs.cluster(seed)
-  }
-
-  check_options(drawn, tenths)
+  check_options(random_glyphs.assorted(seed), tenths)
 }
 
 test "the kink options keep their rules with a gap" (seed: u32, tenths: Tenths) {

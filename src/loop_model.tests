@@ -3,63 +3,12 @@
 import random
 import ./contact_model { sides }
 import ./curve { Vector }
-import ./drawing { draw }
+import ./drawing { draw, started_at }
 import ./font_units { Distance }
 import ./model { sampled_area }
 import ./normalizer { Limits, normalize }
 import ./outline { Contour, Segment, unit }
-
-// All of a loop is within this many units of the origin along each axis, and no other point is.
-const loop_radius = 12
-
-// A wall comes in from the right to a joint near the origin. Either the loop folds back along the
-// wall, or the wall runs on into the loop, which then ends midway along it.
-fn looped(edit rng: random.Rng, is_midway: Bool) -> Contour {
-  (x, y, slope) =
-    (rng.float(), rng.float(), if rng.below(3) == 0 { 0.0 } else { 0.6 * rng.float() - 0.3 })
-  (way, side) = if is_midway {
-    (-1.0, 1.0)
-  } else {
-    (1.0, if rng.below(2) == 0 { 1.0 } else { -1.0 })
-  }
-
-  // The loop's points fan out from the joint, so it can't cross itself or the wall.
-  var fan = List<Text>(), tilt = slope
-  for i in 0..2 + rng.below(3) {
-    if i > 0 or not is_midway { tilt += side * (0.01 + 0.06 * rng.float()) }
-    run = way * (2.0 + 6.0 * rng.float())
-    fan.push("{x + run} {y + run * tilt}")
-  }
-
-  joint = "{x} {y}"
-  var commands = "move {x + 20.0} {y + 20.0 * slope}; "
-  if not is_midway { commands.add("line {joint}; ") }
-  is_curved = rng.below(2) == 0
-  commands.add(match fan {
-    [a, b] if is_curved and not is_midway => "cubic {a} {b} {joint}"
-    [a, b] if is_curved => "line {a}; quad {b} {joint}"
-    [a, b, c] if is_curved => "line {a}; cubic {b} {c} {joint}"
-    else => "line {fan.join("; line ")}; line {joint}"
-  })
-
-  body = if rng.below(2) == 0 { "line 20 -20" } else { "line -20 -20; line -20 20; line 20 20" }
-  draw("{commands}; line 0 -20; {body}; close")[0]
-}
-
-// Returns a loop that folds back along its wall, and has a dent that reaches nearly to the joint.
-// Rounding can close the dent, and leave a spike or a second loop. Past the dent, it may be wide.
-fn dented(edit rng: random.Rng) -> Contour {
-  (x, y, side) = (rng.float(), rng.float(), if rng.below(2) == 0 { 1.0 } else { -1.0 })
-  var tilt = 0.1 * rng.float() - 0.05
-  var commands = "move {x + 20.0} {y + 20.0 * tilt}; line {x} {y}"
-  for run in [2.0 + 6.0 * rng.float(), 0.1 + 0.5 * rng.float(), 4.0 + 4.0 * rng.float()] {
-    tilt += side * (0.01 + 0.06 * rng.float())
-    commands.add("; line {x + run} {y + run * tilt}")
-  }
-
-  if rng.below(2) == 0 { commands.add("; line {x + 8.0} {y + 8.0 * side}") }
-  draw("{commands}; line {x} {y}; line 0 -20; line -20 -20; line -20 20; line 20 20; close")[0]
-}
+import ./random_glyphs { dented, loop_radius, looped }
 
 fn reversed(contour: Contour) -> Contour {
   Contour {
@@ -70,10 +19,6 @@ fn reversed(contour: Contour) -> Contour {
       }
     }),
   }
-}
-
-fn started_at(contour: Contour, start: Size) -> Contour {
-  Contour { segments: contour.segments[start..] + contour.segments[..start] }
 }
 
 fn is_in_loop(segment: Segment) -> Bool {
@@ -141,7 +86,17 @@ test "a thin loop keeps its direction, its area and its side" (seed: u32, is_sea
   }
 }
 
-test "a loop that the search mends leaves no spike on the other side" { expect check(65543, 2) }
+// Its nearest repair would add just one side to those that the loop passes through. Random loops
+// seldom do that, so in a plain run only this test notices if one new side is let through.
+test "a loop that the search mends leaves no spike on the other side" {
+  thin_loop = "line 0.323485 0.99606; line 6.568713 0.757424; line 2.445185 0.83372; line 6.824813 0.143867; line 0.323485 0.99606"
+  body = "line 0 -20; line -20 -20; line -20 20; line 20 20"
+  drawn = draw("move 20.323485 0.44032; {thin_loop}; {body}; close")[0]
+  expect check_loop(drawn, is_midway: false, is_reversed: true, limits: Limits {
+    tolerance: 1,
+    reach: 2,
+  })
+}
 
 // Only a few of these in a hundred can leave a spike, so each run tries several.
 test "no part of a dented loop changes sides" (seed: u32) {

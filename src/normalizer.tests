@@ -1,4 +1,4 @@
-import ./drawing { draw }
+import ./drawing { draw, started_at }
 import ./random_glyphs
 
 // The outcome of a glyph that has no bends to report, and didn't fall back on having no gap.
@@ -241,10 +241,8 @@ const spoiled_loops: List<Text> = [
 
 // Draws a contour from each of its points in turn.
 fn from_each_start(commands: Str) -> List<Contour> {
-  segments = draw(commands)[0].segments
-  List.filled_by(segments.size, start => Contour {
-    segments: segments[start..] + segments[..start],
-  })
+  contour = draw(commands)[0]
+  List.filled_by(contour.segments.size, start => started_at(contour, start))
 }
 
 test "a loop may not flip or flatten, wherever its contour starts" {

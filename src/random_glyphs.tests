@@ -213,6 +213,15 @@ pub fn pebbles(seed: Int) -> List<Contour> {
   [pebble(edit rng, corners), pebble(edit rng, inner)]
 }
 
+// Returns pebbles, a ring or a cluster.
+pub fn assorted(seed: Int) -> List<Contour> {
+  match seed % 3 {
+    0 => pebbles(seed)
+    1 => ring(seed)
+    else => cluster(seed)
+  }
+}
+
 // Returns a contour on whole units with no extremum between its points. Its long edges all cross at
 // the origin, and its points are so few that other edges often meet there too, or coincide.
 pub fn pinwheel(seed: Int) -> Contour {
@@ -318,4 +327,57 @@ pub fn frame(seed: Int) -> Frame {
       polygon(edit rng, if rng.below(2) == 0 { other } else { other.reversed() })
     }),
   }
+}
+
+// In a `looped` or `dented` contour, all of the loop is within this many units of the origin along
+// each axis, and no other point is.
+pub const loop_radius = 12
+
+// A wall comes in from the right to a joint near the origin. Either the loop folds back along the
+// wall, or the wall runs on into the loop, which then ends midway along it.
+pub fn looped(edit rng: random.Rng, is_midway: Bool) -> Contour {
+  (x, y, slope) =
+    (rng.float(), rng.float(), if rng.below(3) == 0 { 0.0 } else { 0.6 * rng.float() - 0.3 })
+  (way, side) = if is_midway {
+    (-1.0, 1.0)
+  } else {
+    (1.0, if rng.below(2) == 0 { 1.0 } else { -1.0 })
+  }
+
+  // The loop's points fan out from the joint, so it can't cross itself or the wall.
+  var fan = List<Text>(), tilt = slope
+  for i in 0..2 + rng.below(3) {
+    if i > 0 or not is_midway { tilt += side * (0.01 + 0.06 * rng.float()) }
+    run = way * (2.0 + 6.0 * rng.float())
+    fan.push("{x + run} {y + run * tilt}")
+  }
+
+  joint = "{x} {y}"
+  var commands = "move {x + 20.0} {y + 20.0 * slope}; "
+  if not is_midway { commands.add("line {joint}; ") }
+  is_curved = rng.below(2) == 0
+  commands.add(match fan {
+    [a, b] if is_curved and not is_midway => "cubic {a} {b} {joint}"
+    [a, b] if is_curved => "line {a}; quad {b} {joint}"
+    [a, b, c] if is_curved => "line {a}; cubic {b} {c} {joint}"
+    else => "line {fan.join("; line ")}; line {joint}"
+  })
+
+  body = if rng.below(2) == 0 { "line 20 -20" } else { "line -20 -20; line -20 20; line 20 20" }
+  draw("{commands}; line 0 -20; {body}; close")[0]
+}
+
+// Returns a loop that folds back along its wall, and has a dent that reaches nearly to the joint.
+// Rounding can close the dent, and leave a spike or a second loop. Past the dent, it may be wide.
+pub fn dented(edit rng: random.Rng) -> Contour {
+  (x, y, side) = (rng.float(), rng.float(), if rng.below(2) == 0 { 1.0 } else { -1.0 })
+  var tilt = 0.1 * rng.float() - 0.05
+  var commands = "move {x + 20.0} {y + 20.0 * tilt}; line {x} {y}"
+  for run in [2.0 + 6.0 * rng.float(), 0.1 + 0.5 * rng.float(), 4.0 + 4.0 * rng.float()] {
+    tilt += side * (0.01 + 0.06 * rng.float())
+    commands.add("; line {x + run} {y + run * tilt}")
+  }
+
+  if rng.below(2) == 0 { commands.add("; line {x + 8.0} {y + 8.0 * side}") }
+  draw("{commands}; line {x} {y}; line 0 -20; line -20 -20; line -20 20; line 20 20; close")[0]
 }
