@@ -1,6 +1,6 @@
 // Tests the command line: its files, options, errors and exit codes. The tests in scenes/ run it on
 // each kind of hard glyph.
-import server/scenarios { CommandResult, check_all_or_nothing, read_file, run_command }
+import server/scenarios { CommandResult, check_all_or_nothing, read_file, run_command, write_file }
 import ./random_glyphs
 import ./scenes/tool { glyph_text, triangle, with_tool }
 
@@ -63,6 +63,37 @@ test "normalizes what it can, keeps the rest as written, and says where and why"
     }
 
     expect run_command("-", input: rough).exit_code == 0
+  })
+}
+
+test "comments, blank lines and repeated names are kept" with scenarios {
+  input = "# My font\n\n{glyph_text("a", "move 0.2 0; # the foot; line 10 0; line 0 10; close")}# after\n\nglyph a\n"
+  output = "# My font\n\n{glyph_text("a", "# the foot; move 0 0; line 10 0; line 0 10; close")}# after\n\nglyph a\n"
+  with_tool(() => {
+    ran = run_command("-", input: input)
+    expect ran.exit_code == 0 and ran.stdout == output
+    expect ran.stderr.ends_with("\n2 glyphs normalized, 0 left unchanged\n")
+  })
+}
+
+test "the output has LF line ends and no byte-order mark, even in an unchanged glyph"
+    with scenarios {
+  refused = "glyph  b\n\tmove 0.40 0.3e0\nline 100 0\nline 0 100\nclose\n"
+  input = "\u{feff}" + (triangle.replace("move 0", "move 0.1") + refused).replace("\n", "\r\n")
+  with_tool(() => {
+    ran = run_command("- -t 0.25", input: input)
+    expect ran.exit_code == 1 and ran.stdout == triangle + refused
+    expect ran.stderr.ends_with("\n1 glyph normalized, 1 left unchanged\n")
+  })
+}
+
+test "halves round up, even below zero" with scenarios {
+  stem = glyph_text("stem", "move -10.5 -0.5; line 9.5 -0.5; line 9.5 20.5; line -10.5 20.5; close")
+  with_tool(() => {
+    expect run_command("-", input: stem) == CommandResult {
+      stdout: glyph_text("stem", "move -10 0; line 10 0; line 10 21; line -10 21; close"),
+      stderr: "stem: strays at most 0.708, 4 segments (was 4)\n1 glyph normalized, 0 left unchanged\n",
+    }
   })
 }
 
@@ -179,9 +210,24 @@ test "bad input is refused, and nothing is written" with scenarios {
   })
 }
 
-test "the input is never overwritten" with scenarios {
+test "an error in a later glyph stops the run before any is written" with scenarios {
+  input = triangle + glyph_text("b", "move 0 0; line 1000000.5 0; line 0 10; close")
   with_tool(() => {
-    expect run_command("in -o ./in") == refusal(2, "--out would overwrite the input")
+    expect run_command("-", input: input)
+      == refusal(2, "line 8: expected a number from -1000000 to 1000000")
+  })
+}
+
+test "the input is never overwritten" with scenarios {
+  font = triangle.replace("move 0 0", "move 0.2 0.3")
+  with_tool(() => {
+    write_file("font.glyphs", font)
+    expect run_command("font.glyphs -o ./font.glyphs")
+      == refusal(2, "--out would overwrite the input")
+    expect read_file("font.glyphs") == font
+
+    ran = run_command("font.glyphs -t 0 --reach 0")
+    expect ran.exit_code == 1 and ran.stdout == font and ran.stderr.starts_with("a: left unchanged")
   })
 }
 

@@ -56,6 +56,18 @@ test "a loop that would leave a spike on the other side is left unchanged" with 
   })
 }
 
+test "two loops that would land on each other are both reported" with scenarios {
+  input = glyph_text(
+    "fan",
+    "move 0 0; line 200 0; line 400 0.6; line 0 0; line 200 0.4; line 400 1.4; close",
+  )
+  complaint = "near (0, 0): contour 1 has a loop that would jump to the other side of the rest"
+  with_tool(() => {
+    expect run_command("- --reach 0", input: input)
+      == left_unchanged(input, "line 3, {complaint}\n  line 6, {complaint}")
+  })
+}
+
 test "nearby points keep all of a loop on its side" with scenarios {
   body = "line 0 -20; line -20 -20; line -20 20; line 20 20"
   input = glyph_text(

@@ -47,6 +47,17 @@ test "a frame whose holes would fill it is left unchanged" with scenarios {
   })
 }
 
+test "an island may not come to fill the hole that it's in" with scenarios {
+  outer = "move 0 0; line 400 0; line 400 400; line 0 400; close"
+  hole = "move 50 50; line 50 350; line 350 350; line 350 50; close"
+  island = "move 50 50; line 349.6 50.4; line 349.6 349.6; line 50.4 349.6; close"
+  input = glyph_text("island", "{outer}; {hole}; {island}")
+  with_tool(() => {
+    expect run_command("- --reach 0", input: input)
+      == left_unchanged(input, "line 8, near (50, 200): contour 2 would be filled by its holes")
+  })
+}
+
 test "nearby points keep some of a frame's ink, or the report says where it was" with scenarios {
   input = glyph_text("frame", frame)
   with_tool(() => {

@@ -7,7 +7,7 @@ pub fn glyph_text(name: Str, commands: Str) -> Text {
   "glyph {name}\n  {commands.replace("; ", "\n  ")}\n"
 }
 
-// The result for an input of one glyph, which is refused with one complaint.
+// The result for an input of one glyph, which is refused with this complaint.
 pub fn left_unchanged(input: Str, complaint: Str) -> CommandResult {
   name = input.lines()[0].trim_prefix("glyph ")
   CommandResult {
