@@ -1,20 +1,27 @@
 # gridnorm
 
-Adds points at the extrema of font outlines and rounds all points to whole units, without flipping a
-contour, exceeding a tolerance or creating a crossing. If the nearest grid points would do any of
-those, it tries others nearby. If none work, it leaves the glyph unchanged and says where and why.
+gridnorm is a terminal command that gets a font's outlines ready to ship. It adds a point at each
+extremum of a curve, which is where the curve turns back horizontally or vertically, and it rounds all
+points to whole units. It does that without flipping a contour, creating a crossing, or letting an
+outline stray farther than your tolerance. If the nearest grid points would do any of those, it tries
+others nearby. If none work, it leaves the glyph unchanged and says where and why.
+
+## Running it
+From this folder, build the program and run it on the two glyphs in [example.glyphs](example.glyphs):
 
     stet build -o tmp/gridnorm
     tmp/gridnorm example.glyphs --tolerance 0.45 --out tmp/rounded.glyphs
 
-The report goes to standard error:
+It writes the outlines to tmp/rounded.glyphs, and prints this report on standard error:
 
     arch: strays at most 0.340, 3 segments (was 2)
     frame: left unchanged
       line 13, near (1, 9): contour 1 would touch contour 2 (line 15)
     1 glyph normalized, 1 left unchanged
 
-With the default tolerance, `frame` is normalized too, by moving its left edge from 0.6 to 0.
+The arch gained a point at its top. The frame's left wall is too thin to round within 0.45 units, so
+it was copied as it is. With the default tolerance it's normalized too, by moving its left edge from
+0.6 to 0.
 
 | Argument | Meaning |
 |-|-|
@@ -30,7 +37,7 @@ It exits with 0 if every glyph was normalized, 1 if some were left unchanged, 2 
 options, and 3 if the outlines couldn't be written.
 
 It refuses an `--out` that's the file named as the input. Redirection by the shell isn't protected:
-`gridnorm - -o FILE < FILE` replaces FILE, and `gridnorm FILE > FILE` empties it.
+`gridnorm - -o FILE < FILE` replaces FILE, and `gridnorm FILE > FILE` empties it and exits with 0.
 
 ## What rounding may change
 Contours that lay side by side never come out overlapping, however thin they are. A contour's holes
@@ -70,14 +77,14 @@ normalized then, the report says so, since it may have stubs:
       normalized without --gap
 
 So a wider gap isn't always better. In DejaVu Serif at 1000 units and slanted by 12 degrees, 105 glyphs
-gain a curve under 3 units long. With `--gap 3`, 104 lose them as cubics and 100 as quadratics, in
-under half a second. With `--gap 50` fewer than 20 do, since most have a deep extremum that's near too.
+gain a curve under 3 units long. With `--gap 3`, 104 lose them as cubics and 100 as quadratics. With
+`--gap 50` fewer than 20 do, since most have a deep extremum that's near too.
 
 `--allow-kinks` still only affects a glyph that would be refused. So one that only kinks with the gap
 is normalized without it, and one that kinks either way keeps the gap.
 
 ## The format
-One command to a line, as in [example.glyphs](example.glyphs). Coordinates are absolute.
+A file has one command to a line, as in [example.glyphs](example.glyphs). Coordinates are absolute.
 
 | Line | Meaning |
 |-|-|
@@ -104,7 +111,7 @@ Numbers run from -1000000 to 1000000, and are read to the nearest millionth.
 - **Crossings** are resolved to 0.0001 units. Outlines that come that close count as touching, and a
   crossing about that shallow can't be told from a touch, or from the sharp corner that it's next to.
   An old crossing may slide by at most two segments, so an outline whose segments are much shorter
-  than a unit can be refused for an overlap that it always had. Any number of edges may cross at one
+  than a unit can be refused for a crossing that it always had. Any number of edges may cross at one
   point, which means within 0.01 units of each other. But crossings that are close together, and not
   at one point, may be taken for new ones. Then good points may be moved, or the glyph refused.
 - **Regions** are checked once the outlines have no fault. Segments are cut where they meet, and a
@@ -118,81 +125,56 @@ Numbers run from -1000000 to 1000000, and are read to the nearest millionth.
   stage. A repair may move three segments on each side of the join, along with points that are level
   with theirs. It's only kept if it makes no other join kink, and breaks no other rule.
 
-A font of 6,000 glyphs takes under a second. A tolerance so tight that thousands of glyphs fail
-takes about half a minute, and so can one fault that runs along a thousand segments and can't be
-mended.
+## Speed
+These times are on four cores. The font is DejaVu Serif's 2,061 glyphs, at 1000 units and slanted by 12
+degrees.
 
-With `--kink 2`, DejaVu Serif at 1000 units and slanted by 12 degrees takes about half a second. Of its
-2,061 glyphs, 2 are refused as cubics and 3 as quadratics. A limit of 0.1 takes about half a minute.
+An ordinary font is quick. This one takes a fifth of a second with the default options or `--gap 3`,
+and about half a second with `--kink 2`, which refuses 2 glyphs as cubics and 3 as quadratics. But
+these are slow:
+- **Tight tolerances.** As cubics, the font takes about 20 s at `-t 0.4` and 50 s at `-t 0.25`, and a
+  larger font can take minutes. The time goes on searches that fail, so `--reach 0` takes about 2 s.
+- **Tight limits on kinks.** With `--kink 0.1`, the font takes about 5 s as cubics and 20 s as
+  quadratics.
+- **Curves that touch or coincide.** A few hundred such glyphs can take over a minute, as 300 rings
+  whose holes are filled exactly by discs do, or 500 glyphs of touching dots with `--kink 2`. A single
+  tangle of curves that retrace each other can take many seconds.
+- **Long faults.** One that runs along a thousand segments and can't be mended also takes many seconds.
 
-## What's proved, checked and tested
-The proofs hold with any options. They're about runs that finish, and about the contours that were
-read. That commands and numbers are read correctly, and that there's no panic or endless search, is
-only tested.
+## What's proved and what's only tested
+The proofs hold for any glyph and any options. They're about runs that finish, and about the contours
+as the program read them.
 
-**Proved**
-- **Writing.** Each glyph is written once, in order. A normalized one has each of its contours, closed
-  and in whole numbers. That it keeps its `glyph` line and its comments is only tested.
-- **Unchanged glyphs.** Every line of the input is stored once, in order, as it was read, apart from its
-  line end and a byte-order mark. A refused glyph is written from its stored lines, and has at least
-  one reason. That each line is stored with the right glyph is only tested.
-- **The exit code** of a run that wrote its outlines is 0 if every glyph was normalized, and 1 if not.
-- **The input.** Nothing is written until the system has said that `--out` isn't the file that was
-  named as the input, and no other code changes a file.
-- **Rounding.** The nearest grid value is whole, and at most half a unit away. The search keeps each
-  point whole and within `--reach` of that. It never changes a line, a quadratic or a cubic to another
-  kind.
-- **Direction and extrema.** The areas that give a contour's direction are exact. The test for extrema
-  misses none: a segment that passes never moves both ways along an axis.
-- **What's checked is what's written.** A normalized outline is the one that passed the checks below,
-  less its segments of no length. The checks never see an earlier position of a point.
-- **The deviation** of a normalized glyph is within the tolerance, and is at least the bound that was
-  found for each segment, to within 0.000002 units. That those bounds are right is only tested.
-- **The kink options.** A glyph that's normalized without `--kink` still is with `--kink` and
-  `--allow-kinks`. If no kink is found in it, `--kink` doesn't change its outline. `--allow-kinks` only
-  changes a glyph that would otherwise be refused.
-- **The gap.** A glyph that's normalized without `--gap` still is with it. The option changes no outline
-  if no near extremum is found in the glyph, or it's refused, or it's marked `normalized without --gap`.
-  A glyph only gets that mark if the gap would hide a loop, leave a kink or make the search fail. That
-  the option finds the near extrema and puts no point at them is only tested.
+**These are proved.**
+- Each glyph is written once, in order. A refused one has at least one reason, and is written from
+  the input lines that were stored for it.
+- A normalized glyph has all of its contours, closed and running the same way round. No segment has an
+  extremum between its ends, and every point is whole and within `--reach` of its nearest grid point.
+- A run that writes its outlines exits with 0 if every glyph was normalized, and with 1 if not.
+- Nothing is written until the system has said that `--out` isn't the file named as the input.
+- Adding `--gap`, or `--kink` with `--allow-kinks`, never makes a normalized glyph a refused one.
+  `--allow-kinks` only changes a glyph that would otherwise be refused.
 
-**Checked on every glyph,** with a proof that none is normalized without passing
-- The contours are all there, with their directions, on whole units, and with no extremum between
-  points. This check is in exact arithmetic, and is proved to let nothing else through.
-- A contour that enclosed some area still does. Where the net area is zero, that rests on an exact
-  test of whether it retraces its own path. That this test is right is only tested.
-- Every segment's deviation bound is within the tolerance, the search for new crossings and touches
-  was given every segment and found none, no contour hopped over a neighbor that was listed for it,
-  and no loop that was listed along a segment flipped, flattened or hopped. That these four checks
-  are right is only tested.
-- No overlap was found in a pair of contours that was listed as meeting, none of those contours was
-  found filled by its holes, and no part of a listed loop was found on a new side. That these three
-  checks are right, and that the lists are complete, is only tested.
-- With `--kink`, the bend that's measured at each smooth join is at most the glyph's largest. It's
-  also within the limit, unless kinks are allowed and it's in the glyph's list, with its coordinates.
-  Telling which joins are smooth, and measuring them, is only tested.
+**These are checked on every glyph.** It's proved that no glyph is normalized unless its outline passes
+each check. That the checks measure correctly, and look everywhere that they should, is only tested.
+- It strays by no more than the tolerance, or than the deviation that's reported.
+- It has no new crossing or touch, and no contour has flattened or hopped over a neighbor.
+- No loop has flipped, flattened or changed sides.
+- No contours that lay side by side overlap, and no contour's holes have come to fill it.
+- With `--kink`, each smooth join bends by no more than the limit, unless kinks are allowed and it's
+  listed.
 
-**Only tested**
-- That a deviation bound is never below the true distance, that all crossings and touches are found
-  and told from old ones, and that every neighbor within a hop is listed and judged correctly. There
-  are examples on both sides of their limits. Plain models also judge random rings, clusters, shallow
-  crossings, specks, shared edges, bow ties and degenerate glyphs, by their distances, directions and
-  ink, where they cross or touch, and which side of each neighbor a contour is on.
-- That every loop is found, and is cut from the rest at the right place. A plain model judges random
-  thin loops of lines and curves as contours of their own, and dented ones that can leave a spike.
-- That contours and loops that lay side by side don't overlap, and that holes don't fill a contour. A
-  plain model measures the areas of random slivers and frames of lines. Curves only have examples.
-- That a glyph on whole units with a point at every extremum keeps its outline, on random pinwheels.
-- That smooth joins, corners and cusps are told apart, by examples, and that bends are measured
-  correctly. A plain model measures every join that comes out of random smooth glyphs, and those
-  beside a curve where short lines can be dropped. The other models judge random glyphs whose kinks
-  were mended.
-- That just the near extrema are passed over, by examples at the limit and a plain model on random
-  glyphs, and that a loop within an unsplit piece is noticed. The other models judge random glyphs
-  with a gap too.
-- That splitting a curve keeps its shape. Deviation and crossings are measured from the split curve.
-- That the search finds a solution, and that a good glyph isn't refused.
-- Getting the input's text from its file, and that the program reads its own output back as the same
-  contours.
-- That the text reaches the `--out` file whole. For standard output, it's proved to be what's printed.
-- The report's words and numbers, including where and why a glyph was refused.
+Those tests are examples, and random glyphs that plain, separate models judge. For overlaps and filled
+contours, curves only have examples.
+
+**Everything else is only tested,** including these.
+- The input is read correctly, each line is stored with the right glyph, comments are kept, and the
+  text reaches the `--out` file whole.
+- Splitting a curve keeps its shape. Deviation and crossings are measured from the split curve.
+- `--gap` finds just the near extrema, and puts no point at them.
+- The search usually finds a solution, and a glyph that needs no change keeps its outline.
+- The report's words and numbers are right.
+- The program doesn't panic or search forever.
+
+`stet prove --list-claims` lists the exact claims, and `stet test --scripts` runs the tests.
+[NOTES.md](NOTES.md) has the finer rules.
