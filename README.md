@@ -148,15 +148,19 @@ as the program read them.
 **These are proved.**
 - Each glyph is written once, in order. A refused one has at least one reason, and is written from
   the input lines that were stored for it.
-- A normalized glyph has all of its contours, closed and running the same way round. No segment has an
-  extremum between its ends, and every point is whole and within `--reach` of its nearest grid point.
+- The search keeps each point whole, and within `--reach` of its nearest grid point along each axis.
+  Lines stay lines, quadratics stay quadratics and cubics stay cubics.
 - A run that writes its outlines exits with 0 if every glyph was normalized, and with 1 if not.
 - Nothing is written until the system has said that `--out` isn't the file named as the input.
 - Adding `--gap`, or `--kink` with `--allow-kinks`, never makes a normalized glyph a refused one.
-  `--allow-kinks` only changes a glyph that would otherwise be refused.
+  `--gap` changes no outline in which it finds no near extremum, and `--kink` none in which it finds no
+  kink. `--allow-kinks` only changes a glyph that would otherwise be refused.
 
 **These are checked on every glyph.** It's proved that no glyph is normalized unless its outline passes
-each check. That the checks measure correctly, and look everywhere that they should, is only tested.
+each check. The first is exact, and is proved to let nothing else through. That the others measure
+correctly, and look everywhere that they should, is only tested.
+- Its contours are all there, closed, running the same way round and on whole units, and no segment
+  has an extremum between its ends.
 - It strays by no more than the tolerance, or than the deviation that's reported.
 - It has no new crossing or touch, and no contour has flattened or hopped over a neighbor.
 - No loop has flipped, flattened or changed sides.
