@@ -240,6 +240,7 @@ fn attempt(contours: [Contour], limits: Limits) -> Outcome {
     found => Bends.of(found, draft.rounded, rules.original, origins_of(contours, limits.gap))
   )
   deviation = rules.deviation(draft.rounded)
+  prove deviation <= limits.tolerance  // No piece has a tolerance fault.
   :normalized(Normalized { contours: after, deviation, bends, ignores_gap: false })
 }
 
